@@ -1,0 +1,45 @@
+// Short ways for tests to make slides.
+import ./grid { Cell, Column, Row, links_along, path_through }
+import ./slide { Inlet, Millibars, Outlet, Percent, Slide, Well, Width }
+
+pub fn at(x: Column, y: Row) -> Cell { Cell { x, y } }
+
+pub fn inlet(pressure: Millibars, concentration: Percent) -> Well {
+  :inlet(Inlet { pressure, concentration })
+}
+
+pub fn outlet(target: Percent? = none) -> Well { :outlet(Outlet { target }) }
+
+pub fn draw(edit design: Slide, corners: [Cell], width: Width = 100) {
+  design.etch(links_along(path_through(corners)), width)
+}
+
+pub fn is_near(actual: F64, expected: F64, tolerance: F64) -> Bool {
+  (actual - expected).abs() <= tolerance
+}
+
+// Sample and water meet at (30, 16), after arms of 36 links each, and leave 10 links further on.
+pub fn tee(target: Percent? = none) -> Slide {
+  var design = Slide()
+  draw(edit design, [at(0, 10), at(30, 10), at(30, 22), at(0, 22)])
+  draw(edit design, [at(30, 16), at(40, 16)])
+  design.set_well(at(0, 10), inlet(20, 100))
+  design.set_well(at(0, 22), inlet(20, 0))
+  design.set_well(at(40, 16), outlet(target))
+  design
+}
+
+// Generated strokes have few places to start and end, so that they cross and form loops.
+pub type Place = Int where 0 <= it <= 5
+pub data Stroke { from: (Place, Place), to: (Place, Place), width: Width, well: Well? }
+
+pub fn scribble(strokes: [Stroke], scale: Int = 1) -> Slide {
+  var design = Slide()
+  for stroke in strokes {
+    start = at(stroke.from.0 * scale, stroke.from.1 * scale)
+    draw(edit design, [start, at(stroke.to.0 * scale, stroke.to.1 * scale)], stroke.width)
+    if stroke.well is some(well) { design.set_well(start, well) }
+  }
+
+  design
+}
