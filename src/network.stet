@@ -31,8 +31,9 @@ pub fn link_resistance(width: Width) -> F64 {
   short = F64(min(width, depth_microns))
   long = F64(max(width, depth_microns))
 
-  // The terms that are left out of this series change the answer by less than 0.01%.
-  series = [1.0, 3.0, 5.0, 7.0].sum(n => (n * pi * long / (2.0 * short)).tanh() / n.powi(5))
+  // This is the sum of tanh(nπ·long / 2·short) / n⁵ over odd n. From n = 5 on, the tanh is 1.
+  angle = pi * long / (2.0 * short)
+  series = angle.tanh() + (3.0 * angle).tanh() / 243.0 + 0.000_408_536_5
   wall_factor = 1.0 - 192.0 / pi.powi(5) * short / long * series
 
   // One Pa·s per µm³ is 10,000 mbar per nL/s.

@@ -1,0 +1,77 @@
+// Finds the pressure at each node, as one finds the voltages in a network of resistors.
+//
+// Nodes are removed one at a time, and their neighbors are joined by the channels that would behave
+// the same (the star-mesh transform). That never subtracts, so it stays accurate even where one
+// channel resists a million times more than the next.
+import ./network { Network, Node }
+
+// What a node is joined to. Conductances are in nL/s per mbar.
+type Star {
+  to_later_nodes: Map<Size, F64> = Map(),
+  to_wells: F64 = 0.0,
+  drive: F64 = 0.0,  // the sum of each well's pressure times the conductance to it
+}
+
+fn Star.total(self) -> F64 { @to_wells + @to_later_nodes.values().sum() }
+
+fn fixed_pressure(node: Node) -> F64? {
+  match try node.well {
+    :inlet(inlet) => F64(inlet.pressure.units) / 10.0
+    :outlet(_) => 0.0
+  }
+}
+
+// A well's own star is left empty, since its pressure is known.
+fn stars_of(network: Network) -> List<Star> {
+  var stars = List.filled(network.nodes.size, Star {})
+  for channel in network.channels {
+    conductance = 1.0 / channel.resistance
+    for (near, far) in [(channel.from, channel.to), (channel.to, channel.from)] {
+      if network.nodes[near].well is not none { continue }
+      edit star = stars[near]
+      if fixed_pressure(network.nodes[far]) is some(pressure) {
+        star.to_wells += conductance
+        star.drive += conductance * pressure
+      } else if far > near {
+        star.to_later_nodes.get_or_insert(far, 0.0) += conductance
+      }
+    }
+  }
+
+  stars
+}
+
+fn join_neighbors(edit stars: [Star], removed: Star) {
+  total = removed.total()
+  arms = removed.to_later_nodes.entry_list().sorted_by(arm => arm.key)
+  for at, arm in arms {
+    share = arm.value / total
+    edit star = stars[arm.key]
+    star.to_wells += share * removed.to_wells
+    star.drive += share * removed.drive
+    for later in arms[at + 1..] {
+      star.to_later_nodes.get_or_insert(later.key, 0.0) += share * later.value
+    }
+  }
+}
+
+// Returns each node's pressure in mbar. It's 0 in channels that reach no well.
+pub fn solve(network: Network) -> List<F64> {
+  var stars = stars_of(network)
+
+  // Going from left to right, a star never has many more arms than the slide has rows.
+  for index in 0..stars.size { join_neighbors(edit stars, stars[index]) }
+
+  var pressures = List.filled(stars.size, 0.0)
+  for index, star in reverse stars {
+    if fixed_pressure(network.nodes[index]) is some(pressure) {
+      pressures[index] = pressure
+    } else if star.total() > 0.0 {
+      var drive = star.drive
+      for later, conductance in star.to_later_nodes { drive += conductance * pressures[later] }
+      pressures[index] = drive / star.total()
+    }
+  }
+
+  pressures
+}

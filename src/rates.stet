@@ -1,0 +1,139 @@
+// How fast liquid flows in each channel. Rates are whole numbers of fL/s, so that they can balance
+// exactly. The screen shows pL/s, which are a thousand times larger.
+import graph
+import ./network { Network, Node }
+
+pub const femtoliters_per_nanoliter = 1e6
+
+// The flow in one channel, between two nodes. It's negative if it runs from `to` to `from`.
+pub data Stream { from: Size, to: Size, rate: Int }
+
+spec fn gain(stream: Stream, node: Int) -> Int {
+  (if stream.to == node { stream.rate } else { 0 })
+    - (if stream.from == node { stream.rate } else { 0 })
+}
+
+// What flows into a node, less what flows out.
+spec fn surplus(streams: [Stream], node: Int) -> Int { streams.sum(stream => gain(stream, node)) }
+
+// Liquid appears and disappears only at wells.
+pub spec fn is_balanced(nodes: [Node], streams: [Stream]) -> Bool {
+  every index, node in nodes { node.well is not none or surplus(streams, index) == 0 }
+}
+
+// Returns what flows into each node, less what flows out.
+pub fn surpluses(node_count: Size, streams: [Stream]) -> List<Int> {
+  claim result.size == node_count
+  claim every node in 0..node_count { result[node] == surplus(streams, node) }
+
+  var totals = List.filled(node_count, 0)
+  for at, stream in streams {
+    invariant every node in 0..node_count { totals[node] == surplus(streams[..at], node) }
+
+    totals[stream.to] += stream.rate
+    totals[stream.from] -= stream.rate
+  }
+
+  totals
+}
+
+// For each node, returns the first stream on a shortest way from it to a well.
+fn ways_to_wells(nodes: [Node], streams: [Stream]) -> List<Size?> {
+  ends = streams.map(stream => (Int(stream.from), Int(stream.to)))
+  joined = graph.Network.undirected(nodes.size, ends) else panic("streams end at nodes")
+  var wells = List<Int>()
+  for index, node in nodes {
+    if node.well is not none { wells.push(index) }
+  }
+
+  paths = joined.shortest_paths(wells, List.filled(streams.size, u32(1)))
+  List.filled_by(nodes.size, node => paths.last_step(node).map(((_, stream)) => Size(stream)))
+}
+
+// Sends `amount` more along a stream, away from `node`, and returns the node that receives it.
+fn pass_on(edit streams: [Stream], along: Size, node: Size, amount: Int) -> Size {
+  require along < streams.size and (streams[along].from == node or streams[along].to == node)
+  claim every other: Int {
+    surplus(streams, other)
+      == surplus(old streams, other) + gain(Stream { from: node, to: result, rate: amount }, other)
+  }
+
+  stream = streams[along]
+  streams[along].rate += if stream.from == node { amount } else { -amount }
+  if stream.from == node { stream.to } else { stream.from }
+}
+
+// Rounding leaves a junction with a fL/s or two too many or too few. This carries that to a well.
+fn balance(nodes: [Node], edit streams: [Stream]) {
+  claim is_balanced(nodes, streams)
+
+  ways = ways_to_wells(nodes, streams)
+  leftovers = surpluses(nodes.size, streams)
+  for start, leftover in leftovers {
+    invariant every index, node in nodes {
+      node.well is not none
+        or surplus(streams, index) == if index < start { 0 } else { leftovers[index] }
+    }
+
+    var here: Size = start
+    while leftover != 0 and nodes[here].well is none {
+      invariant every index, node in nodes {
+        node.well is not none
+          or surplus(streams, index)
+            == (if index <= start { 0 } else { leftovers[index] })
+              + (if index == here { leftover } else { 0 })
+      }
+
+      way = ways[here] else panic("liquid only flows in channels that reach a well")
+      here = pass_on(edit streams, way, here, leftover)
+    }
+  }
+}
+
+// Returns a stream for each channel.
+pub fn from_pressures(network: Network, pressures: [F64]) -> List<Stream> {
+  claim is_balanced(network.nodes, result)
+
+  var streams = network.channels.map(channel => {
+    nanoliters = (pressures[channel.from] - pressures[channel.to]) / channel.resistance
+    rate = (nanoliters * femtoliters_per_nanoliter).round().to_int()
+      else panic("pressures and widths are bounded")
+    Stream { from: channel.from, to: channel.to, rate }
+  })
+
+  balance(network.nodes, edit streams)
+  streams
+}
+
+// A channel carries nothing if it's the only one at a node that isn't a well, or if the others
+// there carry nothing. So a dead end is still from its tips back, however it branches.
+pub proof fn dead_ends_are_still(nodes: [Node], streams: [Stream], tip: Size, last: Size) {
+  require is_balanced(nodes, streams), tip < nodes.size, nodes[tip].well is none
+  require last < streams.size, (streams[last].from == tip) != (streams[last].to == tip)
+  require every at, other in streams {
+    at == last or other.rate == 0 or (other.from != tip and other.to != tip)
+  }
+
+  claim streams[last].rate == 0
+
+  sum_without(streams, last, stream => gain(stream, tip))
+  sum_same(streams.without(last), stream => gain(stream, tip), _ => 0)
+}
+
+// In nL/s.
+pub type ShownRate = Decimal(3)
+
+// Returns the figure that the screen gives for a rate in either direction.
+pub fn shown(rate: Int) -> ShownRate { ShownRate.units((rate.abs() + 500) / 1000) }
+
+spec fn signed(rate: Int, figure: ShownRate) -> Int {
+  if rate < 0 { -figure.units } else { figure.units }
+}
+
+// Where up to four flows balance, their figures add up to within one in the last digit.
+pub proof fn figures_add_up(a: Int, b: Int, c: Int, d: Int) {
+  require a + b + c + d == 0
+  claim -1
+    <= signed(a, shown(a)) + signed(b, shown(b)) + signed(c, shown(c)) + signed(d, shown(d))
+    <= 1
+}
