@@ -8,6 +8,14 @@ pub const femtoliters_per_nanoliter = 1e6
 // The flow in one channel, between two nodes. It's negative if it runs from `to` to `from`.
 pub data Stream { from: Size, to: Size, rate: Int }
 
+pub fn Stream.source(self) -> Size {
+  if @rate < 0 { @to } else { @from }
+}
+
+pub fn Stream.destination(self) -> Size {
+  if @rate < 0 { @from } else { @to }
+}
+
 spec fn gain(stream: Stream, node: Int) -> Int {
   (if stream.to == node { stream.rate } else { 0 })
     - (if stream.from == node { stream.rate } else { 0 })

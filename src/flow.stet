@@ -1,0 +1,67 @@
+// Everything that's worked out about a slide. The screen takes all of its figures from here.
+import ./mixing { Liquid, is_within_inlets }
+import ./network { Network }
+import ./pressure
+import ./rates { Stream, is_balanced }
+
+// `streams` has an item for each channel, and the other lists have one for each node.
+pub type Flow {
+  pub readonly network: Network,
+  pub readonly streams: List<Stream>,
+  pub readonly pressures: List<F64>,
+  pub readonly traffic: List<Traffic>,
+  liquids: List<Liquid?>,
+}
+  claim is_balanced(@network.nodes, @streams)
+  claim every mixed in @liquids {
+    if mixed is some(liquid) { is_within_inlets(@network.nodes, liquid.strength) }
+  }
+
+// What a node's channels bring to it and take from it, in fL/s.
+pub data Traffic { inflow: Int = 0, outflow: Int = 0 }
+
+pub fn Flow.new(take network: Network) -> Flow {
+  pressures = pressure.solve(network)
+  streams = rates.from_pressures(network, pressures)
+  liquids = mixing.mix(network, pressures, streams)
+
+  var traffic = List.filled(network.nodes.size, Traffic {})
+  for stream in streams {
+    traffic[stream.source()].outflow += stream.rate.abs()
+    traffic[stream.destination()].inflow += stream.rate.abs()
+  }
+
+  Flow { network, streams, pressures, traffic, liquids }
+}
+
+// A flow that's too small to show has no direction, blend or travel time.
+fn is_visible(rate: Int) -> Bool { rates.shown(rate) > 0 }
+
+// Returns the liquid after a node, or none if nothing flows there.
+pub fn Flow.liquid_at(self, node: Size) -> Liquid? {
+  claim if result is some(liquid) { is_within_inlets(@network.nodes, liquid.strength) }
+
+  if is_visible(max(@traffic[node].inflow, @traffic[node].outflow)) { @liquids[node] } else { none }
+}
+
+// Returns the liquid that enters a channel, or none if the channel is still.
+pub fn Flow.liquid_in(self, channel: Size) -> Liquid? {
+  claim if result is some(liquid) { is_within_inlets(@network.nodes, liquid.strength) }
+
+  if is_visible(@streams[channel].rate) { @liquid_at(@streams[channel].source()) } else { none }
+}
+
+pub fn Flow.travel_seconds(self, channel: Size) -> F64? {
+  rate = @streams[channel].rate
+  if not is_visible(rate) { return none }
+  mixing.travel_seconds(@network.channels[channel].volume, rate)
+}
+
+// Returns what leaves the slide at a node, in fL/s. It's negative where liquid is fed in.
+pub fn Flow.drained_at(self, node: Size) -> Int { @traffic[node].inflow - @traffic[node].outflow }
+
+// Whether this node is an inlet that a higher pressure pushes liquid out of.
+pub fn Flow.has_backflow(self, node: Size) -> Bool {
+  drained = @drained_at(node)
+  @network.nodes[node].well is some(:inlet(_)) and drained > 0 and is_visible(drained)
+}

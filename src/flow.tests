@@ -1,0 +1,74 @@
+import ./fixtures { Stroke, at, draw, inlet, is_near, outlet, scribble, tee }
+import ./slide { Percent, Slide }
+
+fn blends(design: Slide) -> List<Percent?> {
+  flow = Flow(Network(design))
+  List.filled_by(
+    flow.traffic.size,
+    node => flow.liquid_at(node).map(found => mixing.shown(found.strength)),
+  )
+}
+
+test "equal flows of sample and water mix to 50%" { expect blends(tee()) == [100, 0, 50, 50] }
+
+test "a higher pressure gives a larger share" {
+  // The junction has 10 mbar, so the arms are driven by 26 and 10.
+  var design = tee()
+  design.set_well(at(0, 10), inlet(36, 100))
+  expect blends(design) == [100, 0, 72.2, 72.2]
+}
+
+test "a weak inlet is pushed back, and adds nothing to the blend" {
+  var design = tee()
+  design.set_well(at(0, 10), inlet(1, 100))
+  expect blends(design) == [0, 0, 0, 0]
+  flow = Flow(Network(design))
+  expect flow.has_backflow(0) and not flow.has_backflow(each(1, 2, 3))
+}
+
+test "an inlet partway along a channel mixes with what passes" {
+  var design = Slide()
+  draw(edit design, [at(0, 0), at(20, 0)])
+  design.set_well(at(0, 0), inlet(25, 80))
+  design.set_well(at(10, 0), inlet(20, 0))
+  design.set_well(at(20, 0), outlet())
+  expect blends(design) == [80, 20, 20]
+}
+
+test "with no outlet, equal pressures move nothing" {
+  var design = tee()
+  design.remove_well(at(40, 16))
+  expect blends(design) == [none, none, none, none]
+  expect Flow(Network(design)).travel_seconds(each(0..3)) is none
+  expect blends(Slide()).is_empty()
+}
+
+test "travel time is volume over flow, and adds up along the way" {
+  flow = Flow(Network(tee()))
+  expect flow.travel_seconds(0) is some(seconds) and is_near(seconds, 90.0 / 51.045, 0.001)
+  expect flow.liquid_at(3) is some(last) and is_near(last.age, 90.0 / 51.045 + 25.0 / 102.09, 0.001)
+}
+
+test "the sample that's fed in is the sample that comes out" (strokes: List<Stroke>) {
+  flow = Flow(Network(scribble(strokes)))
+  var fed = 0.0, drained = 0.0, total = 0.0
+  for index, node in flow.network.nodes {
+    rate = F64(flow.drained_at(index)) / 1e6
+    total += rate.abs()
+    if rate < 0.0 and node.well is some(:inlet(source)) {
+      fed -= rate * F64(source.concentration.units) / 1e3
+    } else if flow.liquids[index] is some(liquid) {
+      drained += rate * F64(liquid.strength) / 1e9
+    }
+  }
+
+  // Each merge rounds by a billionth, and each rate by a few fL/s.
+  expect is_near(fed, drained, 0.0001 + total * 1e-7)
+}
+
+test "a channel has a blend exactly when it shows a flow" (strokes: List<Stroke>) {
+  flow = Flow(Network(scribble(strokes)))
+  for index, stream in flow.streams {
+    expect (flow.liquid_in(index) is none) == (rates.shown(stream.rate) == 0)
+  }
+}
