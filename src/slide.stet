@@ -1,5 +1,6 @@
 // The design: what's etched into the slide, and where liquid enters and leaves it.
-import ./grid { Cell, Link }
+import ./grid { Cell, Link, links_along }
+import ./zigzag { Gap, Shape, Zigzag, keeps_gap, lay_out }
 
 // In µm. The widest still leaves a wall between channels in neighboring cells.
 pub type Width = Int where 10 <= it <= 400
@@ -18,26 +19,140 @@ pub data Outlet { target: Percent? }
 // A hole in the slide's lid.
 pub type Well = inlet(Inlet) | outlet(Outlet)
 
+pub table Refusal | message: Str {
+  near_zigzag     | "That's too close to a zigzag."
+  part_of_zigzag  | "That's part of a zigzag."
+  no_room         | "A zigzag would be too close to something else."
+  not_straight    | "A zigzag would have too little straight channel to stand on."
+}
+
 pub type Slide {
   pub readonly links: Map<Link, Width> = Map(),
   pub readonly wells: Map<Cell, Well> = Map(),
+  // These are etched like any channel, so their links are in `links` too.
+  pub readonly zigzags: List<Zigzag> = [],
+  pub readonly gap: Gap,
+}
+  claim every zigzag in @zigzags {
+    every link, _ in @links { is_own_or_clear(zigzag, link, @gap) }
+  }
+  claim every zigzag in @zigzags {
+    every cell, _ in @wells { keeps_gap(zigzag, cell, @gap) }
+  }
+
+spec fn is_own_or_clear(zigzag: Zigzag, link: Link, gap: Int) -> Bool {
+  zigzag.bends.has(link)
+    or zigzag.leads.has(link)
+    or (keeps_gap(zigzag, link.first, gap) and keeps_gap(zigzag, link.second, gap))
 }
 
-pub fn Slide.new() -> Slide { Slide {} }
+pub fn Slide.new(gap: Gap = 1) -> Slide { Slide { gap } }
 
 // Returns the neighbors that a channel leads to from this cell.
 pub fn Slide.joined_to(self, cell: Cell) -> List<Cell> {
   cell.neighbors().filter(neighbor => @links.has(Link(cell, neighbor)))
 }
 
+pub fn Slide.is_reserved(self, cell: Cell) -> Bool {
+  claim result or every zigzag in @zigzags { keeps_gap(zigzag, cell, @gap) }
+
+  @zigzags.any(zigzag => zigzag.reserves(cell, @gap))
+}
+
 pub fn Slide.etch(edit self, links: [Link], width: Width) {
+  claim if fails { identical(self, old self) }
+  claim every link, _ in @links { (old @links).has(link) or links.has(link) }
+
+  if links.any(link => @is_reserved(link.first) or @is_reserved(link.second)) {
+    fail Refusal.near_zigzag
+  }
+
   for link in links { @links[link] = width }
 }
 
-pub fn Slide.erase(edit self, links: [Link]) {
-  for link in links { _ = @links.swap_remove(link) }
+// The links have to be etched already.
+pub fn Slide.set_width(edit self, links: [Link], width: Width) {
+  for link in links {
+    edit etched = @links.get(link) else panic("only an etched link has a width")
+    etched = width
+  }
 }
 
-pub fn Slide.set_well(edit self, cell: Cell, well: Well) { @wells[cell] = well }
+pub fn Slide.erase(edit self, links: [Link]) {
+  claim if fails { identical(self, old self) }
+  claim if succeeds {
+    every link in links { not @links.has(link) }
+  }
+
+  if @zigzag_with(links) is not none { fail Refusal.part_of_zigzag }
+  erased = Set.of(links)
+  @links.retain((link, _) => not erased.has(link))
+}
+
+pub fn Slide.set_well(edit self, cell: Cell, well: Well) {
+  claim if fails { identical(self, old self) }
+
+  if @is_reserved(cell) { fail Refusal.near_zigzag }
+  @wells[cell] = well
+}
 
 pub fn Slide.remove_well(edit self, cell: Cell) { _ = @wells.swap_remove(cell) }
+
+// Returns the index of a zigzag that has any of these links in its path or its leads.
+pub fn Slide.zigzag_with(self, links: [Link]) -> Size? {
+  @zigzags.find_where(zigzag => links.any(link => zigzag.owns(link)))
+}
+
+// Whether nothing is in the zigzag's way, apart from the straight channel that it's folded from.
+fn Slide.has_room_for(self, zigzag: Zigzag, straight: [Link]) -> Bool {
+  @wells.all((cell, _) => not zigzag.reserves(cell, @gap))
+    and @links.all(
+      (link, _) => straight.has(link)
+        or not (zigzag.reserves(link.first, @gap) or zigzag.reserves(link.second, @gap))
+    )
+    and not zigzag.baseline.any(cell => @is_reserved(cell))
+}
+
+// Returns the slide with a straight stretch of channel folded into this shape.
+pub fn Slide.folded(take self, shape: Shape) -> Slide {
+  zigzag = lay_out(shape, @gap) else fail Refusal.no_room
+  replaced = links_along(zigzag.baseline)
+  straight = replaced + zigzag.leads
+  if not straight.all(link => @links.has(link)) { fail Refusal.not_straight }
+  [width] = Set.of(replaced.map(link => @links[link])).keys() else fail Refusal.not_straight
+  if not @has_room_for(zigzag, straight) { fail Refusal.no_room }
+
+  @erase(replaced)
+  prove every link, _ in @links { is_own_or_clear(zigzag, link, @gap) }
+  @etch(zigzag.bends, width)
+  @zigzags.push(zigzag)
+  self
+}
+
+// Makes a zigzag straight again.
+pub fn Slide.unfold(edit self, index: Size) {
+  zigzag = @zigzags.remove(index)
+  bends = links_along(zigzag.path)
+  width = @links[bends[0]]
+  {
+    @erase(bends)
+    @etch(links_along(zigzag.baseline), width)
+  } catch _ {
+    panic("zigzags are clear of each other's paths and baselines")
+  }
+}
+
+pub fn Slide.unfolded(self) -> Slide {
+  claim result.zigzags.is_empty()
+
+  var design = self
+  while not design.zigzags.is_empty() { design.unfold(design.zigzags.size - 1) }
+  design
+}
+
+// Fails unless each zigzag could have been folded with the new gap.
+pub fn Slide.with_gap(self, gap: Gap) -> Slide {
+  var design = Slide { ..@unfolded(), gap }
+  for zigzag in @zigzags { design = design.folded(zigzag.shape) }
+  design
+}
