@@ -1,0 +1,143 @@
+// Finds where zigzags would fit. This only proposes them, and `Slide.folded` has the last word.
+import ./grid { Area, Cell, Link, cell_at, links_along }
+import ./network { Network }
+import ./slide { Slide, Width }
+import ./zigzag { Axis, Gap, Shape, Swing }
+
+// A straight part of a channel, all of one width. `length` counts its links.
+pub data Stretch { channel: Size, start: Cell, axis: Axis, length: Size, width: Width }
+
+// A stretch, with the largest zigzag that fits on it.
+pub data Site { stretch: Stretch, largest: Shape }
+
+fn axis_of(link: Link) -> Axis {
+  if link.first.y == link.second.y { :horizontal } else { :vertical }
+}
+
+fn stretches(design: Slide, network: Network) -> List<Stretch> {
+  var found = List<Stretch>()
+  for index, channel in network.channels {
+    for run in links_along(channel.path).chunks_by(link => (axis_of(link), design.links[link])) {
+      found.push(Stretch {
+        channel: index,
+        start: min(run[0].first, run[run.size - 1].first),
+        axis: axis_of(run[0]),
+        length: run.size,
+        width: design.links[run[0]],
+      })
+    }
+  }
+
+  found
+}
+
+// The two ends don't count, since a corner, a junction or a well may be there.
+pub fn Stretch.passes_through(self, cell: Cell) -> Bool {
+  match @axis {
+    :horizontal => cell.y == @start.y and @start.x < cell.x < @start.x + @length
+    :vertical => cell.x == @start.x and @start.y < cell.y < @start.y + @length
+  }
+}
+
+// A zigzag's cells are in the way even of a stretch that they're on, so it's never folded again.
+type Surroundings { area: Area, gap: Gap, occupied: Set<Cell>, in_zigzags: Set<Cell> }
+
+fn Surroundings.new(design: Slide, area: Area) -> Surroundings {
+  var occupied = Set.of(design.wells.keys())
+  for link, _ in design.links { occupied.extend([link.first, link.second]) }
+  in_zigzags = Set.of(design.zigzags.flat_map(zigzag => zigzag.path + zigzag.baseline))
+  Surroundings { area, gap: design.gap, occupied, in_zigzags }
+}
+
+fn Surroundings.is_free(self, cell: Cell, own: Stretch) -> Bool {
+  if not @area.has(cell) { return false }
+  for x in cell.x - @gap..=cell.x + @gap {
+    for y in cell.y - @gap..=cell.y + @gap {
+      near = cell_at(x, y) else continue
+      if @in_zigzags.has(near) { return false }
+      if @occupied.has(near) and not own.passes_through(near) { return false }
+    }
+  }
+
+  true
+}
+
+// For each cell of a stretch, returns how far a zigzag could stand off it on a side, which is 1 or
+// -1. That's -1 if the cell itself can't be used.
+fn Surroundings.reaches(self, stretch: Stretch, side: Int) -> List<Int> {
+  List.filled_by(stretch.length, along => {
+    var free = 0
+    while stretch.axis.offset(stretch.start, along, side * free) is some(cell)
+        and @is_free(cell, stretch) {
+      free += 1
+    }
+
+    free - 1
+  })
+}
+
+// Returns the deepest teeth that fit from the start of these reaches, on alternate sides.
+fn deepest_teeth(before: [Int], after: [Int], pitch: Int, first_side: Int) -> List<Swing> {
+  var swings = List<Swing>(), side = first_side, along = 0
+  while along + pitch < before.size {
+    reaches = if side < 0 { before } else { after }
+    depth = reaches[along..along + pitch + 1].min() else panic("a tooth isn't empty")
+    if depth < 0 { break }
+    swings.push(side * depth)
+    side = -side
+    along += pitch
+  }
+
+  swings
+}
+
+fn Surroundings.largest_zigzag(self, stretch: Stretch) -> Shape? {
+  // A zigzag's own turns get the same gap as other channels.
+  pitch = @gap + 1
+  before = @reaches(stretch, -1)
+  after = @reaches(stretch, 1)
+
+  var largest: Shape? = none, most = 0
+  for along in 0..stretch.length {
+    start = stretch.axis.offset(stretch.start, along, 0) else panic("a stretch is on the slide")
+    for first_side in [-1, 1] {
+      swings = deepest_teeth(before[along..], after[along..], pitch, first_side)
+      shape = Shape { start, axis: stretch.axis, pitch, swings }
+      if shape.added_links() > most { (most, largest) = (shape.added_links(), shape) }
+    }
+  }
+
+  largest
+}
+
+// `network` has to be the design's own.
+pub fn sites(design: Slide, network: Network, area: Area) -> List<Site> {
+  surroundings = Surroundings(design, area)
+  stretches(design, network).filter_map(stretch => {
+    Site { stretch, largest: try surroundings.largest_zigzag(stretch) }
+  })
+}
+
+// Making one tooth one cell deeper is a step, which adds two links.
+pub fn Site.max_steps(self) -> Int { @largest.added_links() / 2 }
+
+// Returns a zigzag of this size. Its teeth are few and deep, to leave room for other zigzags.
+pub fn Site.shape(self, steps: Int) -> Shape {
+  require 1 <= steps <= @max_steps()
+
+  var swings = List<Swing>(), left = steps, skipped = 0
+  for swing in @largest.swings {
+    if left == 0 { break }
+    if swing == 0 and swings.is_empty() {
+      skipped += @largest.pitch
+      continue
+    }
+
+    depth = min(swing.abs(), left)
+    swings.push(swing.sign() * depth)
+    left -= depth
+  }
+
+  start = @largest.axis.offset(@largest.start, skipped, 0) else panic("a site is on the slide")
+  Shape { ..@largest, start, swings }
+}
