@@ -1,0 +1,126 @@
+// Chooses the zigzag that brings the outlets closest to their targets.
+import ./flow { Flow }
+import ./grid { Area }
+import ./mixing { Strength, strength_of }
+import ./network { Network, link_resistance }
+import ./room { Site }
+import ./slide { Slide }
+
+pub table NoFold | message: Str {
+  no_target      | "No outlet has a target blend."
+  no_flow        | "Nothing flows to an outlet that has a target."
+  on_target      | "Every outlet is already on target."
+  no_room        | "No channel in the marked area has room for a zigzag."
+  no_gain        | "No zigzag in the marked area would bring the blends closer."
+}
+
+// An outlet that has a target. It has no blend if nothing flows there.
+data Goal { target: Strength, blend: Strength? }
+
+fn goals(flow: Flow) -> List<Goal> {
+  var found = List<Goal>()
+  for index, node in flow.network.nodes {
+    if node.well is some(:outlet(outlet)) and outlet.target is some(target) {
+      found.push(Goal { target: strength_of(target), blend: flow.liquid_at(index)?.strength })
+    }
+  }
+
+  found
+}
+
+// Rounds the blend as the screen does.
+fn Goal.rounded(self) -> Goal {
+  Goal { ..self, blend: @blend.map(blend => strength_of(mixing.shown(blend))) }
+}
+
+fn shown_goals(design: Slide) -> List<Goal> {
+  goals(Flow(Network(design))).map(goal => goal.rounded())
+}
+
+// The sum of the squared errors. A dry outlet counts as the largest error that there can be.
+fn miss(outlets: [Goal]) -> i128 {
+  outlets.sum(goal => {
+    error = i128(if goal.blend is some(blend) { blend - goal.target } else { strength_of(100) })
+    error * error
+  })
+}
+
+// A zigzag changes nothing but its channel's resistance, so it needn't be drawn to be tried.
+fn goals_with(network: Network, site: Site, steps: Int) -> List<Goal> {
+  added = F64(2 * steps) * link_resistance(site.stretch.width)
+  var longer = network
+  longer.channels[site.stretch.channel].resistance += added
+  goals(Flow(longer))
+}
+
+const samples_per_round = 8
+
+// Returns the least cost that it finds from `low` to `high`, and the first number with that cost.
+//
+// A blend stays flat while an inlet is pushed back, so bisection could go the wrong way. This
+// samples the range, and looks closer around both the first and the last of the best samples.
+fn minimize(low: Int, high: Int, cost: fn(Int) -> i128) -> (i128, Int) {
+  stride = max((high - low).ceil_div(samples_per_round), 1)
+  var samples = List<(i128, Int)>()
+  for at in low..high by stride { samples.push((cost(at), at)) }
+  samples.push((cost(high), high))
+
+  var best = samples.min() else panic("there's a sample")
+  if stride == 1 { return best }
+  ties = samples.filter(sample => sample.0 == best.0)
+  if ties.size == samples.size { return best }
+  for center in Set.of([ties[0].1, ties[ties.size - 1].1]) {
+    best = min(best, minimize(max(center - stride, low), min(center + stride, high), cost))
+  }
+
+  best
+}
+
+// A change to a slide: a zigzag is unfolded, or one is folded, or both.
+data Plan { unfolds: Size?, site: Site, steps: Int, shown_miss: i128, total_links: Int }
+
+// Returns the best plan for each site. With the index of a zigzag, it only plans to refold that
+// one.
+fn plans(design: Slide, area: Area, unfolds: Size?) -> List<Plan> {
+  var base = copy design
+  if unfolds is some(index) { base.unfold(index) }
+  network = Network(base)
+  var sites = room.sites(base, network, area)
+  if unfolds is some(index) {
+    sites.retain(site => site.stretch.passes_through(design.zigzags[index].shape.start))
+  }
+
+  sites.map(site => {
+    (_, steps) = minimize(0, site.max_steps(), size => miss(goals_with(network, site, size)))
+    shown_miss = miss(goals_with(network, site, steps).map(goal => goal.rounded()))
+    Plan { unfolds, site, steps, shown_miss, total_links: base.links.size + 2 * steps }
+  })
+}
+
+fn Plan.applied_to(self, take design: Slide) -> Slide {
+  if @unfolds is some(index) { design.unfold(index) }
+  if @steps == 0 { return design }
+  design.folded(@site.shape(@steps)) catch _ { panic("a site has room for its zigzags") }
+}
+
+// Returns the slide with the one change that helps most: a new zigzag in the area, or a new length
+// for one that's wholly inside it. Of changes that help equally, it picks the shortest channels.
+pub fn improve(design: Slide, area: Area) -> Slide {
+  claim if succeeds { miss(shown_goals(result)) < miss(shown_goals(design)) }
+
+  before = shown_goals(design)
+  if before.is_empty() { fail NoFold.no_target }
+  if before.all(goal => goal.blend is none) { fail NoFold.no_flow }
+  if miss(before) == 0 { fail NoFold.on_target }
+
+  var options = List<Plan>()
+  for index, zigzag in design.zigzags {
+    if zigzag.path.all(cell => area.has(cell)) { options += plans(design, area, index) }
+  }
+
+  options += plans(design, area, none)
+  best = options.min_by(plan => (plan.shown_miss, plan.total_links)) else fail NoFold.no_room
+  improved = best.applied_to(design)
+  if miss(shown_goals(improved)) >= miss(before) { fail NoFold.no_gain }
+  improved
+}

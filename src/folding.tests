@@ -1,0 +1,71 @@
+import ./fixtures { Stroke, at, draw, inlet, outlet, scribble, tee }
+import ./slide { Percent, Tenths }
+
+const sample_arm = Area { from: at(0, 0), to: at(29, 15) }
+const everywhere = Area { from: at(0, 0), to: at(149, 49) }
+
+fn blends(design: Slide) -> List<Percent?> {
+  shown_goals(design).map(goal => goal.blend.map(mixing.shown))
+}
+
+test "a quarter of sample needs an arm three times as long" {
+  design = improve(tee(25), each(sample_arm, everywhere))
+  expect blends(design) == [25] and design.links.size == tee().links.size + 72
+  expect improve(design, everywhere) fails :on_target
+}
+
+test "a new target shortens a zigzag, or takes it away" {
+  var design = improve(tee(25), sample_arm)
+  design.set_well(at(40, 16), outlet(40))
+  design = improve(design, everywhere)
+  expect design.zigzags.map(zigzag => zigzag.shape.added_links()) == [18]
+  design.set_well(at(40, 16), outlet(50))
+  expect improve(design, everywhere) == tee(50)
+}
+
+test "a zigzag that's partly outside the area is left alone" {
+  var design = improve(tee(25), sample_arm)
+  design.set_well(at(40, 16), outlet(50))
+  balanced = improve(design, Area { from: at(0, 5), to: at(29, 40) })
+  expect blends(balanced) == [50] and balanced.zigzags[0].shape == design.zigzags[0].shape
+}
+
+test "it says why it can't help" {
+  expect improve(tee(), sample_arm) fails :no_target
+  expect improve(tee(75), sample_arm) fails :no_gain
+  expect improve(tee(25), Area { from: at(0, 0), to: at(9, 9) }) fails :no_room
+  var dry = tee()
+  dry.set_well(at(60, 0), outlet(25))
+  expect improve(dry, everywhere) fails :no_flow
+}
+
+test "it finds what trying every length finds, even past an inlet that's pushed back" {
+  var design = tee(Tenths.units(each(0, 20, 130, 333, 480, 700, 950, 985)))
+  design.set_well(at(0, 22), inlet(each(20, 4, 1.5), 0))
+  [site] = room.sites(design, Network(design), sample_arm) else panic("it has one stretch")
+  var least = miss(shown_goals(design))
+  for steps in 1..=site.max_steps() {
+    least = min(least, miss(shown_goals(design.folded(site.shape(steps)))))
+  }
+
+  improved = improve(design, sample_arm) catch :no_gain { design }
+  expect miss(shown_goals(improved)) == least
+}
+
+test "folding changes nothing outside the area" (strokes: List<Stroke>, target: Percent) {
+  var design = scribble(strokes.first_items(4), scale: 8)
+  draw(edit design, [at(0, 0), at(24, 40), at(0, 40)])
+  design.set_well(at(0, 0), inlet(20, 100))
+  design.set_well(at(0, 40), inlet(20, 0))
+  design.set_well(at(24, 24), outlet(target))
+  for area in [Area { from: at(3, 0), to: at(30, 45) }, Area { from: at(9, 0), to: at(26, 42) }] {
+    improved = improve(design, area) catch _ { continue }
+    for link in design.links.keys() + improved.links.keys() {
+      is_inside = area.has(link.first) and area.has(link.second)
+      expect is_inside or improved.links.get(link) == design.links.get(link)
+    }
+
+    expect improved.wells == design.wells
+    design = improved
+  }
+}
