@@ -1,4 +1,5 @@
 // Everything that's worked out about a slide. The screen takes all of its figures from here.
+import ./grid { Cell }
 import ./mixing { Liquid, is_within_inlets }
 import ./network { Network }
 import ./pressure
@@ -49,6 +50,12 @@ pub fn Flow.liquid_in(self, channel: Size) -> Liquid? {
   claim if result is some(liquid) { is_within_inlets(@network.nodes, liquid.strength) }
 
   if is_visible(@streams[channel].rate) { @liquid_at(@streams[channel].source()) } else { none }
+}
+
+// Returns a channel's cells in the order that the liquid passes them.
+pub fn Flow.downstream_path(self, channel: Size) -> List<Cell> {
+  path = @network.channels[channel].path
+  if @streams[channel].rate < 0 { path.reversed() } else { path }
 }
 
 pub fn Flow.travel_seconds(self, channel: Size) -> F64? {

@@ -45,6 +45,9 @@ pub fn Cell.neighbors(self) -> List<Cell> {
   Direction.all.filter_map(direction => @step(direction))
 }
 
+// Returns the links that could be etched from this cell.
+pub fn Cell.links(self) -> List<Link> { @neighbors().map(neighbor => Link(self, neighbor)) }
+
 pub fn links_along(path: [Cell]) -> List<Link> {
   var links = List<Link>()
   for at in 1..path.size { links.push(Link(path[at - 1], path[at])) }

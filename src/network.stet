@@ -100,3 +100,9 @@ pub fn Network.new(design: Slide) -> Network {
 
   Network { nodes: cells.map(cell => Node { cell, well: design.wells.get(cell) }), channels }
 }
+
+// Returns the index of the channel at a cell, unless there are several.
+pub fn Network.channel_at(self, cell: Cell) -> Size? {
+  index = try @channels.find_where(channel => channel.path.has(cell))
+  if @channels[index + 1..].any(channel => channel.path.has(cell)) { none } else { index }
+}

@@ -89,6 +89,12 @@ pub fn Slide.erase(edit self, links: [Link]) {
   @links.retain((link, _) => not erased.has(link))
 }
 
+// Erases the links of a whole channel, and so any zigzags in it.
+pub fn Slide.erase_channel(edit self, links: [Link]) {
+  @zigzags.retain(zigzag => not zigzag.bends.all(link => links.has(link)))
+  @erase(links) catch _ { panic("a zigzag and its leads are all in one channel") }
+}
+
 pub fn Slide.set_well(edit self, cell: Cell, well: Well) {
   claim if fails { identical(self, old self) }
 
@@ -99,8 +105,13 @@ pub fn Slide.set_well(edit self, cell: Cell, well: Well) {
 pub fn Slide.remove_well(edit self, cell: Cell) { _ = @wells.swap_remove(cell) }
 
 // Returns the index of a zigzag that has any of these links in its path or its leads.
-pub fn Slide.zigzag_with(self, links: [Link]) -> Size? {
+fn Slide.zigzag_with(self, links: [Link]) -> Size? {
   @zigzags.find_where(zigzag => links.any(link => zigzag.owns(link)))
+}
+
+// Returns the index of the zigzag that passes through a cell, or else of one whose lead does.
+pub fn Slide.zigzag_at(self, cell: Cell) -> Size? {
+  @zigzags.find_where(zigzag => zigzag.path.has(cell)) else @zigzag_with(cell.links())
 }
 
 // Whether nothing is in the zigzag's way, apart from the straight channel that it's folded from.

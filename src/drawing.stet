@@ -1,0 +1,159 @@
+// Draws the slide. A cell is two columns wide and one row tall, which makes it roughly square.
+import extra/tui { Color, Frame, Style }
+import ./app { App }
+import ./flow { Flow }
+import ./grid { Cell, Direction, Link, cell_at, columns, rows }
+import ./mixing { Liquid, strength_of }
+import ./network { Network }
+import ./slide { Percent, Slide }
+
+// Channels at least this wide get heavy lines.
+const wide_microns = 200
+const cells_between_arrows = 6
+const scroll_margin = 2
+
+pub const faint = Style { dim: true }
+
+// The cell in the top left corner of the picture.
+pub data Scroll { x: Int = 0, y: Int = 0 }
+
+fn scrolled(first: Int, cursor: Int, visible: Int, total: Int) -> Int {
+  margin = min(scroll_margin, (visible - 1) / 2)
+  following = first.clamp(cursor + margin - visible + 1, cursor - margin)
+  following.clamp(0, max(total - visible, 0))
+}
+
+// Scrolls as little as it can to keep the cursor in view.
+pub fn Scroll.follow(edit self, cursor: Cell, frame: Frame) {
+  if frame.columns < 2 or frame.rows < 1 { return }
+  @x = scrolled(@x, cursor.x, frame.columns / 2, columns)
+  @y = scrolled(@y, cursor.y, frame.rows, rows)
+}
+
+// Returns a cell's column and row in the frame.
+pub fn Scroll.place(self, cell: Cell) -> (Int, Int) { (2 * (cell.x - @x), cell.y - @y) }
+
+pub fn strongest_inlet(network: Network) -> Percent? {
+  network.nodes
+    .filter_map(node => if node.well is some(:inlet(inlet)) { inlet.concentration } else { none })
+    .max()
+}
+
+// Goes from blue for a share of 0, through green, to orange for a share of 1.
+pub fn blend_color(share: F64) -> Color {
+  stops = [[60.0, 130.0, 255.0], [40.0, 185.0, 120.0], [255.0, 130.0, 20.0]]
+  (low, high, part) = if share < 0.5 {
+    (stops[0], stops[1], 2.0 * share)
+  } else {
+    (stops[1], stops[2], 2.0 * share - 1.0)
+  }
+
+  levels =
+    List.filled_by(3, at => u8((low[at] + (high[at] - low[at]) * part).to_int_clamped(0, 255)))
+  :rgb(levels[0], levels[1], levels[2])
+}
+
+// Colors go up to the strongest inlet, so that a dilute sample still shows its blends.
+pub fn liquid_style(liquid: Liquid?, strongest: Percent?) -> Style {
+  (some(flowing), some(top)) = (liquid, strongest) else return Style {}
+  share = if top == 0 { 0.0 } else { F64(flowing.strength) / F64(strength_of(top)) }
+  Style { color: blend_color(share) }
+}
+
+// These are indexed by a bit for each Direction that a link leaves in.
+const light_lines = " ╶╷┌╴─┐┬╵└│├┘┴┤┼".char_list()
+const heavy_lines = " ╺╻┏╸━┓┳╹┗┃┣┛┻┫╋".char_list()
+
+fn line_glyph(design: Slide, cell: Cell) -> Char {
+  var bits = 0, is_wide = true
+  for direction in Direction.all {
+    neighbor = cell.step(direction) else continue
+    width = design.links.get(Link(cell, neighbor)) else continue
+    bits += 1 << Int(direction)
+    if width < wide_microns { is_wide = false }
+  }
+
+  if is_wide { heavy_lines[bits] } else { light_lines[bits] }
+}
+
+// Returns the arrow for the cell between these two, or none if that's a corner.
+fn arrow(from: Cell, to: Cell) -> Char? {
+  if from.y == to.y {
+    return if from.x < to.x { '▸' } else { '◂' }
+  }
+
+  if from.x == to.x {
+    return if from.y < to.y { '▾' } else { '▴' }
+  }
+
+  none
+}
+
+fn put(edit frame: Frame, place: (Int, Int), glyph: Char, style: Style) {
+  frame.put(place.0, place.1, "{glyph}", style)
+}
+
+fn draw_ground(edit frame: Frame, scroll: Scroll) {
+  for y in scroll.y..scroll.y + frame.rows {
+    for x in scroll.x..=scroll.x + frame.columns / 2 {
+      cell = cell_at(x, y) else continue
+      if x % 2 == 0 and y % 2 == 0 { put(edit frame, scroll.place(cell), '·', faint) }
+    }
+  }
+}
+
+// `path` has to run downstream.
+fn draw_channel(
+  edit frame: Frame,
+  scroll: Scroll,
+  design: Slide,
+  path: [Cell],
+  is_flowing: Bool,
+  style: Style,
+) {
+  var next_arrow = min(2, path.size / 2)
+  for at in 1..path.size {
+    link = Link(path[at - 1], path[at])
+    if link.first.y == link.second.y {
+      (column, row) = scroll.place(link.first)
+      put(
+        edit frame,
+        (column + 1, row),
+        if design.links[link] >= wide_microns { '━' } else { '─' },
+        style,
+      )
+    }
+
+    if at == path.size - 1 { break }
+    var glyph = line_glyph(design, path[at])
+    if is_flowing and at >= next_arrow and arrow(path[at - 1], path[at + 1]) is some(head) {
+      glyph = head
+      next_arrow = at + cells_between_arrows
+    }
+
+    put(edit frame, scroll.place(path[at]), glyph, style)
+  }
+}
+
+pub fn draw_slide(edit frame: Frame, scroll: Scroll, app: App) {
+  design = app.current.design
+  flow = app.current.flow
+  strongest = strongest_inlet(flow.network)
+  draw_ground(edit frame, scroll)
+
+  for index in 0..flow.streams.size {
+    liquid = flow.liquid_in(index)
+    style = liquid_style(liquid, strongest)
+    draw_channel(edit frame, scroll, design, flow.downstream_path(index), liquid is not none, style)
+  }
+
+  for index, node in flow.network.nodes {
+    glyph = match node.well {
+      some(:inlet(_)) => '●'
+      some(:outlet(_)) => '◎'
+      none => line_glyph(design, node.cell)
+    }
+
+    put(edit frame, scroll.place(node.cell), glyph, liquid_style(flow.liquid_at(index), strongest))
+  }
+}
