@@ -2,7 +2,8 @@
 import ./flow { Flow }
 import ./grid { Cell, Direction, Link, links_along }
 import ./network { Network }
-import ./slide { Refusal, Slide, Width }
+import ./slide { Refusal, Slide, Well, Width }
+import ./zigzag { Gap }
 
 pub type Message = notice(Text) | warning(Text)
 
@@ -22,7 +23,7 @@ pub type App {
   undone: List<Frozen<Slide>> = [],
   pub readonly cursor: Cell = Cell { x: 2, y: 2 },
   pub readonly pen: Pen = :up,
-  pub readonly pen_width: Width = 100,
+  pub pen_width: Width = 100,
   pub message: Message? = none,
 }
 
@@ -99,15 +100,30 @@ pub fn App.erase_cell(edit self) {
   }
 }
 
-// Returns the links of the channel under the cursor. There are none at a junction.
-fn App.selected_links(self) -> List<Link> {
+// Applies an edit to the links of the channel under the cursor. A junction selects none.
+fn App.change_channel(edit self, apply: fn(edit Slide, [Link])) {
   network = @current.flow.network
-  index = network.channel_at(@cursor) else return []
-  links_along(network.channels[index].path)
+  index = network.channel_at(@cursor) else {
+    @message = :warning("Put the cursor on one channel first.")
+    return
+  }
+
+  links = links_along(network.channels[index].path)
+  @change((edit design) => apply(edit design, links))
 }
 
 pub fn App.erase_channel(edit self) {
-  links = @selected_links()
-  if links.is_empty() { @message = :warning("Put the cursor on one channel first.") }
-  @change((edit design) => design.erase_channel(links))
+  @change_channel((edit design, links) => design.erase_channel(links))
 }
+
+pub fn App.apply_pen_width(edit self) {
+  width = @pen_width
+  @change_channel((edit design, links) => design.set_width(links, width))
+}
+
+pub fn App.set_well(edit self, well: Well) {
+  cell = @cursor
+  @change((edit design) => design.set_well(cell, well))
+}
+
+pub fn App.set_gap(edit self, gap: Gap) { @change((edit design) => design = design.with_gap(gap)) }

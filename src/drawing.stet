@@ -13,6 +13,7 @@ const cells_between_arrows = 6
 const scroll_margin = 2
 
 pub const faint = Style { dim: true }
+pub const alarm = Style { color: :red, bold: true }
 
 // The cell in the top left corner of the picture.
 pub data Scroll { x: Int = 0, y: Int = 0 }

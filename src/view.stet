@@ -2,12 +2,22 @@
 import extra/term_ui as ui
 import extra/tui { Key, Style }
 import ./app { App }
-import ./drawing { Scroll, draw_slide, faint }
+import ./drawing { Scroll, alarm, draw_slide, faint }
 import ./grid { Direction }
+import ./questions { Question, wording }
 
 const cells_per_leap = 5
 
-pub type Screen { pub app: App, scroll: Scroll = Scroll {} }
+const question_keys: List<(Char, Question)> = [
+  ('i', :pressure),
+  ('o', :target),
+  ('w', :width),
+  ('g', :gap),
+]
+
+type Prompt { question: Question, typed: Text = "", was_refused: Bool = false }
+
+pub type Screen { pub app: App, scroll: Scroll = Scroll {}, prompt: Prompt? = none }
 
 pub fn Screen.new(take app: App) -> Screen { Screen { app } }
 
@@ -31,6 +41,32 @@ pub fn show(edit screen: Screen) {
   status_line(screen.app)
   drawing_keys(edit screen.app)
   if ui.is_pressed(:char('q')) { ui.quit() }
+  for (letter, question) in question_keys {
+    if ui.is_pressed(:char(letter)) { screen.prompt = Prompt { question } }
+  }
+
+  if screen.prompt is some(prompt) { screen.prompt = ask(edit screen.app, prompt) }
+}
+
+// Shows a prompt, and returns the one to show next, which is the same until it's answered.
+fn ask(edit app: App, take prompt: Prompt) -> Prompt? {
+  (title, allowed) = wording(prompt.question)
+  var is_entered = false, is_canceled = false
+  ui.dialog(title, title, () => {
+    is_entered =
+      ui.text_input("answer", edit prompt.typed, placeholder: prompt.question.default_answer(app))
+    ui.text("Type {allowed}.", style: if prompt.was_refused { alarm } else { faint })
+    ui.label("Enter accepts, and Esc cancels.", style: faint)
+    is_canceled = ui.is_pressed(:escape)
+  })
+
+  if is_canceled { return none }
+  if not is_entered { return prompt }
+  next = prompt.question.answer(edit app, prompt.typed) catch _ {
+    return Prompt { ..prompt, was_refused: true }
+  }
+
+  Prompt { question: try next }
 }
 
 fn drawing_keys(edit app: App) {
@@ -45,6 +81,7 @@ fn drawing_keys(edit app: App) {
   if ui.is_pressed(:char(' ')) { app.toggle_pen() }
   if ui.is_pressed(:char('x')) { app.erase_cell() }
   if ui.is_pressed(:char('X')) { app.erase_channel() }
+  if ui.is_pressed(:char('W')) { app.apply_pen_width() }
   if ui.is_pressed(:char('u')) { app.undo() }
   if ui.is_pressed(:char('r')) { app.redo() }
 }
@@ -65,7 +102,7 @@ fn slide_panel(edit screen: Screen) {
 fn status_line(app: App) {
   match app.message {
     some(:notice(text)) => ui.text(text, style: Style { color: :green })
-    some(:warning(text)) => ui.text(text, style: Style { color: :red, bold: true })
-    none => ui.label("Space pen  x erase  u undo  q quit", style: faint)
+    some(:warning(text)) => ui.text(text, style: alarm)
+    none => ui.label("Space pen  i inlet  o outlet  w width  x erase  u undo  q quit", style: faint)
   }
 }

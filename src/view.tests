@@ -1,5 +1,5 @@
 // A Session runs the view with no terminal.
-import ./fixtures { at, tee }
+import ./fixtures { at, inlet, outlet, tee }
 import ./slide { Slide }
 
 type Terminal { screen: Screen, session: ui.Session }
@@ -19,6 +19,8 @@ fn Terminal.press(edit self, keys: Str) -> Text {
   @session.send_keys(keys, uses_alt: false)
   @render().text()
 }
+
+fn Terminal.design(self) -> Slide { @screen.app.current.design }
 
 test "the pen draws while it's down, and joins what it crosses" {
   var terminal = open(Slide())
@@ -40,4 +42,38 @@ test "the picture scrolls to keep the cursor in view, and no further" {
   expect terminal.render().cursor is some((77, _))
   _ = terminal.press("H")
   expect terminal.render().cursor is some((67, _))
+}
+
+test "an inlet takes two numbers, and an empty answer keeps the old one" {
+  var terminal = open(Slide())
+  expect terminal.press("i12.5\r").contains("Inlet concentration")
+  _ = terminal.press("80%\r")
+  expect terminal.design().wells.get(at(2, 2)) == inlet(12.5, 80)
+  _ = terminal.press("i\r7\r")
+  expect terminal.design().wells.get(at(2, 2)) == inlet(12.5, 7)
+}
+
+test "an outlet's target can be set, kept and taken away" {
+  var terminal = open(Slide())
+  _ = terminal.press("o30\ro\r")
+  expect terminal.design().wells.get(at(2, 2)) == outlet(30)
+  _ = terminal.press("onone\r")
+  expect terminal.design().wells.get(at(2, 2)) == outlet()
+}
+
+test "a bad number leaves the question open, and Esc changes nothing" {
+  var terminal = open(Slide())
+  keys = each("i-1", "i10000.1", "i1.25", "i5\r100.1", "oq", "w9", "w401", "w50.5", "g50", "g-1")
+  expect terminal.press("{keys}\r").contains("Esc cancels")
+  expect not terminal.press("\x1b").contains("Esc cancels")
+  expect terminal.design() == Slide() and terminal.screen.app.pen_width == 100
+}
+
+test "the pen's width is used for new links, and W gives it to a whole channel" {
+  var terminal = open(Slide())
+  expect terminal.press(" llw250\rll ").contains("╶────━━━╸")
+  expect terminal.press("W").contains("╺━━━━━━━╸")
+  expect terminal.design().links.values() == [250, 250, 250, 250]
+  expect terminal.press("jW").contains("Put the cursor on one channel")
+  expect not terminal.press("j").contains("Put the cursor")
 }
