@@ -67,6 +67,18 @@ pub fn App.toggle_pen(edit self) {
   @pen = if @pen is :up { :down } else { :up }
 }
 
+pub fn App.jump_to(edit self, cell: Cell) {
+  @pen = :up
+  @cursor = cell
+}
+
+// Goes through the wells from left to right, and then starts again.
+pub fn App.jump_to_next_well(edit self) {
+  cells = @current.design.wells.keys().sorted()
+  next = cells.first_where(cell => cell > @cursor) else cells.first()
+  if next is some(cell) { @jump_to(cell) }
+}
+
 // Moves the cursor, and draws if the pen is down. It stops at the edge, or where it can't draw.
 pub fn App.move(edit self, direction: Direction, cells: Size) {
   var design = @current.design

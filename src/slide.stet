@@ -162,8 +162,9 @@ pub fn Slide.unfolded(self) -> Slide {
 }
 
 // Fails unless each zigzag could have been folded with the new gap.
-pub fn Slide.with_gap(self, gap: Gap) -> Slide {
+pub fn Slide.with_gap(take self, gap: Gap) -> Slide {
+  shapes = @zigzags.map(zigzag => zigzag.shape)
   var design = Slide { ..@unfolded(), gap }
-  for zigzag in @zigzags { design = design.folded(zigzag.shape) }
+  for shape in shapes { design = design.folded(shape) }
   design
 }

@@ -4,6 +4,7 @@ import extra/tui { Key, Style }
 import ./app { App }
 import ./drawing { Scroll, alarm, draw_slide, faint }
 import ./grid { Direction }
+import ./panels { Tables }
 import ./questions { Question, wording }
 
 const cells_per_leap = 5
@@ -17,7 +18,12 @@ const question_keys: List<(Char, Question)> = [
 
 type Prompt { question: Question, typed: Text = "", was_refused: Bool = false }
 
-pub type Screen { pub app: App, scroll: Scroll = Scroll {}, prompt: Prompt? = none }
+pub type Screen {
+  pub app: App,
+  scroll: Scroll = Scroll {},
+  prompt: Prompt? = none,
+  tables: Tables? = none,
+}
 
 pub fn Screen.new(take app: App) -> Screen { Screen { app } }
 
@@ -38,14 +44,27 @@ pub fn show(edit screen: Screen) {
   })
 
   slide_panel(edit screen)
+  panels.summary(screen.app.current.flow, screen.app.cursor)
   status_line(screen.app)
   drawing_keys(edit screen.app)
   if ui.is_pressed(:char('q')) { ui.quit() }
+  if ui.is_pressed(:char('t')) { screen.tables = Tables {} }
   for (letter, question) in question_keys {
     if ui.is_pressed(:char(letter)) { screen.prompt = Prompt { question } }
   }
 
   if screen.prompt is some(prompt) { screen.prompt = ask(edit screen.app, prompt) }
+  tables_dialog(edit screen)
+}
+
+fn tables_dialog(edit screen: Screen) {
+  var tables = screen.tables else return
+  ui.dialog("tables", "Tables", width: :fill, height: :fill, () => {
+    picked = panels.tables(screen.app.current.flow, edit tables)
+    if picked is some(cell) { screen.app.jump_to(cell) }
+    is_closed = picked is not none or ui.is_pressed(:escape) or ui.is_pressed(:char('t'))
+    screen.tables = if is_closed { none } else { tables }
+  })
 }
 
 // Shows a prompt, and returns the one to show next, which is the same until it's answered.
@@ -78,6 +97,7 @@ fn drawing_keys(edit app: App) {
     }
   }
 
+  if ui.is_pressed(:char('n')) { app.jump_to_next_well() }
   if ui.is_pressed(:char(' ')) { app.toggle_pen() }
   if ui.is_pressed(:char('x')) { app.erase_cell() }
   if ui.is_pressed(:char('X')) { app.erase_channel() }

@@ -77,3 +77,21 @@ test "the pen's width is used for new links, and W gives it to a whole channel" 
   expect terminal.press("jW").contains("Put the cursor on one channel")
   expect not terminal.press("j").contains("Put the cursor")
 }
+
+test "the panels follow the cursor and each edit" {
+  var terminal = open(tee(25))
+  expect terminal.press("").contains("out1  50.0%  2.01 s  target 25.0%")
+  expect terminal.press("nnl").contains("Channel in1 → J1")
+  expect terminal.press("hi\r50\r").contains("out1  25.0%  2.01 s  on target")
+}
+
+test "the tables list channels and junctions, and Enter goes to one" {
+  var terminal = open(tee())
+  expect terminal.press("t")
+    .words()
+    .list()
+    .join(" ")
+    .contains("J1 out1 5.0 100 102.090 0.24 s 50.0%")
+  expect terminal.press("\x1b[C").contains("30,16")
+  expect terminal.press("\x1b[B\x1b[B\r").contains("J1 at 7.1 mbar")
+}

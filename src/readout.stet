@@ -1,0 +1,158 @@
+// Puts a flow's figures into words.
+import ./flow { Flow }
+import ./grid { Cell, cell_microns }
+import ./mixing { Liquid }
+import ./network { Channel, Network }
+import ./rates
+import ./slide { Tenths }
+
+const nothing = "–"
+
+// Names each node by its kind and its place from left to right, as in in1, J2 and out1.
+pub fn node_names(network: Network) -> List<Text> {
+  var degrees = List.filled(network.nodes.size, 0)
+  for channel in network.channels {
+    degrees[channel.from] += 1
+    degrees[channel.to] += 1
+  }
+
+  var names = List<Text>(), counts = Map<Text, Int>()
+  for index, node in network.nodes {
+    kind = match node.well {
+      some(:inlet(_)) => "in"
+      some(:outlet(_)) => "out"
+      none if degrees[index] == 1 => "end"
+      none if degrees[index] == 2 => "ring"
+      none => "J"
+    }
+
+    counts.increment(kind)
+    names.push("{kind}{counts[kind]}")
+  }
+
+  names
+}
+
+pub fn blend_text(liquid: Liquid?) -> Text {
+  if liquid is some(flowing) { "{mixing.shown(flowing.strength)}%" } else { nothing }
+}
+
+pub fn time_text(time: F64?) -> Text {
+  seconds = time else return nothing
+  if seconds == 0.0 { return "0 s" }
+  if seconds < 0.001 { return "{(seconds * 1e6).to_fixed(0)} µs" }
+  if seconds < 0.1 { return "{(seconds * 1e3).to_fixed(1)} ms" }
+  if seconds < 100.0 { return "{seconds.to_fixed(2)} s" }
+  if seconds < 6000.0 { return "{(seconds / 60.0).to_fixed(1)} min" }
+  "{(seconds / 3600.0).to_fixed(1)} h"
+}
+
+pub fn millimeters(links: Int) -> Tenths { Tenths.units(links * cell_microns / 100) }
+
+pub fn width_text(channel: Channel) -> Text {
+  (some(least), some(most)) =
+    (channel.widths.min(), channel.widths.max()) else panic("a channel has a link")
+  if least == most { "{least}" } else { "{least}–{most}" }
+}
+
+pub const channel_headings: List<Text> = [
+  "From", "To", "Length mm", "Width µm", "Flow nL/s", "Travel", "Blend",
+]
+
+pub fn channel_row(flow: Flow, names: [Text], index: Size) -> List<Text> {
+  stream = flow.streams[index]
+  channel = flow.network.channels[index]
+  [
+    names[stream.source()],
+    names[stream.destination()],
+    "{millimeters(channel.widths.size)}",
+    width_text(channel),
+    "{rates.shown(stream.rate)}",
+    time_text(flow.travel_seconds(index)),
+    blend_text(flow.liquid_in(index)),
+  ]
+}
+
+pub const node_headings: List<Text> = [
+  "Name", "Cell", "mbar", "In nL/s", "Out nL/s", "Arrival", "Blend",
+]
+
+pub fn node_row(flow: Flow, names: [Text], index: Size) -> List<Text> {
+  cell = flow.network.nodes[index].cell
+  [
+    names[index],
+    "{cell.x},{cell.y}",
+    flow.pressures[index].to_fixed(1),
+    "{rates.shown(flow.traffic[index].inflow)}",
+    "{rates.shown(flow.traffic[index].outflow)}",
+    time_text(flow.liquid_at(index)?.age),
+    blend_text(flow.liquid_at(index)),
+  ]
+}
+
+fn describe_channel(flow: Flow, names: [Text], index: Size) -> List<Text> {
+  stream = flow.streams[index]
+  channel = flow.network.channels[index]
+  size = "{millimeters(channel.widths.size)} mm long, {width_text(channel)} µm wide"
+  liquid = flow.liquid_in(index)
+    else return ["Channel {names[stream.from]} – {names[stream.to]}", size, "No flow"]
+  [
+    "Channel {names[stream.source()]} → {names[stream.destination()]}",
+    size,
+    "Flow    {rates.shown(stream.rate)} nL/s",
+    "Blend   {blend_text(liquid)}",
+    "Travel  {time_text(flow.travel_seconds(index))}",
+  ]
+}
+
+fn sum_text(streams: [rates.Stream]) -> Text {
+  figures = streams.map(stream => rates.shown(stream.rate)).filter(figure => figure > 0)
+  if figures.is_empty() {
+    nothing
+  } else {
+    figures.map(figure => figure.text()).join(" + ") + " nL/s"
+  }
+}
+
+fn describe_node(flow: Flow, names: [Text], index: Size) -> List<Text> {
+  title = "{names[index]} at {flow.pressures[index].to_fixed(1)} mbar"
+  liquid = flow.liquid_at(index) else return [title, "No flow"]
+  [
+    title,
+    "In      {sum_text(flow.streams.filter(stream => stream.destination() == index))}",
+    "Out     {sum_text(flow.streams.filter(stream => stream.source() == index))}",
+    "Blend   {blend_text(liquid)}",
+    "Arrival {time_text(liquid.age)}",
+  ]
+}
+
+// Returns up to five lines about what's at a cell, or none of them if it's empty.
+pub fn describe(flow: Flow, names: [Text], cell: Cell) -> List<Text> {
+  if flow.network.nodes.find_where(node => node.cell == cell) is some(index) {
+    return describe_node(flow, names, index)
+  }
+
+  describe_channel(flow, names, flow.network.channel_at(cell) else return [])
+}
+
+// Returns a line about a node, if it's a well.
+pub fn well_summary(flow: Flow, names: [Text], index: Size) -> Text? {
+  liquid = flow.liquid_at(index)
+  (blend, details) = match try flow.network.nodes[index].well {
+    :inlet(inlet) => {
+      warning = if flow.has_backflow(index) { "  BACKFLOW" } else { "" }
+      ("{inlet.concentration}%", "{inlet.pressure} mbar{warning}")
+    }
+    :outlet(outlet) => {
+      var goal = ""
+      if outlet.target is some(target) {
+        is_met = liquid is some(flowing) and mixing.shown(flowing.strength) == target
+        goal = if is_met { "  on target" } else { "  target {target}%" }
+      }
+
+      (blend_text(liquid), "{time_text(liquid?.age)}{goal}")
+    }
+  }
+
+  "{names[index].pad_end(4)} {blend.pad_start(6)}  {details}"
+}
