@@ -1,7 +1,9 @@
 // The editor: a slide, a cursor and a pen. This module knows nothing about keys or the screen.
 import ./flow { Flow }
-import ./grid { Cell, Direction, Link, links_along }
+import ./folding
+import ./grid { Area, Cell, Direction, Link, links_along, path_through }
 import ./network { Network }
+import ./readout { millimeters }
 import ./slide { Refusal, Slide, Well, Width }
 import ./zigzag { Gap }
 
@@ -9,6 +11,9 @@ pub type Message = notice(Text) | warning(Text)
 
 // A stroke lasts from the pen's first mark until it's lifted, and is undone as a whole.
 pub type Pen = up | down | in_stroke
+
+// While an area is being marked, the cursor is its other corner.
+pub type Mark = unmarked | from_corner(Cell) | marked(Area)
 
 // A slide, with the flow that was worked out for it.
 pub type Version { pub readonly design: Slide, pub readonly flow: Flow }
@@ -24,6 +29,7 @@ pub type App {
   pub readonly cursor: Cell = Cell { x: 2, y: 2 },
   pub readonly pen: Pen = :up,
   pub pen_width: Width = 100,
+  pub readonly mark: Mark = :unmarked,
   pub message: Message? = none,
 }
 
@@ -79,21 +85,20 @@ pub fn App.jump_to_next_well(edit self) {
   if next is some(cell) { @jump_to(cell) }
 }
 
-// Moves the cursor, and draws if the pen is down. It stops at the edge, or where it can't draw.
+// Moves the cursor, as far as the edge, and draws if the pen is down. If any of that line is
+// refused, the cursor stays where it is.
 pub fn App.move(edit self, direction: Direction, cells: Size) {
-  var design = @current.design
-  for _ in 0..cells {
-    next = @cursor.step(direction) else break
-    if @pen is not :up {
-      design.etch([Link(@cursor, next)], @pen_width) catch refusal {
-        @message = :warning(refusal.message)
-        break
-      }
-    }
+  var end = @cursor
+  for _ in 0..cells { end = end.step(direction) else break }
+  if @pen is :up { return @jump_to(end) }
 
-    @cursor = next
+  var design = @current.design
+  design.etch(links_along(path_through([@cursor, end])), @pen_width) catch refusal {
+    @message = :warning(refusal.message)
+    return
   }
 
+  @cursor = end
   if design == @current.design { return }
   if @pen is :in_stroke { @current = version_of(design) } else { @commit(design) }
   @pen = :in_stroke
@@ -138,4 +143,52 @@ pub fn App.set_well(edit self, well: Well) {
   @change((edit design) => design.set_well(cell, well))
 }
 
-pub fn App.set_gap(edit self, gap: Gap) { @change((edit design) => design = design.with_gap(gap)) }
+pub fn App.set_gap(edit self, gap: Gap) {
+  @change((edit design) => design = (copy design).with_gap(gap))
+}
+
+pub fn App.marked_area(self) -> Area? {
+  match @mark {
+    :unmarked => none
+    :from_corner(corner) => Area { from: corner, to: @cursor }
+    :marked(area) => area
+  }
+}
+
+pub fn App.mark_corner(edit self) {
+  @pen = :up
+  @mark = match @mark {
+    :from_corner(corner) => :marked(Area { from: corner, to: @cursor })
+    :unmarked | :marked(_) => :from_corner(@cursor)
+  }
+}
+
+pub fn App.cancel(edit self) {
+  @pen = :up
+  @mark = :unmarked
+}
+
+// Folds one zigzag in the marked area, or says why it can't.
+pub fn App.fold(edit self) {
+  area = @marked_area() else {
+    @message = :warning("Mark an area first: press m at two opposite corners.")
+    return
+  }
+
+  @mark = :marked(area)
+  improved = folding.improve(@current.design, area) catch reason {
+    @message = if reason is :on_target { :notice(reason.message) } else { :warning(reason.message) }
+    return
+  }
+
+  added = improved.links.size - @current.design.links.size
+  @commit(improved)
+  change = if added < 0 { "Let out" } else { "Folded in" }
+  outcome = if folding.is_on_target(@current.flow) {
+    "Every target is met."
+  } else {
+    "Press z again to try to get closer."
+  }
+
+  @message = :notice("{change} {millimeters(added.abs())} mm. {outcome}")
+}

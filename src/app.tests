@@ -16,11 +16,14 @@ test "a stroke is undone and redone as a whole" {
   expect app.current.design == drawn
 }
 
-test "the pen stops at a zigzag's gap, and says why" {
+test "a line that would enter a zigzag's gap isn't drawn, even in part" {
   var app = App(tee().folded(tooth))
   app.toggle_pen()
-  app.move(:down, 5)
-  expect app.cursor == at(2, 5) and app.message == :warning("That's too close to a zigzag.")
+  app.move(:down, 4)
+  expect app.cursor == at(2, 2) and app.current.design == tee().folded(tooth)
+  expect app.message == :warning("That's too close to a zigzag.")
+  app.move(:down, 3)
+  expect app.cursor == at(2, 5)
 }
 
 test "erasing takes a zigzag's folds or a well before it takes the channel" {
@@ -49,4 +52,68 @@ test "a whole channel is erased with its zigzags, up to the junction" {
   app.move(:down, 6)
   app.erase_channel()
   expect app.current.design.links.size == 46 and app.current.design.zigzags.is_empty()
+}
+
+// These are on or near the sample's arm, where the zigzags are.
+type NearX = Int where 0 <= it <= 32
+type NearY = Int where 6 <= it <= 14
+type Few = Int where 0 <= it <= 4
+
+type Step =
+  | draw(Direction, Few)
+  | erase
+  | erase_channel
+  | widen
+  | well(Well)
+  | gap(Few)
+  | fold
+  | undo
+  | redo
+
+fn App.perform(edit self, cell: Cell, step: Step) {
+  @message = none
+  @jump_to(cell)
+  match step {
+    :draw(direction, cells) => {
+      @toggle_pen()
+      @move(direction, cells)
+    }
+    :erase => @erase_cell()
+    :erase_channel => @erase_channel()
+    :widen => {
+      @pen_width = 150
+      @apply_pen_width()
+    }
+    :well(well) => @set_well(well)
+    :gap(gap) => @set_gap(gap)
+    :fold => {
+      @mark = :marked(Area { from: at(cell.x, 7), to: at(cell.x + 8, 25) })
+      @fold()
+    }
+    :undo => @undo()
+    :redo => @redo()
+  }
+}
+
+test "no edits bring another channel near a zigzag, and a refused one changes nothing" (
+  steps: List<(NearX, NearY, Step)>,
+) {
+  var app = App(tee(10))
+  app.perform(at(4, 10), :fold)
+  app.perform(at(12, 10), :fold)
+  expect app.current.design.zigzags.size == 2
+  for (x, y, step) in steps {
+    before = app.current.design
+    app.perform(at(x, y), step)
+    design = app.current.design
+    if app.message is some(:warning(_)) { expect design == before }
+    for zigzag in design.zigzags {
+      expect zigzag.bends.all(link => design.links.has(link))
+      near = app.current.flow.network.channels.count(channel => {
+        channel.path.any(cell => zigzag.path.any(bend => bend.distance(cell) <= design.gap))
+      })
+
+      expect near == 1
+    }
+  }
 }

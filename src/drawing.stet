@@ -2,7 +2,7 @@
 import extra/tui { Color, Frame, Style }
 import ./app { App }
 import ./flow { Flow }
-import ./grid { Cell, Direction, Link, cell_at, columns, rows }
+import ./grid { Area, Cell, Direction, Link, cell_at, columns, rows }
 import ./mixing { Liquid, strength_of }
 import ./network { Network }
 import ./slide { Percent, Slide }
@@ -94,11 +94,15 @@ fn put(edit frame: Frame, place: (Int, Int), glyph: Char, style: Style) {
   frame.put(place.0, place.1, "{glyph}", style)
 }
 
-fn draw_ground(edit frame: Frame, scroll: Scroll) {
+fn draw_ground(edit frame: Frame, scroll: Scroll, marked: Area?) {
   for y in scroll.y..scroll.y + frame.rows {
     for x in scroll.x..=scroll.x + frame.columns / 2 {
       cell = cell_at(x, y) else continue
-      if x % 2 == 0 and y % 2 == 0 { put(edit frame, scroll.place(cell), '·', faint) }
+      if marked is some(area) and area.has(cell) {
+        put(edit frame, scroll.place(cell), '+', Style { color: :magenta, dim: true })
+      } else if x % 2 == 0 and y % 2 == 0 {
+        put(edit frame, scroll.place(cell), '·', faint)
+      }
     }
   }
 }
@@ -140,7 +144,7 @@ pub fn draw_slide(edit frame: Frame, scroll: Scroll, app: App) {
   design = app.current.design
   flow = app.current.flow
   strongest = strongest_inlet(flow.network)
-  draw_ground(edit frame, scroll)
+  draw_ground(edit frame, scroll, app.marked_area())
 
   for index in 0..flow.streams.size {
     liquid = flow.liquid_in(index)

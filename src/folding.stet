@@ -45,6 +45,8 @@ fn miss(outlets: [Goal]) -> i128 {
   })
 }
 
+pub fn is_on_target(flow: Flow) -> Bool { miss(goals(flow).map(goal => goal.rounded())) == 0 }
+
 // A zigzag changes nothing but its channel's resistance, so it needn't be drawn to be tried.
 fn goals_with(network: Network, site: Site, steps: Int) -> List<Goal> {
   added = F64(2 * steps) * link_resistance(site.stretch.width)

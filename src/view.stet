@@ -102,13 +102,16 @@ fn drawing_keys(edit app: App) {
   if ui.is_pressed(:char('x')) { app.erase_cell() }
   if ui.is_pressed(:char('X')) { app.erase_channel() }
   if ui.is_pressed(:char('W')) { app.apply_pen_width() }
+  if ui.is_pressed(:char('m')) { app.mark_corner() }
+  if ui.is_pressed(:char('z')) { app.fold() }
+  if ui.is_pressed(:escape) { app.cancel() }
   if ui.is_pressed(:char('u')) { app.undo() }
   if ui.is_pressed(:char('r')) { app.redo() }
 }
 
 fn slide_title(app: App) -> Text {
   pen = if app.pen is :up { "pen up" } else { "PEN DOWN" }
-  "Slide · {app.cursor.x},{app.cursor.y} · {pen}, {app.pen_width} µm"
+  "Slide · {app.cursor.x},{app.cursor.y} · {pen}, {app.pen_width} µm · gap {app.current.design.gap}"
 }
 
 fn slide_panel(edit screen: Screen) {
@@ -123,6 +126,11 @@ fn status_line(app: App) {
   match app.message {
     some(:notice(text)) => ui.text(text, style: Style { color: :green })
     some(:warning(text)) => ui.text(text, style: alarm)
-    none => ui.label("Space pen  i inlet  o outlet  w width  x erase  u undo  q quit", style: faint)
+    none if app.mark is :from_corner(_) =>
+      ui.label("Go to the opposite corner, and press m to mark or z to fold.")
+    none => ui.label(
+      "Space pen  i inlet  o outlet  w width  x erase  m mark  z fold  q quit",
+      style: faint,
+    )
   }
 }

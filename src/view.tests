@@ -95,3 +95,14 @@ test "the tables list channels and junctions, and Enter goes to one" {
   expect terminal.press("\x1b[C").contains("30,16")
   expect terminal.press("\x1b[B\x1b[B\r").contains("J1 at 7.1 mbar")
 }
+
+test "z folds the marked area to meet a target, and u takes it back" {
+  var terminal = open(tee(25))
+  expect terminal.press("z").contains("Mark an area first")
+  expect terminal.press("mLLLLJJ").contains("opposite corner")
+  folded = terminal.press("mz")
+  expect folded.contains("Folded in 36.0 mm. Every target is met.")
+    and folded.contains("out1  25.0%")
+  expect terminal.press("g12\r").contains("A zigzag would") and terminal.design().gap == 1
+  expect terminal.press("u\x1bz").contains("Mark an area first") and terminal.design() == tee(25)
+}
