@@ -4,6 +4,7 @@ import extra/tui { Key, Style }
 import ./app { App }
 import ./drawing { Scroll, alarm, draw_slide, faint }
 import ./grid { Direction }
+import ./labels { Figure, draw_labels }
 import ./panels { Tables }
 import ./questions { Question, wording }
 
@@ -21,6 +22,7 @@ type Prompt { question: Question, typed: Text = "", was_refused: Bool = false }
 pub type Screen {
   pub app: App,
   scroll: Scroll = Scroll {},
+  figure: Figure = :blend,
   prompt: Prompt? = none,
   tables: Tables? = none,
 }
@@ -48,6 +50,7 @@ pub fn show(edit screen: Screen) {
   status_line(screen.app)
   drawing_keys(edit screen.app)
   if ui.is_pressed(:char('q')) { ui.quit() }
+  if ui.is_pressed(:char('v')) { screen.figure = screen.figure.next() }
   if ui.is_pressed(:char('t')) { screen.tables = Tables {} }
   for (letter, question) in question_keys {
     if ui.is_pressed(:char(letter)) { screen.prompt = Prompt { question } }
@@ -109,15 +112,23 @@ fn drawing_keys(edit app: App) {
   if ui.is_pressed(:char('r')) { app.redo() }
 }
 
-fn slide_title(app: App) -> Text {
+fn slide_title(screen: Screen) -> Text {
+  app = screen.app
   pen = if app.pen is :up { "pen up" } else { "PEN DOWN" }
-  "Slide · {app.cursor.x},{app.cursor.y} · {pen}, {app.pen_width} µm · gap {app.current.design.gap}"
+  parts: List<Text> = [
+    "Cell {app.cursor.x},{app.cursor.y}",
+    "{pen}, {app.pen_width} µm",
+    "gap {app.current.design.gap}",
+    screen.figure.title,
+  ]
+  parts.join(" · ")
 }
 
 fn slide_panel(edit screen: Screen) {
-  ui.panel(slide_title(screen.app), height: :fill, () => ui.canvas((edit frame) => {
+  ui.panel(slide_title(screen), height: :fill, () => ui.canvas((edit frame) => {
     screen.scroll.follow(screen.app.cursor, frame)
     draw_slide(edit frame, screen.scroll, screen.app)
+    draw_labels(edit frame, screen.scroll, screen.app.current.flow, screen.figure)
     frame.cursor = screen.scroll.place(screen.app.cursor)
   }))
 }

@@ -1,5 +1,5 @@
 // A Session runs the view with no terminal.
-import ./fixtures { at, inlet, outlet, tee }
+import ./fixtures { Stroke, at, inlet, outlet, scribble, tee }
 import ./slide { Slide }
 
 type Terminal { screen: Screen, session: ui.Session }
@@ -105,4 +105,23 @@ test "z folds the marked area to meet a target, and u takes it back" {
     and folded.contains("out1  25.0%")
   expect terminal.press("g12\r").contains("A zigzag would") and terminal.design().gap == 1
   expect terminal.press("u\x1bz").contains("Mark an area first") and terminal.design() == tee(25)
+}
+
+test "v goes through the figures that label the channels" {
+  var terminal = open(tee(), (100, 40))
+  expect terminal.press("").count("50.0%") == 2  // The other is in the outlet's summary.
+  expect terminal.press("v").contains("102.090")
+  expect terminal.press("v").contains("0.24 s")
+  expect terminal.press("vv").count("50.0%") == 1
+}
+
+test "a label never hides a channel or a well" (strokes: List<Stroke>) {
+  var terminal = open(scribble(strokes, scale: 2))
+  labeled = terminal.press("").lines().map(line => line.char_list())
+  for row, line in terminal.press("vvvv").lines() {
+    if row == 0 { continue }  // The title names the figure.
+    for column, glyph in line.char_list() {
+      expect glyph is ' ' | '·' or labeled[row][column] == glyph
+    }
+  }
 }
