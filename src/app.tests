@@ -1,4 +1,5 @@
 import ./fixtures { at, tee }
+import ./slide_file
 import ./zigzag { Shape }
 
 const tooth = Shape { start: at(2, 10), axis: :horizontal, pitch: 2, swings: [-3] }
@@ -95,7 +96,7 @@ fn App.perform(edit self, cell: Cell, step: Step) {
   }
 }
 
-test "no edits bring another channel near a zigzag, and a refused one changes nothing" (
+test "any edits keep the gap and can be saved, and a refused one changes nothing" (
   steps: List<(NearX, NearY, Step)>,
 ) {
   var app = App(tee(10))
@@ -107,6 +108,7 @@ test "no edits bring another channel near a zigzag, and a refused one changes no
     app.perform(at(x, y), step)
     design = app.current.design
     if app.message is some(:warning(_)) { expect design == before }
+    expect slide_file.decode(slide_file.encode(design)) == design
     for zigzag in design.zigzags {
       expect zigzag.bends.all(link => design.links.has(link))
       near = app.current.flow.network.channels.count(channel => {

@@ -1,44 +1,105 @@
-// mixer
+// mixer FILE
 //
-// Shows a screen on the terminal until the user quits.
+// Edits the slide in FILE on the terminal, and saves it as it changes.
 import cli
+import file_changes { Snapshot }
 import io
+import json
 import screen_io { ScreenIo }
+import system
 import terminal
 import extra/term_ui as ui
 import ./app { App }
-import ./slide { Slide }
+import ./slide { Refusal, Slide }
+import ./slide_file
 import ./view { Screen }
 
-// Designs a slide whose tiny channels mix a sample with water.
-data Options is cli.Cli {}
+// Designs a slide whose tiny channels mix a sample with water, and keeps it in FILE.
+data Options { file: cli.File }
+
+Options is cli.Cli { file as "FILE" }
 
 // How long the program has to finish after a signal such as SIGTERM.
 const time_to_stop = 5s
+const save_interval = 1s
 
 const screen_options = ui.Options { uses_mouse: false, uses_alt: false }
 
-// Takes over the terminal, runs the view until it ends, and then puts the terminal back.
-fn run_on_screen(edit state: Screen) -> ui.Ending {
+type Failure { message: LogLine }
+
+// The file held `on_disk` when it was last read or written, and that's the slide `saved`. After a
+// failed save, no slide counts as saved.
+type State { screen: Screen, on_disk: Snapshot, saved: Slide? }
+
+fn load(options: Options) -> State {
+  on_disk = file_changes.snapshot(options.file.path()) catch e {
+    fail Failure { message: "can't read the slide: {e}" }
+  }
+
+  saved = if on_disk.bytes is some(bytes) { parse(bytes) } else { Slide() }
+  State { screen: Screen(App(saved)), on_disk, saved }
+}
+
+fn parse(bytes: [u8]) -> Slide {
+  slide_file.decode(bytes) catch e {
+    reason: LogLine = match e {
+      json.Error(problem) => "{problem}"
+      Refusal(refusal) => "{system.unquoted_line(refusal.message)}"
+    }
+
+    fail Failure { message: "that file doesn't hold a valid slide: {reason}" }
+  }
+}
+
+// Fails rather than overwrite what another program has put in the file.
+fn save_changes(path: Path, edit state: State) {
+  design = state.screen.app.current.design
+  if state.saved == design { return }
+  bytes = slide_file.encode(design).into_bytes()
+  state.saved = none
+  state.on_disk.replace_if_unchanged(path, bytes) catch e {
+    // A save can fail after it has replaced the file. The next mustn't take that for another's
+    // work.
+    if io.exists(path) and io.read(path) == bytes { state.on_disk.bytes = bytes }
+    fail e
+  }
+
+  state.on_disk.bytes = bytes
+  state.saved = design
+}
+
+fn show(options: Options, edit state: State) {
+  view.show(edit state.screen)
+  if ui.every("save", save_interval) {
+    state.screen.save_problem = none
+    save_changes(options.file.path(), edit state) catch e { state.screen.save_problem = "{e}" }
+  }
+}
+
+fn run(options: Options) -> ui.Ending {
+  var state = load(options)
   (ending, received) = terminal.full_screen(time_to_stop, screen => with ScreenIo = screen.io() {
     ui.run(edit state, screen_options, (edit draft, edit provider) => with ui.View = edit provider {
-      view.show(edit draft)
+      show(options, edit draft)
     })
-  })
+  }) catch e {
+    fail Failure { message: "can't use the terminal: {e}" }
+  }
 
   // If a signal stopped the program, it exits by that signal once main has returned.
   if received is some(signal) { Signals.exit_with_signal(signal) }
+
+  save_changes(options.file.path(), edit state) catch e {
+    Console.print(slide_file.encode(state.screen.app.current.design).trim_end())
+    fail Failure { message: "can't save the slide, so it's printed above: {e}" }
+  }
+
   ending
 }
 
-fn main() -> u8 {
-  _ = cli.read<Options>("mixer") catch e { return cli.report(e) }
-  var state = Screen(App(Slide()))
-  ending = run_on_screen(edit state) catch e {
-    return io.report(1, "mixer: can't use the terminal: {e}")
-  }
-
-  // Save the user's work however it ended, but act on what they chose only after a quit.
+pub fn main() -> u8 {
+  options = cli.read<Options>("mixer") catch e { return cli.report(e) }
+  ending = run(options) catch failure { return io.report(1, "mixer: {failure.message}") }
   match ending {
     :quit => 0
     :interrupted => 130  // as a shell reports Ctrl-C

@@ -1,9 +1,11 @@
 // These tests run the real main on a fake terminal. Time is simulated, so waiting takes no time.
 import sockets { FakeSignals }
-import system { FakeEnv, FakeLog, FakeStdin, FakeStdout }
+import system { FakeDisk, FakeEnv, FakeLog, FakeStdin, FakeStdout }
+import tasks
 import unix { FakeTerminal }
 
-with Env = FakeEnv.new(),
+with Env = FakeEnv { vars: Map(), arguments: ["chip.json"] },
+  Fs, Disk, FileInfo, FileControl = FakeDisk.new(),
   Log = FakeLog.new(),
   Signals = FakeSignals.new(),
   Stdin = FakeStdin { input: [], stays_open: true },
@@ -35,4 +37,31 @@ test "the terminal is put back after SIGTERM" {
 test "it says so if there's no terminal" {
   Terminal.attached = false
   expect main() == 1 and Log.lines.any(line => line.contains("can't use the terminal"))
+}
+
+fn saved_links() -> Int { parse(Fs.files["chip.json"]).links.size }
+
+test "work is saved at a signal, and carried on in the next run" {
+  run_as_written()
+  Stdin.after(1100ms, " lll")
+  Signals.after(1200ms, :term)
+  _ = main()
+  expect saved_links() == 3
+  Stdin.after(1s, " jjq")
+  expect main() == 0 and saved_links() == 5
+}
+
+test "a slide that can't be saved is flagged, and printed at the end" {
+  run_as_written()
+  Fs.free_bytes = 0
+  Stdin.after(1s, " l")
+  Stdin.after(3s, "q")
+  expect main() == 1
+  expect Stdout.out.contains("Not saved") and Stdout.out.contains(`"width":100`)
+}
+
+test "a file that isn't a slide is left alone" {
+  run_as_written()
+  Fs.files["chip.json"] = copy "shopping list".bytes
+  expect main() == 1 and Fs.files["chip.json"] == "shopping list"
 }

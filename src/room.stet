@@ -14,7 +14,7 @@ fn axis_of(link: Link) -> Axis {
   if link.first.y == link.second.y { :horizontal } else { :vertical }
 }
 
-fn stretches(design: Slide, network: Network) -> List<Stretch> {
+pub fn stretches(design: Slide, network: Network) -> List<Stretch> {
   var found = List<Stretch>()
   for index, channel in network.channels {
     for run in links_along(channel.path).chunks_by(link => (axis_of(link), design.links[link])) {
@@ -29,6 +29,10 @@ fn stretches(design: Slide, network: Network) -> List<Stretch> {
   }
 
   found
+}
+
+pub fn Stretch.cell(self, along: Size) -> Cell {
+  @axis.offset(@start, along, 0) else panic("a stretch is on the slide")
 }
 
 // The two ends don't count, since a corner, a junction or a well may be there.
@@ -99,7 +103,7 @@ fn Surroundings.largest_zigzag(self, stretch: Stretch) -> Shape? {
 
   var largest: Shape? = none, most = 0
   for along in 0..stretch.length {
-    start = stretch.axis.offset(stretch.start, along, 0) else panic("a stretch is on the slide")
+    start = stretch.cell(along)
     for first_side in [-1, 1] {
       swings = deepest_teeth(before[along..], after[along..], pitch, first_side)
       shape = Shape { start, axis: stretch.axis, pitch, swings }

@@ -21,6 +21,7 @@ type Prompt { question: Question, typed: Text = "", was_refused: Bool = false }
 
 pub type Screen {
   pub app: App,
+  pub save_problem: Text? = none,
   scroll: Scroll = Scroll {},
   figure: Figure = :blend,
   prompt: Prompt? = none,
@@ -47,6 +48,7 @@ pub fn show(edit screen: Screen) {
 
   slide_panel(edit screen)
   panels.summary(screen.app.current.flow, screen.app.cursor)
+  if screen.save_problem is some(problem) { ui.text("Not saved: {problem}", style: alarm) }
   status_line(screen.app)
   drawing_keys(edit screen.app)
   if ui.is_pressed(:char('q')) { ui.quit() }

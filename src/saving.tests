@@ -1,0 +1,41 @@
+// These tests run the whole program on a simulated machine.
+import server/scenarios { read_file, start_command, wait, write_file }
+import ./fixtures { at, draw, tee }
+import ./main as mixer
+import ./slide { Slide }
+import ./slide_file
+
+fn saved_slide() -> Slide {
+  slide_file.decode(read_file("chip.json") else panic("the file is gone"))
+}
+
+test "a second copy doesn't overwrite what the first has saved" with scenarios {
+  scenarios.run(mixer.main, autostart: false, () => {
+    first = start_command("chip.json", has_terminal: true)
+    second = start_command("chip.json", has_terminal: true)
+    wait(1s)
+    first.type_text(" lll")
+    wait(2s)
+    second.type_text(" jq")
+    first.type_text("q")
+    expect first.wait_for_exit(5s) == 0 and second.wait_for_exit(5s) == 1
+    expect saved_slide().links.size == 3 and second.stdout().contains(`"to":{"x":2,"y":3}`)
+  })
+}
+
+test "a crash or a bad disk leaves the old slide or the new one" with scenarios {
+  scenarios.run(mixer.main, autostart: false, () => {
+    write_file("chip.json", slide_file.encode(tee()))
+    var edited = tee(), has_succeeded = false
+    draw(edit edited, [at(2, 2), at(3, 2)])
+    simulate(() => {
+      program = start_command("chip.json", has_terminal: true)
+      program.type_text(" l")
+      wait(2s)
+      program.type_text("q")
+      has_succeeded = program.wait_for_exit(1m) == 0
+    })
+
+    expect saved_slide() == edited or (not has_succeeded and saved_slide() == tee())
+  })
+}

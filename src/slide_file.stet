@@ -1,0 +1,48 @@
+// A slide as JSON. The file has the channels as they were before folding, and the zigzags' shapes.
+// Reading it repeats those edits, so a file that was changed by hand is held to the same rules.
+import json { Json }
+import ./grid { Cell, links_along, path_through }
+import ./network { Network }
+import ./room
+import ./slide { Slide, Well, Width }
+import ./zigzag { Gap, Shape }
+
+// A line runs across or down, and never at a slant.
+data Line { from: Cell, to: Cell, width: Width }
+  where from.x == to.x or from.y == to.y, "must be horizontal or vertical"
+
+data PlacedWell { cell: Cell, well: Well }
+
+data Saved { gap: Gap, lines: List<Line>, wells: List<PlacedWell>, zigzags: List<Shape> }
+
+Saved is Json { is_saved = true }
+
+pub fn encode(design: Slide) -> Text {
+  plain = design.unfolded()
+  lines = room.stretches(plain, Network(plain)).map(stretch => Line {
+    from: stretch.start,
+    to: stretch.cell(stretch.length),
+    width: stretch.width,
+  })
+
+  saved = Saved {
+    gap: design.gap,
+    lines,
+    wells: design.wells.map((cell, well) => PlacedWell { cell, well }),
+    zigzags: design.zigzags.map(zigzag => zigzag.shape),
+  }
+
+  json.encode(saved) + "\n"
+}
+
+pub fn decode(bytes: [u8]) -> Slide {
+  saved = json.decode_saved<Saved>(bytes)
+  var design = Slide(saved.gap)
+  for line in saved.lines {
+    design.etch(links_along(path_through([line.from, line.to])), line.width)
+  }
+
+  for placed in saved.wells { design.set_well(placed.cell, placed.well) }
+  for shape in saved.zigzags { design = design.folded(shape) }
+  design
+}
