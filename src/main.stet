@@ -9,13 +9,17 @@ import screen_io { ScreenIo }
 import system
 import terminal
 import extra/term_ui as ui
-import ./app { App }
+import ./app { App, Message }
+import ./export
 import ./slide { Refusal, Slide }
 import ./slide_file
 import ./view { Screen }
 
 // Designs a slide whose tiny channels mix a sample with water, and keeps it in FILE.
-data Options { file: cli.File }
+data Options {
+  file: cli.File,
+  export: cli.File?,  // where the e key writes the channel paths, if not channels.svg
+}
 
 Options is cli.Cli { file as "FILE" }
 
@@ -68,8 +72,23 @@ fn save_changes(path: Path, edit state: State) {
   state.saved = design
 }
 
+fn export_paths(options: Options, state: State) -> Message {
+  path: Path = if options.export is some(file) { file.path() } else { "channels.svg" }
+  if path.display() == options.file.path().display() or io.is_same_file(path, options.file.path()) {
+    return :warning("Not exported, since that would overwrite the slide.")
+  }
+
+  io.save(path, export.svg(state.screen.app.current.flow.network))
+  :notice("Exported to {path.display()}.")
+}
+
 fn show(options: Options, edit state: State) {
   view.show(edit state.screen)
+  if ui.is_pressed(:char('e')) {
+    outcome = export_paths(options, state) catch e { Message.warning("Not exported: {e}") }
+    state.screen.app.message = outcome
+  }
+
   if ui.every("save", save_interval) {
     state.screen.save_problem = none
     save_changes(options.file.path(), edit state) catch e { state.screen.save_problem = "{e}" }

@@ -39,3 +39,17 @@ test "a crash or a bad disk leaves the old slide or the new one" with scenarios 
     expect saved_slide() == edited or (not has_succeeded and saved_slide() == tee())
   })
 }
+
+test "e exports the paths, but never over the slide" with scenarios {
+  scenarios.run(mixer.main, autostart: false, () => {
+    write_file("chip.json", slide_file.encode(tee()))
+    for option in ["", " --export mask.svg", " --export ./chip.json"] {
+      program = start_command("chip.json{option}", has_terminal: true)
+      program.type_text("eq")
+      expect program.wait_for_exit(5s) == 0
+    }
+
+    expect read_file("channels.svg") is some(drawing) and drawing.count("<polyline") == 3
+    expect read_file("mask.svg") == read_file("channels.svg") and saved_slide() == tee()
+  })
+}

@@ -1,0 +1,33 @@
+import ./fixtures { Stroke, at, scribble, tee }
+import ./grid { Link, links_along, path_through }
+
+test "a channel is one line through its corners, at true size" {
+  drawing = svg(Network(tee()))
+  expect drawing.contains("width='75mm' height='25mm'")
+  expect drawing.contains("stroke-width='100' points='250,5250 15250,5250 15250,8250'")
+  expect drawing.contains("id='out1' cx='20250' cy='8250'")
+}
+
+fn number(text: Str?) -> Int {
+  (text else panic("it's missing")).to_int() else panic("not a number")
+}
+
+test "the drawing has each link once, at its width" (strokes: List<Stroke>) {
+  design = scribble(strokes)
+  var drawn = Set<Link>()
+  for line in svg(Network(design)).lines() {
+    if not line.starts_with("<polyline") { continue }
+    parts = line.split('\'').list()
+    corners = parts[3].words().map(point => {
+      (x, y) = point.cut(',')
+      at(number(x) / 500, number(y) / 500)
+    })
+
+    for link in links_along(path_through(corners)) {
+      expect not drawn.has(link) and design.links[link] == number(parts[1][..])
+      drawn.add(link)
+    }
+  }
+
+  expect drawn.size == design.links.size
+}
