@@ -10,6 +10,7 @@ import system
 import terminal
 import extra/term_ui as ui
 import ./app { App, Message }
+import ./example
 import ./export
 import ./slide { Refusal, Slide }
 import ./slide_file
@@ -18,6 +19,7 @@ import ./view { Screen }
 // Designs a slide whose tiny channels mix a sample with water, and keeps it in FILE.
 data Options {
   file: cli.File,
+  example: Bool,      // start a new FILE with an example
   export: cli.File?,  // where the e key writes the channel paths, if not channels.svg
 }
 
@@ -41,7 +43,12 @@ fn load(options: Options) -> State {
   }
 
   saved = if on_disk.bytes is some(bytes) { parse(bytes) } else { Slide() }
-  State { screen: Screen(App(saved)), on_disk, saved }
+  if options.example and on_disk.bytes is not none {
+    fail Failure { message: "--example needs a file that doesn't exist yet" }
+  }
+
+  design = if options.example { example.two_blends() } else { saved }
+  State { screen: Screen(App(design)), on_disk, saved }
 }
 
 fn parse(bytes: [u8]) -> Slide {

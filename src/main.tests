@@ -65,3 +65,11 @@ test "a file that isn't a slide is left alone" {
   Fs.files["chip.json"] = copy "shopping list".bytes
   expect main() == 1 and Fs.files["chip.json"] == "shopping list"
 }
+
+test "the example only goes in a new file" {
+  run_as_written()
+  Env.arguments = ["chip.json", "--example"]
+  Stdin.after(1s, "q")
+  expect main() == 0 and parse(Fs.files["chip.json"]) == example.two_blends()
+  expect main() == 1
+}

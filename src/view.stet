@@ -17,6 +17,24 @@ const question_keys: List<(Char, Question)> = [
   ('g', :gap),
 ]
 
+const help = """
+  Arrows, h j k l   Move a cell, or five with Shift. n goes to the next well
+  Space             Lower or lift the pen. Lines that cross are joined
+  w, W              Set the pen's width. Give this channel that width
+  i, o              Add or change an inlet, or an outlet and its target
+  x, X              Erase a well, a zigzag or a cell. Erase this channel
+  m                 Mark a corner of an area. Esc clears the mark
+  z                 Fold a zigzag in that area, to approach the targets
+  g                 Set the gap that zigzags keep from other channels
+  v, t              Change what the labels show. List everything in tables
+  u, r              Undo and redo
+  e                 Export the channel paths as SVG
+  q                 Quit. The slide is saved as you work
+
+  ● is an inlet and ◎ an outlet. Arrows point downstream. Water is blue,
+  the strongest inlet is orange, and a channel with no flow has no color.
+  """
+
 type Prompt { question: Question, typed: Text = "", was_refused: Bool = false }
 
 pub type Screen {
@@ -24,6 +42,7 @@ pub type Screen {
   pub save_problem: Text? = none,
   scroll: Scroll = Scroll {},
   figure: Figure = :blend,
+  shows_help: Bool = false,
   prompt: Prompt? = none,
   tables: Tables? = none,
 }
@@ -60,6 +79,13 @@ pub fn show(edit screen: Screen) {
 
   if screen.prompt is some(prompt) { screen.prompt = ask(edit screen.app, prompt) }
   tables_dialog(edit screen)
+  if ui.is_pressed(:char('?')) { screen.shows_help = true }
+  if screen.shows_help {
+    ui.dialog("help", "Keys (Esc closes this)", width: :fixed(76), () => {
+      ui.text(help)
+      if ui.is_pressed(:escape) or ui.is_pressed(:char('?')) { screen.shows_help = false }
+    })
+  }
 }
 
 fn tables_dialog(edit screen: Screen) {
@@ -142,7 +168,7 @@ fn status_line(app: App) {
     none if app.mark is :from_corner(_) =>
       ui.label("Go to the opposite corner, and press m to mark or z to fold.")
     none => ui.label(
-      "Space pen  i inlet  o outlet  w width  x erase  m mark  z fold  q quit",
+      "Space pen  i inlet  o outlet  x erase  m mark  z fold  ? all keys  q quit",
       style: faint,
     )
   }

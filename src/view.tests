@@ -1,4 +1,5 @@
 // A Session runs the view with no terminal.
+import ./example
 import ./fixtures { Stroke, at, inlet, outlet, scribble, tee }
 import ./slide { Slide }
 
@@ -124,4 +125,21 @@ test "a label never hides a channel or a well" (strokes: List<Stroke>) {
       expect glyph is ' ' | '·' or labeled[row][column] == glyph
     }
   }
+}
+
+test "the example meets both of its targets, by the keys in the README" {
+  var terminal = open(example.two_blends())
+  expect terminal.press("KmLLLLLLJJjjzz").count("on target") == 2
+}
+
+test "? lists the keys" {
+  var terminal = open(Slide())
+  expect terminal.press("?").contains("Undo and redo")
+  expect not terminal.press("\x1b").contains("Undo and redo")
+}
+
+test "no keys cause a panic, at any size" (choices: List<u8>, columns: u8, rows: u8) {
+  keys = "hjklHJKLn wWioxXmzgvtur?150.\r\r\t\x1b".char_list()
+  var terminal = open(example.two_blends(), (Int(columns) % 100, Int(rows) % 30))
+  for choice in choices.first_items(60) { _ = terminal.press("{keys[choice % keys.size]}") }
 }
