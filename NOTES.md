@@ -13,3 +13,14 @@
 4. A zigzag always keeps the required number of empty cells from other channels, inlets and outlets.
 5. Folding stays inside the marked area, and never leaves the blends further from their targets.
 6. My design isn't lost: a refused edit changes nothing, and a saved slide opens as I left it.
+
+## Other rules
+- Lines that share a cell are joined. Lines in neighboring cells aren't.
+- The gap counts empty cells, diagonally too, and starts at 1. A zigzag's own turns keep the gap that it was folded with.
+- A zigzag stands on a straight stretch of one width inside the area, with a straight lead of the gap plus one link at each end. Erasing any of that unfolds it first.
+- Each `z` makes the one change that helps most: a new zigzag, or a new length for one that's wholly in the area. Length comes in steps of 1 mm, so a target may be missed slightly, as may one that needs two changes at once.
+- A flow under 0.0005 nL/s shows as none, with no direction, blend or travel time.
+- An arrival time is the mean time from the inlets, weighted by flow.
+- An inlet that liquid is pushed back into is flagged, and adds no sample.
+- The slide is saved within a second of a change, and on exit. A file that another program has changed isn't overwritten. A slide that can't be saved on exit is printed, and the exit code is 1.
+- An export replaces the last one, but never the slide's own file.
