@@ -99,7 +99,9 @@ fn draw_ground(edit frame: Frame, scroll: Scroll, marked: Area?) {
     for x in scroll.x..=scroll.x + frame.columns / 2 {
       cell = cell_at(x, y) else continue
       if marked is some(area) and area.has(cell) {
-        put(edit frame, scroll.place(cell), '+', Style { color: :magenta, dim: true })
+        is_edge = x == area.from.x or x == area.to.x or y == area.from.y or y == area.to.y
+        glyph = if is_edge { '░' } else { ' ' }
+        put(edit frame, scroll.place(cell), glyph, Style { color: :magenta, dim: true })
       } else if x % 2 == 0 and y % 2 == 0 {
         put(edit frame, scroll.place(cell), '·', faint)
       }

@@ -18,7 +18,7 @@ const question_keys: List<(Char, Question)> = [
 ]
 
 const help = """
-  Arrows, h j k l   Move a cell, or five with Shift. n goes to the next well
+  Arrows, h j k l   Move a cell, or five with Shift. n finds the next well
   Space             Lower or lift the pen. Lines that cross are joined
   w, W              Set the pen's width. Give this channel that width
   i, o              Add or change an inlet, or an outlet and its target
