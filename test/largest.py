@@ -1,0 +1,53 @@
+#!/usr/bin/env python3
+"""Opens, folds, edits, exports and saves slides that are covered in channels."""
+import json
+import os
+import pty
+import select
+import time
+
+
+def line(start, end, width):
+    return {"from": dict(zip("xy", start)), "to": dict(zip("xy", end)), "width": width}
+
+
+def mesh(spacing):
+    """Returns a mesh of the widest and narrowest channels, at the highest pressure."""
+    across = [line((0, y), (149, y), 400 if y % 3 else 10) for y in range(0, 50, spacing)]
+    down = [line((x, 0), (x, 49), 400 if x % 7 else 10) for x in range(0, 150, spacing)]
+    wells = [
+        {"cell": {"x": 0, "y": 0}, "well": {"inlet": {"pressure": 10000, "concentration": 100}}},
+        {"cell": {"x": 0, "y": 49}, "well": {"inlet": {"pressure": 10000, "concentration": 0}}},
+        {"cell": {"x": 149, "y": 0}, "well": {"outlet": {"target": 30}}},
+    ]
+    return {"gap": 1, "lines": across + down, "wells": wells, "zigzags": []}
+
+
+def run(keys):
+    child, terminal = pty.fork()
+    if child == 0:
+        os.execve(os.environ["PROGRAM"], ["mixer", "chip.json"], {"TERM": "xterm"})
+    while True:
+        assert select.select([terminal], [], [], 120)[0], "it stopped responding"
+        try:
+            output = os.read(terminal, 65536)
+        except OSError:  # The program has closed its terminal.
+            break
+        if not output:
+            break
+        if keys:
+            os.write(terminal, keys)
+            keys = b""
+    assert os.waitpid(child, 0)[1] == 0
+
+
+for spacing, zigzags in [(1, 0), (8, 1)]:
+    with open("chip.json", "w") as file:
+        json.dump(mesh(spacing), file)
+    started = time.monotonic()
+    run(b"HKm" + b"L" * 30 + b"J" * 10 + b"z\x1bo\rtteq")
+    print(f"a mesh with a spacing of {spacing} took {time.monotonic() - started:.1f} s")
+    with open("chip.json") as file, open("channels.svg") as drawing:
+        saved = json.load(file)
+        assert len(saved["zigzags"]) == zigzags
+        assert len(saved["wells"]) == drawing.read().count("<circle") == 4
