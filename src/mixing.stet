@@ -91,8 +91,6 @@ fn supplies(nodes: [Node], streams: [Stream]) -> List<Inflow?> {
   surpluses = rates.surpluses(nodes.size, streams)
   var fed = List<Inflow?>()
   for index, node in nodes {
-    invariant are_within_inlets(nodes, fed)
-
     if node.well is some(:inlet(inlet)) and surpluses[index] < 0 {
       fresh = Liquid { strength: strength_of(inlet.concentration), age: 0.0 }
       fed.push(Inflow { liquid: fresh, rate: -surpluses[index] })

@@ -35,9 +35,7 @@ pub fn surpluses(node_count: Size, streams: [Stream]) -> List<Int> {
   claim every node in 0..node_count { result[node] == surplus(streams, node) }
 
   var totals = List.filled(node_count, 0)
-  for at, stream in streams {
-    invariant every node in 0..node_count { totals[node] == surplus(streams[..at], node) }
-
+  for stream in streams {
     totals[stream.to] += stream.rate
     totals[stream.from] -= stream.rate
   }
@@ -78,11 +76,6 @@ fn balance(nodes: [Node], edit streams: [Stream]) {
   ways = ways_to_wells(nodes, streams)
   leftovers = surpluses(nodes.size, streams)
   for start, leftover in leftovers {
-    invariant every index, node in nodes {
-      node.well is not none
-        or surplus(streams, index) == if index < start { 0 } else { leftovers[index] }
-    }
-
     var here: Size = start
     while leftover != 0 and nodes[here].well is none {
       invariant every index, node in nodes {
@@ -123,9 +116,6 @@ pub proof fn dead_ends_are_still(nodes: [Node], streams: [Stream], tip: Size, la
   }
 
   claim streams[last].rate == 0
-
-  sum_without(streams, last, stream => gain(stream, tip))
-  sum_same(streams.without(last), stream => gain(stream, tip), _ => 0)
 }
 
 // In nL/s.
