@@ -23,4 +23,4 @@
 - An arrival time is the mean time from the inlets, weighted by flow.
 - An inlet that liquid is pushed back into is flagged, and adds no sample.
 - The slide is saved within a second of a change, and on exit. A file that another program has changed isn't overwritten. A slide that can't be saved on exit is printed, and the exit code is 1.
-- An export replaces the last one, but never the slide's own file.
+- An export replaces the last one, but never the slide's own file. A slide that has no file yet is saved first.

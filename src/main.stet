@@ -79,9 +79,20 @@ fn save_changes(path: Path, edit state: State) {
   state.saved = design
 }
 
-fn export_paths(options: Options, state: State) -> Message {
+fn save_or_warn(path: Path, edit state: State) {
+  state.screen.save_problem = none
+  save_changes(path, edit state) catch e { state.screen.save_problem = "{e}" }
+}
+
+fn export_paths(options: Options, edit state: State) -> Message {
+  // Only a file that exists can be recognized under another name, such as a link's.
+  if state.on_disk.bytes is none {
+    state.saved = none
+    save_or_warn(options.file.path(), edit state)
+  }
+
   path: Path = if options.export is some(file) { file.path() } else { "channels.svg" }
-  if path.display() == options.file.path().display() or io.is_same_file(path, options.file.path()) {
+  if io.is_within(path, options.file.path()) or io.is_same_file(path, options.file.path()) {
     return :warning("Not exported, since that would overwrite the slide.")
   }
 
@@ -92,14 +103,11 @@ fn export_paths(options: Options, state: State) -> Message {
 fn show(options: Options, edit state: State) {
   view.show(edit state.screen)
   if ui.is_pressed(:char('e')) {
-    outcome = export_paths(options, state) catch e { Message.warning("Not exported: {e}") }
+    outcome = export_paths(options, edit state) catch e { Message.warning("Not exported: {e}") }
     state.screen.app.message = outcome
   }
 
-  if ui.every("save", save_interval) {
-    state.screen.save_problem = none
-    save_changes(options.file.path(), edit state) catch e { state.screen.save_problem = "{e}" }
-  }
+  if ui.every("save", save_interval) { save_or_warn(options.file.path(), edit state) }
 }
 
 fn run(options: Options) -> ui.Ending {

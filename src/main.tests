@@ -1,4 +1,5 @@
 // These tests run the real main on a fake terminal. Time is simulated, so waiting takes no time.
+import file_details
 import sockets { FakeSignals }
 import system { FakeDisk, FakeEnv, FakeLog, FakeStdin, FakeStdout }
 import tasks
@@ -72,4 +73,13 @@ test "the example only goes in a new file" {
   Stdin.after(1s, "q")
   expect main() == 0 and parse(Fs.files["chip.json"]) == example.two_blends()
   expect main() == 1
+}
+
+test "an export doesn't follow a link to a slide that has no file yet" {
+  run_as_written()
+  file_details.make_symlink("chip.json", "channels.svg")
+  Stdin.after(100ms, "e")
+  Stdin.after(200ms, " lq")
+  expect main() == 0 and saved_links() == 1
+  expect Stdout.out.contains("Not exported")
 }

@@ -53,3 +53,15 @@ test "e exports the paths, but never over the slide" with scenarios {
     expect read_file("mask.svg") == read_file("channels.svg") and saved_slide() == tee()
   })
 }
+
+test "an export doesn't take the place of a slide that has no file yet" with scenarios {
+  scenarios.run(mixer.main, autostart: false, () => {
+    (arguments, name) =
+      each(("chip.json --export ./chip.json", "chip.json"), ("./channels.svg", "channels.svg"))
+
+    program = start_command(arguments, has_terminal: true)
+    program.type_text("e lq")
+    expect program.wait_for_exit(5s) == 0
+    expect read_file(name) is some(saved) and slide_file.decode(saved).links.size == 1
+  })
+}
