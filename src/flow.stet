@@ -2,8 +2,8 @@
 import ./grid { Cell }
 import ./mixing { Liquid, is_within_inlets }
 import ./network { Network }
-import ./pressure
-import ./rates { Stream, is_balanced }
+import ./pressure { match_wells }
+import ./rates { Stream, Traffic, follow_pressures, is_balanced, is_traffic_of }
 
 // `streams` has an item for each channel, and the other lists have one for each node.
 pub type Flow {
@@ -13,25 +13,22 @@ pub type Flow {
   pub readonly traffic: List<Traffic>,
   liquids: List<Liquid?>,
 }
+  claim match_wells(@network.nodes, @pressures)
+  claim follow_pressures(@network, @pressures, @streams)
   claim is_balanced(@network.nodes, @streams)
+  claim @traffic.size == @network.nodes.size and is_traffic_of(@streams, @traffic)
+  claim every index, node in @network.nodes {
+    node.well is not none or @traffic[index].inflow == @traffic[index].outflow
+  }
   claim every mixed in @liquids {
     if mixed is some(liquid) { is_within_inlets(@network.nodes, liquid.strength) }
   }
-
-// What a node's channels bring to it and take from it, in fL/s.
-pub data Traffic { inflow: Int = 0, outflow: Int = 0 }
 
 pub fn Flow.new(take network: Network) -> Flow {
   pressures = pressure.solve(network)
   streams = rates.from_pressures(network, pressures)
   liquids = mixing.mix(network, pressures, streams)
-
-  var traffic = List.filled(network.nodes.size, Traffic {})
-  for stream in streams {
-    traffic[stream.source()].outflow += stream.rate.abs()
-    traffic[stream.destination()].inflow += stream.rate.abs()
-  }
-
+  traffic = rates.traffic_of(network.nodes.size, streams)
   Flow { network, streams, pressures, traffic, liquids }
 }
 

@@ -55,8 +55,24 @@ fn join_neighbors(edit stars: [Star], removed: Star) {
   }
 }
 
+// Each inlet has the pressure that it was given, and each outlet has none.
+pub spec fn match_wells(nodes: [Node], pressures: [F64]) -> Bool {
+  pressures.size == nodes.size
+    and every index, node in nodes { matches_well(node, pressures[index]) }
+}
+
+spec fn matches_well(node: Node, pressure: F64) -> Bool {
+  match node.well {
+    some(:inlet(inlet)) => pressure == F64(inlet.pressure.units) / 10.0
+    some(:outlet(_)) => pressure == 0.0
+    none => true
+  }
+}
+
 // Returns each node's pressure in mbar. It's 0 in channels that reach no well.
 pub fn solve(network: Network) -> List<F64> {
+  claim match_wells(network.nodes, result)
+
   var stars = stars_of(network)
 
   // Going from left to right, a star never has many more arms than the slide has rows.

@@ -1,7 +1,7 @@
 // How fast liquid flows in each channel. Rates are whole numbers of fL/s, so that they can balance
 // exactly. The screen shows pL/s, which are a thousand times larger.
 import graph
-import ./network { Network, Node }
+import ./network { Channel, Network, Node }
 
 pub const femtoliters_per_nanoliter = 1e6
 
@@ -43,6 +43,39 @@ pub fn surpluses(node_count: Size, streams: [Stream]) -> List<Int> {
   totals
 }
 
+// What a node's channels bring to it and take from it, in fL/s.
+pub data Traffic { inflow: Int = 0, outflow: Int = 0 }
+
+spec fn brought(stream: Stream, node: Int) -> Int {
+  (if stream.to == node { max(stream.rate, 0) } else { 0 })
+    + (if stream.from == node { max(-stream.rate, 0) } else { 0 })
+}
+
+spec fn taken(stream: Stream, node: Int) -> Int {
+  (if stream.from == node { max(stream.rate, 0) } else { 0 })
+    + (if stream.to == node { max(-stream.rate, 0) } else { 0 })
+}
+
+pub spec fn is_traffic_of(streams: [Stream], traffic: [Traffic]) -> Bool {
+  every node, totals in traffic {
+    totals.inflow == streams.sum(stream => brought(stream, node))
+      and totals.outflow == streams.sum(stream => taken(stream, node))
+  }
+}
+
+pub fn traffic_of(node_count: Size, streams: [Stream]) -> List<Traffic> {
+  claim result.size == node_count and is_traffic_of(streams, result)
+  claim every node, totals in result { totals.inflow - totals.outflow == surplus(streams, node) }
+
+  var traffic = List.filled(node_count, Traffic {})
+  for stream in streams {
+    traffic[stream.source()].outflow += stream.rate.abs()
+    traffic[stream.destination()].inflow += stream.rate.abs()
+  }
+
+  traffic
+}
+
 // For each node, returns the first stream on a shortest way from it to a well.
 fn ways_to_wells(nodes: [Node], streams: [Stream]) -> List<Size?> {
   ends = streams.map(stream => (Int(stream.from), Int(stream.to)))
@@ -56,9 +89,16 @@ fn ways_to_wells(nodes: [Node], streams: [Stream]) -> List<Size?> {
   List.filled_by(nodes.size, node => paths.last_step(node).map(((_, stream)) => Size(stream)))
 }
 
+spec fn have_same_ends(streams: [Stream], others: [Stream]) -> Bool {
+  streams.size == others.size and every at, stream in streams {
+    stream.from == others[at].from and stream.to == others[at].to
+  }
+}
+
 // Sends `amount` more along a stream, away from `node`, and returns the node that receives it.
 fn pass_on(edit streams: [Stream], along: Size, node: Size, amount: Int) -> Size {
   require along < streams.size and (streams[along].from == node or streams[along].to == node)
+  claim have_same_ends(streams, old streams)
   claim every other: Int {
     surplus(streams, other)
       == surplus(old streams, other) + gain(Stream { from: node, to: result, rate: amount }, other)
@@ -71,7 +111,7 @@ fn pass_on(edit streams: [Stream], along: Size, node: Size, amount: Int) -> Size
 
 // Rounding leaves a junction with a fL/s or two too many or too few. This carries that to a well.
 fn balance(nodes: [Node], edit streams: [Stream]) {
-  claim is_balanced(nodes, streams)
+  claim is_balanced(nodes, streams) and have_same_ends(streams, old streams)
 
   ways = ways_to_wells(nodes, streams)
   leftovers = surpluses(nodes.size, streams)
@@ -91,18 +131,45 @@ fn balance(nodes: [Node], edit streams: [Stream]) {
   }
 }
 
+// The pressure that's lost along a channel, over its resistance, to the nearest fL/s.
+fn driven_rate(channel: Channel, pressures: [F64]) -> Int {
+  nanoliters = (pressures[channel.from] - pressures[channel.to]) / channel.resistance
+  (nanoliters * femtoliters_per_nanoliter).round().to_int()
+    else panic("pressures and widths are bounded")
+}
+
+// In fL/s. Rounding leaves a junction with 2 at most, and the pressures' own rounding adds far less
+// than 1.
+const slack_per_node = 3
+
+// Each channel has a stream between its own ends, at about the rate that the pressures drive.
+pub spec fn follow_pressures(network: Network, pressures: [F64], streams: [Stream]) -> Bool {
+  streams.size == network.channels.size and every at, channel in network.channels {
+    streams[at].from == channel.from
+      and streams[at].to == channel.to
+      and (streams[at].rate - driven_rate(channel, pressures)).abs() <= 3 * network.nodes.size
+  }
+}
+
 // Returns a stream for each channel.
 pub fn from_pressures(network: Network, pressures: [F64]) -> List<Stream> {
   claim is_balanced(network.nodes, result)
+  claim follow_pressures(network, pressures, result)
 
-  var streams = network.channels.map(channel => {
-    nanoliters = (pressures[channel.from] - pressures[channel.to]) / channel.resistance
-    rate = (nanoliters * femtoliters_per_nanoliter).round().to_int()
-      else panic("pressures and widths are bounded")
-    Stream { from: channel.from, to: channel.to, rate }
+  driven = network.channels.map(channel => {
+    Stream { from: channel.from, to: channel.to, rate: driven_rate(channel, pressures) }
   })
 
+  var streams = copy driven
   balance(network.nodes, edit streams)
+
+  // Any rates can be made to balance, so without this a wrong pressure would go unnoticed.
+  for at, stream in streams {
+    if (stream.rate - driven[at].rate).abs() > slack_per_node * network.nodes.size {
+      panic("the pressures balance the junctions, but for rounding")
+    }
+  }
+
   streams
 }
 

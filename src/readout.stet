@@ -78,6 +78,9 @@ pub const node_headings: List<Text> = [
 ]
 
 pub fn node_row(flow: Flow, names: [Text], index: Size) -> List<Text> {
+  // A junction's row has the same figure under In as under Out.
+  claim flow.network.nodes[index].well is not none or result[3] == result[4]
+
   cell = flow.network.nodes[index].cell
   [
     names[index],
