@@ -1,5 +1,5 @@
 import ./fixtures { Stroke, at, draw, inlet, is_near, outlet, scribble, tee }
-import ./slide { Percent, Slide }
+import ./slide { Percent, Slide, Tenths }
 
 fn blends(design: Slide) -> List<Percent?> {
   flow = Flow(Network(design))
@@ -47,6 +47,36 @@ test "travel time is volume over flow, and adds up along the way" {
   flow = Flow(Network(tee()))
   expect flow.travel_seconds(0) is some(seconds) and is_near(seconds, 90.0 / 51.045, 0.001)
   expect flow.liquid_at(3) is some(last) and is_near(last.age, 90.0 / 51.045 + 25.0 / 102.09, 0.001)
+}
+
+fn arrival_at(design: Slide, cell: Cell) -> F64 {
+  flow = Flow(Network(design))
+  index = flow.network.nodes.find_where(node => node.cell == cell) else panic("it's a node")
+  flow.liquid_at(index)?.age else panic("liquid arrives")
+}
+
+test "a still channel adds nothing to an arrival time, however the rates around it are rounded" {
+  // Both sides of the bridge have half of the inlet's pressure. On the left, the flow then splits
+  // in two, which can leave an odd fL/s. The stubs make the bridge its shortest way to a well.
+  var plain = Slide()
+  draw(edit plain, [at(10, 0), at(10, 10)])
+  draw(edit plain, [at(10, 10), at(12, 12), at(10, 10)])
+  draw(edit plain, [at(12, 12), at(12, 20)])
+  draw(edit plain, [at(30, 0), at(30, 20)])
+  for stub in [at(10, 2), at(10, 4), at(12, 16), at(30, 10)] {
+    draw(edit plain, [stub, at(stub.x + 1, stub.y)])
+  }
+
+  pressure = Tenths.units(each(200..210))
+  outlets: List<Cell> = [at(12, 20), at(30, 20)]
+  for cell in [at(10, 0), at(30, 0)] { plain.set_well(cell, inlet(pressure, 100)) }
+  for cell in outlets { plain.set_well(cell, outlet()) }
+
+  var bridged = copy plain
+  draw(edit bridged, [at(10, 10), at(8, 10), at(8, 25), at(32, 10), at(30, 10)])
+  for cell in outlets + [at(10, 10), at(30, 10)] {
+    expect is_near(arrival_at(bridged, cell), arrival_at(plain, cell), 1e-4)
+  }
 }
 
 test "the sample that's fed in is the sample that comes out" (strokes: List<Stroke>) {

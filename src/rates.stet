@@ -1,6 +1,5 @@
 // How fast liquid flows in each channel. Rates are whole numbers of fL/s, so that they can balance
 // exactly. The screen shows pL/s, which are a thousand times larger.
-import graph
 import ./network { Channel, Network, Node }
 
 pub const femtoliters_per_nanoliter = 1e6
@@ -76,17 +75,36 @@ pub fn traffic_of(node_count: Size, streams: [Stream]) -> List<Traffic> {
   traffic
 }
 
-// For each node, returns the first stream on a shortest way from it to a well.
-fn ways_to_wells(nodes: [Node], streams: [Stream]) -> List<Size?> {
-  ends = streams.map(stream => (Int(stream.from), Int(stream.to)))
-  joined = graph.Network.undirected(nodes.size, ends) else panic("streams end at nodes")
-  var wells = List<Int>()
-  for index, node in nodes {
-    if node.well is not none { wells.push(index) }
+// Whether a stream comes from a junction that nothing enters, or goes to one that nothing leaves.
+fn is_stranded(stream: Stream, nodes: [Node], traffic: [Traffic]) -> Bool {
+  (source, destination) = (stream.source(), stream.destination())
+  stream.rate != 0
+    and ((nodes[source].well is none and traffic[source].inflow == 0)
+      or (nodes[destination].well is none and traffic[destination].outflow == 0))
+}
+
+// Rounding can strand a fL/s or two, where all the other flows at a junction round to nothing.
+fn stop_stranded(nodes: [Node], edit streams: [Stream]) {
+  claim have_same_ends(streams, old streams)
+
+  loop {
+    traffic = traffic_of(nodes.size, streams)
+    if not streams.any(stream => is_stranded(stream, nodes, traffic)) { return }
+    for edit stream in streams {
+      if is_stranded(stream, nodes, traffic) { stream.rate = 0 }
+    }
+  }
+}
+
+// For each node, returns the stream that takes the most from it, if any takes anything.
+fn main_exits(node_count: Size, streams: [Stream]) -> List<Size?> {
+  var exits = List<Size?>.filled(node_count, none)
+  for at, stream in streams {
+    most = if exits[stream.source()] is some(exit) { streams[exit].rate.abs() } else { 0 }
+    if stream.rate.abs() > most { exits[stream.source()] = at }
   }
 
-  paths = joined.shortest_paths(wells, List.filled(streams.size, u32(1)))
-  List.filled_by(nodes.size, node => paths.last_step(node).map(((_, stream)) => Size(stream)))
+  exits
 }
 
 spec fn have_same_ends(streams: [Stream], others: [Stream]) -> Bool {
@@ -109,11 +127,13 @@ fn pass_on(edit streams: [Stream], along: Size, node: Size, amount: Int) -> Size
   if stream.from == node { stream.to } else { stream.from }
 }
 
-// Rounding leaves a junction with a fL/s or two too many or too few. This carries that to a well.
+// Rounding leaves a junction with a fL/s or two too many or too few. This carries that downstream
+// to a well. It never uses a still channel, whose whole volume would then count in the arrival
+// times.
 fn balance(nodes: [Node], edit streams: [Stream]) {
   claim is_balanced(nodes, streams) and have_same_ends(streams, old streams)
 
-  ways = ways_to_wells(nodes, streams)
+  exits = main_exits(nodes.size, streams)
   leftovers = surpluses(nodes.size, streams)
   for start, leftover in leftovers {
     var here: Size = start
@@ -125,8 +145,8 @@ fn balance(nodes: [Node], edit streams: [Stream]) {
               + (if index == here { leftover } else { 0 })
       }
 
-      way = ways[here] else panic("liquid only flows in channels that reach a well")
-      here = pass_on(edit streams, way, here, leftover)
+      exit = exits[here] else panic("no stream is stranded")
+      here = pass_on(edit streams, exit, here, leftover)
     }
   }
 }
@@ -161,6 +181,7 @@ pub fn from_pressures(network: Network, pressures: [F64]) -> List<Stream> {
   })
 
   var streams = copy driven
+  stop_stranded(network.nodes, edit streams)
   balance(network.nodes, edit streams)
 
   // Any rates can be made to balance, so without this a wrong pressure would go unnoticed.

@@ -1,6 +1,6 @@
 import ./fixtures { Stroke, at, draw, inlet, is_near, outlet, scribble, tee }
 import ./pressure
-import ./slide { Slide }
+import ./slide { Slide, Well }
 
 fn streams_of(network: Network) -> List<Stream> { from_pressures(network, pressure.solve(network)) }
 
@@ -42,4 +42,17 @@ test "balancing moves no rate by as much as a tenth of the last digit" (strokes:
     exact = (pressures[channel.from] - pressures[channel.to]) / channel.resistance
     expect is_near(F64(stream.rate) / 1e6, exact, 0.0001)
   }
+}
+
+fn node(well: Well? = none) -> Node { Node { cell: at(0, 0), well } }
+
+test "a trickle that rounding cuts off is stopped all the way back" {
+  // 1 fL/s passes two junctions, and then splits in three. The other way round, three such join.
+  nodes: List<Node> = [node(inlet(1, 100)), node(), node(), node(outlet())]
+  channels = [(0, 1), (1, 2), (2, 3), (2, 3), (2, 3)].map(((from, to)) => {
+    Channel { from, to, path: [], widths: [], resistance: 1e6, volume: 1.0 }
+  })
+
+  pressures = each([2.8, 1.6, 0.4, 0.0], [0.0, 1.2, 2.4, 2.8])
+  expect from_pressures(Network { nodes, channels }, pressures).all(stream => stream.rate == 0)
 }
