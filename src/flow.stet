@@ -1,4 +1,5 @@
 // Everything that's worked out about a slide. The screen takes all of its figures from here.
+import ./dead_ends
 import ./grid { Cell }
 import ./mixing { Liquid, is_within_inlets }
 import ./network { Network }
@@ -16,6 +17,7 @@ pub type Flow {
   claim match_wells(@network.nodes, @pressures)
   claim follow_pressures(@network, @pressures, @streams)
   claim is_balanced(@network.nodes, @streams)
+  claim dead_ends.are_still(@network, @streams)
   claim @traffic.size == @network.nodes.size and is_traffic_of(@streams, @traffic)
   claim every index, node in @network.nodes {
     node.well is not none or @traffic[index].inflow == @traffic[index].outflow

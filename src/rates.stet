@@ -1,5 +1,6 @@
 // How fast liquid flows in each channel. Rates are whole numbers of fL/s, so that they can balance
 // exactly. The screen shows pL/s, which are a thousand times larger.
+import ./dead_ends
 import ./network { Channel, Network, Node }
 
 pub const femtoliters_per_nanoliter = 1e6
@@ -83,9 +84,29 @@ fn is_stranded(stream: Stream, nodes: [Node], traffic: [Traffic]) -> Bool {
       or (nodes[destination].well is none and traffic[destination].outflow == 0))
 }
 
+// Each stream that flows starts at a well or where another ends, and likewise goes on.
+pub spec fn pass_through(nodes: [Node], streams: [Stream]) -> Bool {
+  every stream in streams {
+    if stream.rate != 0 {
+      is_fed(nodes, streams, stream.source()) and is_drained(nodes, streams, stream.destination())
+    }
+  }
+}
+
+spec fn is_fed(nodes: [Node], streams: [Stream], node: Size) -> Bool {
+  nodes.get(node)?.well is not none
+    or any stream in streams { stream.rate != 0 and stream.destination() == node }
+}
+
+spec fn is_drained(nodes: [Node], streams: [Stream], node: Size) -> Bool {
+  nodes.get(node)?.well is not none
+    or any stream in streams { stream.rate != 0 and stream.source() == node }
+}
+
 // Rounding can strand a fL/s or two, where all the other flows at a junction round to nothing.
 fn stop_stranded(nodes: [Node], edit streams: [Stream]) {
-  claim have_same_ends(streams, old streams)
+  claim have_same_ends(streams, old streams) and pass_through(nodes, streams)
+  claim every at, stream in streams { stream.rate == 0 or stream.rate == (old streams)[at].rate }
 
   loop {
     traffic = traffic_of(nodes.size, streams)
@@ -98,6 +119,10 @@ fn stop_stranded(nodes: [Node], edit streams: [Stream]) {
 
 // For each node, returns the stream that takes the most from it, if any takes anything.
 fn main_exits(node_count: Size, streams: [Stream]) -> List<Size?> {
+  claim every each in result {
+    if each is some(exit) { exit < streams.size and streams[exit].rate != 0 }
+  }
+
   var exits = List<Size?>.filled(node_count, none)
   for at, stream in streams {
     most = if exits[stream.source()] is some(exit) { streams[exit].rate.abs() } else { 0 }
@@ -117,6 +142,7 @@ spec fn have_same_ends(streams: [Stream], others: [Stream]) -> Bool {
 fn pass_on(edit streams: [Stream], along: Size, node: Size, amount: Int) -> Size {
   require along < streams.size and (streams[along].from == node or streams[along].to == node)
   claim have_same_ends(streams, old streams)
+  claim every at, stream in old streams { at == along or streams[at].rate == stream.rate }
   claim every other: Int {
     surplus(streams, other)
       == surplus(old streams, other) + gain(Stream { from: node, to: result, rate: amount }, other)
@@ -132,6 +158,7 @@ fn pass_on(edit streams: [Stream], along: Size, node: Size, amount: Int) -> Size
 // times.
 fn balance(nodes: [Node], edit streams: [Stream]) {
   claim is_balanced(nodes, streams) and have_same_ends(streams, old streams)
+  claim every at, stream in old streams { stream.rate != 0 or streams[at].rate == 0 }
 
   exits = main_exits(nodes.size, streams)
   leftovers = surpluses(nodes.size, streams)
@@ -153,21 +180,39 @@ fn balance(nodes: [Node], edit streams: [Stream]) {
 
 // The pressure that's lost along a channel, over its resistance, to the nearest fL/s.
 fn driven_rate(channel: Channel, pressures: [F64]) -> Int {
-  nanoliters = (pressures[channel.from] - pressures[channel.to]) / channel.resistance
-  (nanoliters * femtoliters_per_nanoliter).round().to_int()
+  claim result <= 0 or pressures[channel.from] > pressures[channel.to]
+  claim result >= 0 or pressures[channel.from] < pressures[channel.to]
+
+  (from, to) = (pressures[channel.from], pressures[channel.to])
+  nanoliters = (from - to).abs() / channel.resistance
+  rate = (nanoliters * femtoliters_per_nanoliter).round().to_int(0, Int.max_value())
     else panic("pressures and widths are bounded")
+  if from > to { rate } else if from < to { -rate } else { 0 }
 }
 
 // In fL/s. Rounding leaves a junction with 2 at most, and the pressures' own rounding adds far less
 // than 1.
 const slack_per_node = 3
 
-// Each channel has a stream between its own ends, at about the rate that the pressures drive.
-pub spec fn follow_pressures(network: Network, pressures: [F64], streams: [Stream]) -> Bool {
+// Each channel has a stream, between its own ends.
+pub spec fn join_ends(network: Network, streams: [Stream]) -> Bool {
   streams.size == network.channels.size and every at, channel in network.channels {
-    streams[at].from == channel.from
-      and streams[at].to == channel.to
-      and (streams[at].rate - driven_rate(channel, pressures)).abs() <= 3 * network.nodes.size
+    streams[at].from == channel.from and streams[at].to == channel.to
+  }
+}
+
+// Each channel's stream has about the rate that the pressures drive.
+pub spec fn follow_pressures(network: Network, pressures: [F64], streams: [Stream]) -> Bool {
+  join_ends(network, streams) and every at, channel in network.channels {
+    (streams[at].rate - driven_rate(channel, pressures)).abs() <= 3 * network.nodes.size
+  }
+}
+
+pub spec fn are_downhill(pressures: [F64], streams: [Stream]) -> Bool {
+  every stream in streams {
+    stream.from < pressures.size
+      and stream.to < pressures.size
+      and (stream.rate == 0 or pressures[stream.source()] > pressures[stream.destination()])
   }
 }
 
@@ -175,6 +220,7 @@ pub spec fn follow_pressures(network: Network, pressures: [F64], streams: [Strea
 pub fn from_pressures(network: Network, pressures: [F64]) -> List<Stream> {
   claim is_balanced(network.nodes, result)
   claim follow_pressures(network, pressures, result)
+  claim dead_ends.are_still(network, result)
 
   driven = network.channels.map(channel => {
     Stream { from: channel.from, to: channel.to, rate: driven_rate(channel, pressures) }
@@ -182,6 +228,7 @@ pub fn from_pressures(network: Network, pressures: [F64]) -> List<Stream> {
 
   var streams = copy driven
   stop_stranded(network.nodes, edit streams)
+  proof dead_ends.stay_still(network, pressures, streams)
   balance(network.nodes, edit streams)
 
   // Any rates can be made to balance, so without this a wrong pressure would go unnoticed.
@@ -192,18 +239,6 @@ pub fn from_pressures(network: Network, pressures: [F64]) -> List<Stream> {
   }
 
   streams
-}
-
-// A channel carries nothing if it's the only one at a node that isn't a well, or if the others
-// there carry nothing. So a dead end is still from its tips back, however it branches.
-pub proof fn dead_ends_are_still(nodes: [Node], streams: [Stream], tip: Size, last: Size) {
-  require is_balanced(nodes, streams), tip < nodes.size, nodes[tip].well is none
-  require last < streams.size, (streams[last].from == tip) != (streams[last].to == tip)
-  require every at, other in streams {
-    at == last or other.rate == 0 or (other.from != tip and other.to != tip)
-  }
-
-  claim streams[last].rate == 0
 }
 
 // In nL/s.
