@@ -1,6 +1,6 @@
 // Short ways for tests to make slides.
 import ./grid { Cell, Column, Row, links_along, path_through }
-import ./slide { Inlet, Millibars, Outlet, Percent, Slide, Well, Width }
+import ./slide { Inlet, Millibars, Outlet, Percent, Slide, Tenths, Well, Width }
 
 pub fn at(x: Column, y: Row) -> Cell { Cell { x, y } }
 
@@ -41,5 +41,20 @@ pub fn scribble(strokes: [Stroke], scale: Int = 1) -> Slide {
     if stroke.well is some(well) { design.set_well(start, well) }
   }
 
+  design
+}
+
+pub type Push = Int where 1 <= it <= 1000
+pub data Feed { width: Width, tenths_of_mbar: (Push, Push), concentration: Percent }
+
+// Many scribbles have no flow, so this frames one with arms from two inlets to an outlet.
+pub fn fed_scribble(strokes: [Stroke], feed: Feed, scale: Int = 1) -> Slide {
+  var design = scribble(strokes, scale)
+  (far, (first, second)) = (5 * scale, feed.tenths_of_mbar)
+  draw(edit design, [at(0, 0), at(far, far), at(0, far)], feed.width)
+  draw(edit design, [at(far, 2 * scale), at(far + 1, 2 * scale)])
+  design.set_well(at(0, 0), inlet(Tenths.units(first), feed.concentration))
+  design.set_well(at(0, far), inlet(Tenths.units(second), 10))
+  design.set_well(at(far + 1, 2 * scale), outlet())
   design
 }

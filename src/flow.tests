@@ -1,4 +1,5 @@
-import ./fixtures { Stroke, at, draw, inlet, is_near, outlet, scribble, tee }
+import ./fixtures { Feed, Stroke, at, draw, fed_scribble, inlet, is_near, outlet, scribble, tee }
+import ./model { Model }
 import ./slide { Percent, Slide, Tenths }
 
 fn blends(design: Slide) -> List<Percent?> {
@@ -76,6 +77,52 @@ test "a still channel adds nothing to an arrival time, however the rates around 
   draw(edit bridged, [at(10, 10), at(8, 10), at(8, 25), at(32, 10), at(30, 10)])
   for cell in outlets + [at(10, 10), at(30, 10)] {
     expect is_near(arrival_at(bridged, cell), arrival_at(plain, cell), 1e-4)
+  }
+}
+
+test "nor does a channel whose flow is too faint to count" {
+  // Far less than 1 fL/s would come to the outlet at (4, 0) by the wide channels.
+  strokes = [
+    Stroke { from: (1, 5), to: (0, 0), width: 10, well: outlet() },
+    Stroke { from: (4, 0), to: (0, 0), width: 10, well: outlet() },
+    Stroke { from: (0, 0), to: (2, 4), width: 134, well: none },
+    Stroke { from: (0, 0), to: (3, 4), width: 10, well: none },
+    Stroke { from: (2, 4), to: (5, 0), width: 162, well: outlet() },
+  ]
+  design = fed_scribble(strokes, Feed { width: 14, tenths_of_mbar: (1, 1), concentration: 0 })
+  expect is_near(arrival_at(design, at(4, 0)), 445.2, 0.5)
+}
+
+test "an arrival time is the mean of the streams' times, weighted by flow" {
+  // Each arm holds 90 nL, and the sample's carries 2.6 times as much as the water's.
+  var design = tee()
+  design.set_well(at(0, 10), inlet(36, 100))
+  flow = Flow(Network(design))
+  expect flow.travel_seconds(0) is some(fast) and is_near(fast, 0.872, 0.001)
+  expect flow.travel_seconds(1) is some(slow) and is_near(slow, 2.267, 0.001)
+  expect flow.liquid_at(2) is some(mixed) and is_near(mixed.age, (2.6 * 0.872 + 2.267) / 3.6, 0.001)
+}
+
+test "blends and times match a model that knows nothing of channels" (
+  strokes: List<Stroke>,
+  feed: Feed,
+) {
+  design = fed_scribble(strokes, feed)
+  flow = Flow(Network(design))
+  model = Model(design)
+  mixtures = model.mixtures()
+  for index, node in flow.network.nodes {
+    passing = max(model.inflow(node.cell), model.outflow(node.cell))
+    liquid = flow.liquid_at(index) else {
+      expect passing < 0.0006
+      continue
+    }
+
+    // Rates are rounded, so up to 10 fL/s of what passes may be counted as any other liquid.
+    share = 1e-7 + 0.00001 / passing
+    expected = mixtures[node.cell]
+    expect is_near(F64(liquid.strength) / 1e7, expected.percent, 100.0 * share)
+    expect is_near(liquid.age, expected.age, expected.oldest * share)
   }
 }
 

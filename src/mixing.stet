@@ -21,12 +21,20 @@ pub data Liquid { strength: Strength, age: F64 }
 
 data Inflow { liquid: Liquid, rate: Int } where rate > 0
 
+spec fn sample_in(inflow: Inflow) -> Int { inflow.liquid.strength * inflow.rate }
+
 fn merge(so_far: Inflow?, added: Inflow) -> Inflow {
   claim if so_far is some(earlier) {
     min(earlier.liquid.strength, added.liquid.strength) <= result.liquid.strength
       and result.liquid.strength <= max(earlier.liquid.strength, added.liquid.strength)
   } else {
     result.liquid.strength == added.liquid.strength
+  }
+
+  // No sample is made or lost, beyond rounding the strength by less than one.
+  claim if so_far is some(earlier) {
+    result.rate == earlier.rate + added.rate
+      and (sample_in(result) - sample_in(earlier) - sample_in(added)).abs() < result.rate
   }
 
   first = so_far else return added

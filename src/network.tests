@@ -21,6 +21,15 @@ test "each link is in exactly one channel" (strokes: List<Stroke>) {
   expect links.size == design.links.size and Set.of(links) == Set.of(design.links.keys())
 }
 
+test "a channel holds its length times its width and depth" {
+  // 2 mm by 0.05 mm by 1 µm is 0.1 nL.
+  for width in 10..=400 {
+    var design = Slide()
+    draw(edit design, [at(0, 0), at(4, 0)], width)
+    expect is_near(Network(design).channels[0].volume, F64(width) * 0.1, 1e-9)
+  }
+}
+
 test "a narrower channel resists more" {
   for width in 10..400 { expect link_resistance(width) > link_resistance(width + 1) }
 }
