@@ -97,6 +97,34 @@ test "the tables list channels and junctions, and Enter goes to one" {
   expect terminal.press("\x1b[B\x1b[B\r").contains("J1 at 7.1 mbar")
 }
 
+// Returns a table's headings and rows, with one space between their columns.
+fn table_lines(screen: Str) -> List<Text> {
+  lines = screen.lines().map(line => line.replace("│", " ").words().list().join(" "))
+  copy lines[2..lines.find("") else panic("the table is short")]
+}
+
+test "each row of the tables has its own figures, under their headings" {
+  // The junction has 36 mbar, and a quarter of its flow is sample. Two channels run leftward.
+  var design = tee()
+  design.set_well(at(0, 10), inlet(45, 100))
+  design.set_well(at(0, 22), outlet())
+  design.set_well(at(40, 16), inlet(43.5, 0))
+  var terminal = open(design)
+  expect table_lines(terminal.press("t")) == [
+    "From To Length mm Width µm Flow nL/s Travel Blend",
+    "in1 J1 18.0 100 35.732 2.52 s 100.0%",
+    "J1 out1 18.0 100 142.926 0.63 s 25.0%",
+    "in2 J1 5.0 100 107.195 0.23 s 0.0%",
+  ]
+  expect table_lines(terminal.press("\x1b[C")) == [
+    "Name Cell mbar In nL/s Out nL/s Arrival Blend",
+    "in1 0,10 45.0 0.000 35.732 0 s 100.0%",
+    "out1 0,22 0.0 142.926 0.000 1.43 s 25.0%",
+    "J1 30,16 36.0 142.926 142.926 0.80 s 25.0%",
+    "in2 40,16 43.5 0.000 107.195 0 s 0.0%",
+  ]
+}
+
 test "z folds the marked area to meet a target, and u takes it back" {
   var terminal = open(tee(25))
   expect terminal.press("z").contains("Mark an area first")
