@@ -111,3 +111,29 @@ pub fn Model.mixtures(self) -> Map<Cell, Mixture> {
 
   mixtures
 }
+
+// Returns the cells that can be reached from a well without passing the blocked one.
+fn Model.reached_around(self, blocked: Cell) -> List<Cell> {
+  var reached = @design.wells.keys().filter(cell => cell != blocked), visited = 0
+  while visited < reached.size {
+    for next in @design.joined_to(reached[visited]) {
+      if next != blocked { reached.push_unique(next) }
+    }
+
+    visited += 1
+  }
+
+  reached
+}
+
+// Returns the cells that are in dead ends, which are those that one other cell cuts off from every
+// well. This uses no physics.
+pub fn Model.dead_cells(self) -> Set<Cell> {
+  cells = Set.of(@design.links.keys().flat_map(link => [link.first, link.second]))
+  var dead = Set<Cell>()
+  for entrance in cells {
+    dead.add_all(cells.difference(Set.of(@reached_around(entrance) + [entrance])))
+  }
+
+  dead
+}

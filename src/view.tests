@@ -97,6 +97,15 @@ test "the tables list channels and junctions, and Enter goes to one" {
   expect terminal.press("\x1b[B\x1b[B\r").contains("J1 at 7.1 mbar")
 }
 
+// The junction has 36 mbar, and a quarter of its flow is sample. Two channels run leftward.
+fn uneven_tee() -> Slide {
+  var design = tee()
+  design.set_well(at(0, 10), inlet(45, 100))
+  design.set_well(at(0, 22), outlet())
+  design.set_well(at(40, 16), inlet(43.5, 0))
+  design
+}
+
 // Returns a table's headings and rows, with one space between their columns.
 fn table_lines(screen: Str) -> List<Text> {
   lines = screen.lines().map(line => line.replace("│", " ").words().list().join(" "))
@@ -104,12 +113,7 @@ fn table_lines(screen: Str) -> List<Text> {
 }
 
 test "each row of the tables has its own figures, under their headings" {
-  // The junction has 36 mbar, and a quarter of its flow is sample. Two channels run leftward.
-  var design = tee()
-  design.set_well(at(0, 10), inlet(45, 100))
-  design.set_well(at(0, 22), outlet())
-  design.set_well(at(40, 16), inlet(43.5, 0))
-  var terminal = open(design)
+  var terminal = open(uneven_tee())
   expect table_lines(terminal.press("t")) == [
     "From To Length mm Width µm Flow nL/s Travel Blend",
     "in1 J1 18.0 100 35.732 2.52 s 100.0%",
@@ -142,6 +146,30 @@ test "v goes through the figures that label the channels" {
   expect terminal.press("v").contains("102.090")
   expect terminal.press("v").contains("0.24 s")
   expect terminal.press("vv").count("50.0%") == 1
+}
+
+test "each channel is labeled with its own figure" {
+  // The sample's arm is on row 10, and the outlet's on row 22.
+  var terminal = open(uneven_tee(), (100, 40))
+  for (key, sample, mixed) in [
+    ("", "100.0%", "25.0%"),
+    ("v", "35.732", "142.926"),
+    ("v", "2.52 s", "0.63 s"),
+  ] {
+    lines = terminal.press(key).lines().map(line => Text(line))
+    expect lines[10..13].any(line => line.contains(sample))
+    expect lines[19..25].any(line => line.contains(mixed))
+  }
+}
+
+test "the screen says that a loop at a dead end has no flow, until it's given an outlet" {
+  var terminal = open(tee(), (100, 40))
+  still = terminal.press("lJjjj kkkLKHJ ll")
+  expect still.contains("Channel J1 – J1") and still.contains("No flow")
+  expect not still.lines()[..10]
+    .any(line => line.contains("▸") or line.contains("▴") or line.contains("%"))
+  flowing = terminal.press("o\r")
+  expect flowing.lines()[..10].any(line => line.contains("▴")) and not flowing.contains("No flow")
 }
 
 test "a label never hides a channel or a well" (strokes: List<Stroke>) {
