@@ -48,7 +48,17 @@ pub fn Cell.neighbors(self) -> List<Cell> {
 // Returns the links that could be etched from this cell.
 pub fn Cell.links(self) -> List<Link> { @neighbors().map(neighbor => Link(self, neighbor)) }
 
+// There's a link for each step of the path, in order, and no other.
+pub spec fn run_along(links: [Link], path: [Cell]) -> Bool {
+  links.size == max(path.size - 1, 0) and every at, link in links {
+    (link.first == path[at] and link.second == path[at + 1])
+      or (link.first == path[at + 1] and link.second == path[at])
+  }
+}
+
 pub fn links_along(path: [Cell]) -> List<Link> {
+  claim run_along(result, path)
+
   var links = List<Link>()
   for at in 1..path.size { links.push(Link(path[at - 1], path[at])) }
   links
@@ -56,10 +66,19 @@ pub fn links_along(path: [Cell]) -> List<Link> {
 
 // Returns every cell on the way from one corner to the next, going across before up or down.
 pub fn path_through(corners: [Cell]) -> List<Cell> {
+  claim result.first() == corners.first() and result.last() == corners.last()
+  claim every area: Area { not area.has_all(corners) or area.has_all(result) }
+
   var here = corners.first() else return []
   var path: List<Cell> = [here]
-  for corner in corners {
+  for at, corner in corners {
+    invariant path.first() == corners[0] and path.last() == here and here == corners[max(at - 1, 0)]
+    invariant every area: Area { not area.has_all(corners) or area.has_all(path) }
+
     while here != corner {
+      invariant path.first() == corners[0] and path.last() == here
+      invariant every area: Area { not area.has_all(corners) or area.has_all(path) }
+
       if here.x != corner.x {
         here.x += (corner.x - here.x).sign()
       } else {
@@ -80,3 +99,5 @@ pub fn Area.has(self, cell: Cell) -> Bool {
   min(@from.x, @to.x) <= cell.x <= max(@from.x, @to.x)
     and min(@from.y, @to.y) <= cell.y <= max(@from.y, @to.y)
 }
+
+pub fn Area.has_all(self, cells: [Cell]) -> Bool { cells.all(cell => @has(cell)) }

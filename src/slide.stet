@@ -1,6 +1,6 @@
 // The design: what's etched into the slide, and where liquid enters and leaves it.
 import ./grid { Cell, Link, links_along }
-import ./zigzag { Gap, Shape, Zigzag, keeps_gap, lay_out }
+import ./zigzag { Gap, Shape, Zigzag, has_true_leads, keeps_gap, lay_out }
 
 // In µm. The widest still leaves a wall between channels in neighboring cells.
 pub type Width = Int where 10 <= it <= 400
@@ -39,6 +39,15 @@ pub type Slide {
   claim every zigzag in @zigzags {
     every cell, _ in @wells { keeps_gap(zigzag, cell, @gap) }
   }
+  // What the gap lets off is really the zigzag's own channel, and it's all etched.
+  claim every zigzag in @zigzags { has_true_leads(zigzag, @gap) }
+  claim every zigzag in @zigzags {
+    is_etched(zigzag.bends, @links) and is_etched(zigzag.leads, @links)
+  }
+
+spec fn is_etched(wanted: [Link], links: Map<Link, Width>) -> Bool {
+  every link in wanted { links.has(link) }
+}
 
 spec fn is_own_or_clear(zigzag: Zigzag, link: Link, gap: Int) -> Bool {
   zigzag.bends.has(link)
@@ -61,7 +70,11 @@ pub fn Slide.is_reserved(self, cell: Cell) -> Bool {
 
 pub fn Slide.etch(edit self, links: [Link], width: Width) {
   claim if fails { identical(self, old self) }
-  claim every link, _ in @links { (old @links).has(link) or links.has(link) }
+  claim if succeeds {
+    every link: Link {
+      @links.get(link) == if links.has(link) { width } else { (old @links).get(link) }
+    }
+  }
 
   if links.any(link => @is_reserved(link.first) or @is_reserved(link.second)) {
     fail Refusal.near_zigzag
@@ -81,7 +94,9 @@ pub fn Slide.set_width(edit self, links: [Link], width: Width) {
 pub fn Slide.erase(edit self, links: [Link]) {
   claim if fails { identical(self, old self) }
   claim if succeeds {
-    every link in links { not @links.has(link) }
+    every link: Link {
+      @links.get(link) == if links.has(link) { none } else { (old @links).get(link) }
+    }
   }
 
   if @zigzag_with(links) is not none { fail Refusal.part_of_zigzag }
@@ -133,7 +148,9 @@ pub fn Slide.folded(take self, shape: Shape) -> Slide {
   [width] = Set.of(replaced.map(link => @links[link])).keys() else fail Refusal.not_straight
   if not @has_room_for(zigzag, straight) { fail Refusal.no_room }
 
+  prove every link in zigzag.leads { not replaced.has(link) }
   @erase(replaced)
+  prove is_etched(zigzag.leads, @links)
   prove every link, _ in @links { is_own_or_clear(zigzag, link, @gap) }
   @etch(zigzag.bends, width)
   @zigzags.push(zigzag)

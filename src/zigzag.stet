@@ -3,7 +3,7 @@
 //          ┌───┐   ┌───┐
 //     ─────┘ · │ · │ · └─────     The dots are the baseline, which it replaces. The straight
 //     lead     └───┘     lead     leads carry the channel out of the gap around it.
-import ./grid { Cell, Link, cell_at, columns, links_along, path_through, rows }
+import ./grid { Area, Cell, Link, cell_at, columns, links_along, path_through, rows, run_along }
 
 // A number of empty cells.
 pub type Gap = Int where 0 <= it < rows
@@ -18,6 +18,17 @@ pub fn Axis.offset(self, origin: Cell, along: Int, aside: Int) -> Cell? {
   }
 }
 
+// Returns the cells of a straight line that has this many links, or none if it leaves the slide.
+fn Axis.line(self, origin: Cell, links: Size) -> List<Cell>? {
+  claim if result is some(cells) {
+    cells.size == links + 1 and every along, cell in cells { @offset(origin, along, 0) == cell }
+  }
+
+  var cells = List<Cell>()
+  for along in 0..links + 1 { cells.push(try @offset(origin, along, 0)) }
+  cells
+}
+
 pub type Pitch = Int where 1 <= it < columns
 pub type Swing = Int where -columns < it < columns
 
@@ -25,6 +36,33 @@ pub type Swing = Int where -columns < it < columns
 pub data Shape { start: Cell, axis: Axis, pitch: Pitch, swings: List<Swing> }
 
 pub fn Shape.added_links(self) -> Int { 2 * @swings.sum(swing => swing.abs()) }
+
+// How far a cell is from a shape's start along its axis, and how far off that axis.
+spec fn Shape.along(self, cell: Cell) -> Int {
+  if @axis is :horizontal { cell.x - @start.x } else { cell.y - @start.y }
+}
+
+spec fn Shape.aside(self, cell: Cell) -> Int {
+  if @axis is :horizontal { cell.y - @start.y } else { cell.x - @start.x }
+}
+
+spec fn Shape.length(self) -> Int { @swings.size * @pitch }
+
+// The path goes from one end of the baseline to the other, and never past them, where the leads
+// are.
+spec fn Shape.is_spanned_by(self, path: [Cell]) -> Bool {
+  path.first() == @start
+    and (path.last() is some(end) and @along(end) == @length() and @aside(end) == 0)
+    and every cell in path { 0 <= @along(cell) <= @length() }
+}
+
+// A lead goes straight on from either end, for just long enough to leave the gap.
+spec fn Shape.has_lead(self, link: Link, gap: Int) -> Bool {
+  along = @along(link.first)
+  @aside(link.first) == 0
+    and @aside(link.second) == 0
+    and (-(gap + 1) <= along < 0 or @length() <= along <= @length() + gap)
+}
 
 pub type Zigzag {
   pub readonly shape: Shape,
@@ -35,28 +73,65 @@ pub type Zigzag {
   pub readonly bends: List<Link>,
   pub readonly leads: List<Link>,
 }
+  claim @shape.is_spanned_by(@path) and @shape.is_spanned_by(@baseline)
+  claim every cell in @baseline { @shape.aside(cell) == 0 }
+  claim run_along(@bends, @path)
+
+pub spec fn has_true_leads(zigzag: Zigzag, gap: Int) -> Bool {
+  every link: Link { zigzag.leads.has(link) == zigzag.shape.has_lead(link, gap) }
+}
+
+// Of the links on a shape's axis, a line along it has just those that start between its ends.
+proof fn links_of_line(shape: Shape, cells: [Cell], links: [Link], from: Int) {
+  require run_along(links, cells)
+  require every at, cell in cells { shape.along(cell) == from + at and shape.aside(cell) == 0 }
+  claim every link: Link {
+    links.has(link)
+      == (shape.aside(link.first) == 0
+        and shape.aside(link.second) == 0
+        and from <= shape.along(link.first) < from + links.size)
+  }
+
+  prove every link: Link {
+    at = shape.along(link.first) - from
+    if shape.aside(link.first) == 0 and shape.aside(link.second) == 0 and 0 <= at < links.size {
+      links[at] == link
+    }
+  }
+}
 
 // Returns none if any of it would be off the slide.
 pub fn lay_out(shape: Shape, gap: Gap) -> Zigzag? {
+  claim if result is some(zigzag) { zigzag.shape == shape and has_true_leads(zigzag, gap) }
+
   Shape { start, axis, pitch, swings } = shape
-  end = try axis.offset(start, swings.size * pitch, 0)
-  entry = try axis.offset(start, -(gap + 1), 0)
-  exit = try axis.offset(end, gap + 1, 0)
+  baseline = try axis.line(start, swings.size * pitch)
+  end = baseline[baseline.size - 1]
+  entry = try axis.line(try axis.offset(start, -(gap + 1), 0), gap + 1)
+  exit = try axis.line(end, gap + 1)
+
+  // This is the band across the slide from one end to the other.
+  spec band = match axis {
+    :horizontal => Area { from: Cell { ..start, y: 0 }, to: Cell { ..end, y: rows - 1 } }
+    :vertical => Area { from: Cell { ..start, x: 0 }, to: Cell { ..end, x: columns - 1 } }
+  }
 
   var corners: List<Cell> = [start]
   for tooth, swing in swings {
+    invariant corners.first() == start and band.has_all(corners)
+
     corners.push(try axis.offset(start, tooth * pitch, swing))
     corners.push(try axis.offset(start, (tooth + 1) * pitch, swing))
   }
 
-  path = path_through(corners + [end])
-  Zigzag {
-    shape,
-    path,
-    baseline: path_through([start, end]),
-    bends: links_along(path),
-    leads: links_along(path_through([entry, start])) + links_along(path_through([end, exit])),
-  }
+  corners.push(end)
+  path = path_through(corners)
+  prove band.has_all(path)
+
+  (lead_in, lead_out) = (links_along(entry), links_along(exit))
+  proof links_of_line(shape, entry, lead_in, -(gap + 1))
+  proof links_of_line(shape, exit, lead_out, shape.length())
+  Zigzag { shape, path, baseline, bends: links_along(path), leads: lead_in + lead_out }
 }
 
 pub fn Zigzag.owns(self, link: Link) -> Bool { @bends.has(link) or @leads.has(link) }
