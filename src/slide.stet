@@ -1,6 +1,6 @@
 // The design: what's etched into the slide, and where liquid enters and leaves it.
 import ./grid { Cell, Link, links_along }
-import ./zigzag { Gap, Shape, Zigzag, has_true_leads, keeps_gap, lay_out }
+import ./zigzag { Gap, Shape, Zigzag, has_true_leads, keeps_gap, lay_out, leaves_room }
 
 // In µm. The widest still leaves a wall between channels in neighboring cells.
 pub type Width = Int where 10 <= it <= 400
@@ -62,13 +62,21 @@ pub fn Slide.joined_to(self, cell: Cell) -> List<Cell> {
   cell.neighbors().filter(neighbor => @links.has(Link(cell, neighbor)))
 }
 
+spec fn Slide.is_free(self, cell: Cell) -> Bool {
+  every zigzag in @zigzags { leaves_room(zigzag, cell, @gap) }
+}
+
 pub fn Slide.is_reserved(self, cell: Cell) -> Bool {
-  claim result or every zigzag in @zigzags { keeps_gap(zigzag, cell, @gap) }
+  claim result == not @is_free(cell)
 
   @zigzags.any(zigzag => zigzag.reserves(cell, @gap))
 }
 
 pub fn Slide.etch(edit self, links: [Link], width: Width) {
+  claim succeeds == every link in links {
+    (old self).is_free(link.first) and (old self).is_free(link.second)
+  }
+
   claim if fails { identical(self, old self) }
   claim if succeeds {
     every link: Link {
@@ -92,6 +100,7 @@ pub fn Slide.set_width(edit self, links: [Link], width: Width) {
 }
 
 pub fn Slide.erase(edit self, links: [Link]) {
+  claim fails == (old @zigzags).any(zigzag => links.any(link => zigzag.owns(link)))
   claim if fails { identical(self, old self) }
   claim if succeeds {
     every link: Link {
@@ -111,7 +120,8 @@ pub fn Slide.erase_channel(edit self, links: [Link]) {
 }
 
 pub fn Slide.set_well(edit self, cell: Cell, well: Well) {
-  claim if fails { identical(self, old self) }
+  claim succeeds == (old self).is_free(cell)
+  claim if fails { identical(self, old self) } else { @wells.get(cell) == well }
 
   if @is_reserved(cell) { fail Refusal.near_zigzag }
   @wells[cell] = well
@@ -141,6 +151,14 @@ fn Slide.has_room_for(self, zigzag: Zigzag, straight: [Link]) -> Bool {
 
 // Returns the slide with a straight stretch of channel folded into this shape.
 pub fn Slide.folded(take self, shape: Shape) -> Slide {
+  // All that it adds is listed as a zigzag, so the gap applies to it.
+  claim if succeeds {
+    result.zigzags.last() is some(added)
+      and added.shape == shape
+      and result.zigzags == old @zigzags + [added]
+      and every link, _ in result.links { (old @links).has(link) or added.bends.has(link) }
+  }
+
   zigzag = lay_out(shape, @gap) else fail Refusal.no_room
   replaced = links_along(zigzag.baseline)
   straight = replaced + zigzag.leads
@@ -159,11 +177,16 @@ pub fn Slide.folded(take self, shape: Shape) -> Slide {
 
 // Makes a zigzag straight again.
 pub fn Slide.unfold(edit self, index: Size) {
+  // No bend is left behind, outside the list of zigzags.
+  claim @zigzags == (old @zigzags).without(index)
+  claim every link in (old @zigzags)[index].bends {
+    not @links.has(link) or links_along((old @zigzags)[index].baseline).has(link)
+  }
+
   zigzag = @zigzags.remove(index)
-  bends = links_along(zigzag.path)
-  width = @links[bends[0]]
+  width = @links[zigzag.bends[0]]
   {
-    @erase(bends)
+    @erase(zigzag.bends)
     @etch(links_along(zigzag.baseline), width)
   } catch _ {
     panic("zigzags are clear of each other's paths and baselines")

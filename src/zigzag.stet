@@ -145,9 +145,14 @@ pub spec fn keeps_gap(zigzag: Zigzag, other: Cell, gap: Int) -> Bool {
   every cell in zigzag.path { are_apart(cell, other, gap) }
 }
 
+// The cell wouldn't be in the gap whether the zigzag was folded or straight.
+pub spec fn leaves_room(zigzag: Zigzag, other: Cell, gap: Int) -> Bool {
+  keeps_gap(zigzag, other, gap) and every cell in zigzag.baseline { are_apart(cell, other, gap) }
+}
+
 // Whether a cell is on the zigzag, or in the gap around it.
 pub fn Zigzag.reserves(self, other: Cell, gap: Gap) -> Bool {
-  claim result or keeps_gap(self, other, gap)
+  claim result == not leaves_room(self, other, gap)
 
   @path.any(cell => cell.distance(other) <= gap)
     or @baseline.any(cell => cell.distance(other) <= gap)
