@@ -1,6 +1,6 @@
 // Chooses the zigzag that brings the outlets closest to their targets.
 import ./flow { Flow }
-import ./grid { Area }
+import ./grid { Area, Link }
 import ./mixing { Strength, strength_of }
 import ./network { Network, link_resistance }
 import ./room { Site }
@@ -37,8 +37,15 @@ fn shown_goals(design: Slide) -> List<Goal> {
   goals(Flow(Network(design))).map(goal => goal.rounded())
 }
 
-// The sum of the squared errors. A dry outlet counts as the largest error that there can be.
+// A dry outlet counts as the largest error that there can be.
+spec fn squared_error(goal: Goal) -> Int {
+  blend = goal.blend else return 1_000_000_000 * 1_000_000_000
+  (blend - goal.target) * (blend - goal.target)
+}
+
 fn miss(outlets: [Goal]) -> i128 {
+  claim result == outlets.sum(goal => squared_error(goal))
+
   outlets.sum(goal => {
     error = i128(if goal.blend is some(blend) { blend - goal.target } else { strength_of(100) })
     error * error
@@ -105,10 +112,27 @@ fn Plan.applied_to(self, take design: Slide) -> Slide {
   design.folded(@site.shape(@steps)) catch _ { panic("a site has room for its zigzags") }
 }
 
+// Whether each link that's partly or wholly outside the area is in the other slide, just as wide.
+fn keeps_outside(design: Slide, other: Slide, area: Area) -> Bool {
+  design.links.all((link, width) => {
+    (area.has(link.first) and area.has(link.second)) or other.links.get(link) == width
+  })
+}
+
 // Returns the slide with the one change that helps most: a new zigzag in the area, or a new length
 // for one that's wholly inside it. Of changes that help equally, it picks the shortest channels.
 pub fn improve(design: Slide, area: Area) -> Slide {
   claim if succeeds { miss(shown_goals(result)) < miss(shown_goals(design)) }
+  claim if succeeds {
+    every link: Link {
+      (area.has(link.first) and area.has(link.second))
+        or result.links.get(link) == design.links.get(link)
+    }
+  }
+
+  claim if succeeds {
+    identical(result.wells, design.wells) and result.gap == design.gap
+  }
 
   before = shown_goals(design)
   if before.is_empty() { fail NoFold.no_target }
@@ -124,5 +148,9 @@ pub fn improve(design: Slide, area: Area) -> Slide {
   best = options.min_by(plan => (plan.shown_miss, plan.total_links)) else fail NoFold.no_room
   improved = best.applied_to(design)
   if miss(shown_goals(improved)) >= miss(before) { fail NoFold.no_gain }
+  if not (keeps_outside(design, improved, area) and keeps_outside(improved, design, area)) {
+    panic("a site is inside the area")
+  }
+
   improved
 }

@@ -1,4 +1,6 @@
+import ./example
 import ./fixtures { Stroke, at, draw, inlet, outlet, scribble, tee }
+import ./grid { links_along, path_through }
 import ./slide { Percent, Tenths }
 
 const sample_arm = Area { from: at(0, 0), to: at(29, 15) }
@@ -12,6 +14,74 @@ test "a quarter of sample needs an arm three times as long" {
   design = improve(tee(25), each(sample_arm, everywhere))
   expect blends(design) == [25] and design.links.size == tee().links.size + 72
   expect improve(design, everywhere) fails :on_target
+}
+
+test "so it does at any width" {
+  var plain = tee(25)
+  plain.set_width(plain.links.keys(), each(10, 50, 250, 400))
+  design = improve(plain, sample_arm)
+  expect blends(design) == [25] and design.links.size == plain.links.size + 72
+  expect design.links.all((_, width) => width == plain.links.values()[0])
+}
+
+test "a zigzag is tried at the width of its own stretch, and does what the trial said" {
+  // The sample's arm changes its width halfway along.
+  var design = tee(25)
+  design.set_width(links_along(path_through([at(0, 10), at(15, 10)])), each(30, 300))
+  network = Network(design)
+  sites = room.sites(design, network, everywhere)
+  expect sites.count(site => site.stretch.start.y == 10 and site.stretch.axis is :horizontal) == 2
+  for site in sites {
+    for steps in [1, site.max_steps()] {
+      tried = goals_with(network, site, steps)[0].blend else panic("it flows")
+      drawn = goals(Flow(Network(design.folded(site.shape(steps)))))[0].blend else panic("it flows")
+      expect (tried - drawn).abs() < 1000  // That's a thousandth of the last digit.
+    }
+  }
+}
+
+// This is worked out from the blends as they're shown, and doesn't use `miss`.
+fn squared_errors(design: Slide, targets: [Percent]) -> Int {
+  var total = 0
+  for index, blend in blends(design) {
+    total += ((blend else panic("it flows")) - targets[index]).units.pow(2)
+  }
+
+  total
+}
+
+test "if targets pull different ways, it takes the least sum of squared errors" {
+  // A longer arm lowers the blend at all three outlets. Errors that weren't squared would settle
+  // on the two that agree.
+  var design = tee(20)
+  draw(edit design, [at(35, 12), at(35, 20)])
+  design.set_well(at(35, 12), outlet(20))
+  design.set_well(at(35, 20), outlet(44))
+  expect blends(improve(design, sample_arm))
+    .all(blend => blend is some(shown) and (shown - 28).abs() <= 0.2)
+}
+
+test "with two outlets, no other zigzag in the area would come closer" {
+  targets: List<Percent> = [each(30, 50, 62), each(35, 68)]
+  var design = example.two_blends()
+  design.set_well(at(3, 6), outlet(targets[0]))
+  design.set_well(at(35, 6), outlet(targets[1]))
+  area = Area { from: at(8, 0), to: at(30, 13) }
+  var least = squared_errors(design, targets)
+  for site in room.sites(design, Network(design), area) {
+    for steps in 1..=site.max_steps() {
+      least = min(least, squared_errors(design.folded(site.shape(steps)), targets))
+    }
+  }
+
+  expect squared_errors(improve(design, area), targets) == least
+}
+
+test "an outlet that's dry doesn't stop the others from being helped" {
+  var design = tee(25)
+  design.set_well(at(60, 0), outlet(70))
+  improved = improve(design, sample_arm)
+  expect blends(improved) == [25, none] and not is_on_target(Flow(Network(improved)))
 }
 
 test "a new target shortens a zigzag, or takes it away" {
