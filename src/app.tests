@@ -1,4 +1,4 @@
-import ./fixtures { at, tee }
+import ./fixtures { at, outlet, tee }
 import ./slide_file
 import ./zigzag { Shape }
 
@@ -15,6 +15,19 @@ test "a stroke is undone and redone as a whole" {
   expect app.current.design == Slide() and app.pen is :up
   app.redo()
   expect app.current.design == drawn
+}
+
+test "a well that's placed partway through a stroke is undone by itself" {
+  var app = App(Slide())
+  app.toggle_pen()
+  app.move(:right, 3)
+  app.set_well(outlet())
+  with_well = app.current.design
+  app.move(:right, 3)
+  app.undo()
+  expect app.current.design == with_well
+  app.undo()
+  expect app.current.design.wells.is_empty() and app.current.design.links.size == 3
 }
 
 test "a line that would enter a zigzag's gap isn't drawn, even in part" {
@@ -117,5 +130,26 @@ test "any edits keep the gap and can be saved, and a refused one changes nothing
 
       expect near == 1
     }
+  }
+}
+
+test "undo and redo go through the slides that there have been" (
+  steps: List<(NearX, NearY, Step)>,
+) {
+  var app = App(tee(10)), history: List<Slide> = [tee(10)], now = 0
+  ending: List<(NearX, NearY, Step)> = [(0, 6, :redo), (0, 6, :undo), (0, 6, :redo), (0, 6, :undo)]
+  for (x, y, step) in steps.first_items(12) + ending {
+    app.perform(at(x, y), step)
+    if step is :undo {
+      now = max(now - 1, 0)
+    } else if step is :redo {
+      now = min(now + 1, history.size - 1)
+    } else if app.current.design != history[now] {
+      now += 1
+      history.truncate(now)
+      history.push(app.current.design)
+    }
+
+    expect app.current.design == history[now]
   }
 }

@@ -4,6 +4,8 @@ import sockets { FakeSignals }
 import system { FakeDisk, FakeEnv, FakeLog, FakeStdin, FakeStdout }
 import tasks
 import unix { FakeTerminal }
+import ./fixtures { at, tee }
+import ./zigzag { Shape }
 
 with Env = FakeEnv { vars: Map(), arguments: ["chip.json"] },
   Fs, Disk, FileInfo, FileControl = FakeDisk.new(),
@@ -61,10 +63,30 @@ test "a slide that can't be saved is flagged, and printed at the end" {
   expect Stdout.out.contains("Not saved") and Stdout.out.contains(`"width":100`)
 }
 
+test "a save that fails at any step is made good, whether the edit is kept or undone" {
+  run_as_written()
+  Fs.files["chip.json"] = slide_file.encode(Slide()).into_bytes()
+  Fs.failing_changes = [each(0..8)]
+  (keys, links) = each(("", 3), ("l", 4), ("u", 0))
+  Stdin.after(100ms, " lll")
+  Stdin.after(1500ms, keys)
+  Stdin.after(3500ms, "q")
+  expect main() == 0 and saved_links() == links
+}
+
 test "a file that isn't a slide is left alone" {
   run_as_written()
   Fs.files["chip.json"] = copy "shopping list".bytes
   expect main() == 1 and Fs.files["chip.json"] == "shopping list"
+}
+
+test "so is one whose zigzag doesn't keep the gap" {
+  run_as_written()
+  design = tee().folded(Shape { start: at(10, 10), axis: :horizontal, pitch: 2, swings: [10] })
+  text = slide_file.encode(design).replace("[10]", "[11]")
+  Fs.files["chip.json"] = copy text.bytes
+  expect main() == 1 and Fs.files["chip.json"] == text.bytes
+  expect Log.lines.any(line => line.contains("too close"))
 }
 
 test "the example only goes in a new file" {
@@ -82,4 +104,13 @@ test "an export doesn't follow a link to a slide that has no file yet" {
   Stdin.after(200ms, " lq")
   expect main() == 0 and saved_links() == 1
   expect Stdout.out.contains("Not exported")
+}
+
+test "an export that fails says so, and the slide is still saved" {
+  run_as_written()
+  Env.arguments = ["chip.json", "--export", "missing/mask.svg"]
+  Stdin.after(100ms, " le")
+  Stdin.after(200ms, "q")
+  expect main() == 0 and saved_links() == 1
+  expect Stdout.out.contains("Not exported: ")
 }

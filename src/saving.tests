@@ -1,5 +1,6 @@
 // These tests run the whole program on a simulated machine.
-import server/scenarios { read_file, start_command, wait, write_file }
+import extra/tui
+import server/scenarios { main_host, power_loss, read_file, start_command, wait, write_file }
 import ./fixtures { at, draw, tee }
 import ./main as mixer
 import ./slide { Slide }
@@ -37,6 +38,33 @@ test "a crash or a bad disk leaves the old slide or the new one" with scenarios 
     })
 
     expect saved_slide() == edited or (not has_succeeded and saved_slide() == tee())
+  })
+}
+
+test "a change that's a second old survives a power loss" with scenarios {
+  scenarios.run(mixer.main, autostart: false, () => {
+    program = start_command("chip.json", has_terminal: true)
+    wait(each(100ms, 950ms, 1050ms, 1900ms))
+    program.type_text(" lll")
+    wait(1050ms)
+    power_loss()
+    expect saved_slide().links.size == 3
+  })
+}
+
+test "the warning about a full disk goes away once the slide is saved" with scenarios {
+  scenarios.run(mixer.main, autostart: false, () => {
+    program = start_command("chip.json", has_terminal: true)
+    program.type_text(" lll")
+    for has_room in [false, true] {
+      main_host().edit_disk((edit disk) => disk.free_bytes = if has_room { 1_000_000 } else { 0 })
+      wait(2s)
+      var screen = tui.Pane.new(80, 24, 0)
+      _ = screen.push(program.terminal_output())
+      expect screen.frame(0).text().contains("Not saved") == not has_room
+    }
+
+    expect saved_slide().links.size == 3
   })
 }
 
