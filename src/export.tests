@@ -31,3 +31,12 @@ test "the drawing has each link once, at its width" (strokes: List<Stroke>) {
 
   expect drawn.size == design.links.size
 }
+
+test "the drawing has each well once, in the middle of its cell" (strokes: List<Stroke>) {
+  design = scribble(strokes)
+  drawing = svg(Network(design))
+  expect drawing.count("<circle") == design.wells.size
+  for cell, _ in design.wells {
+    expect drawing.contains("cx='{cell.x * 500 + 250}' cy='{cell.y * 500 + 250}' r='200'")
+  }
+}

@@ -27,6 +27,19 @@ test "a weak inlet is pushed back, and adds nothing to the blend" {
   expect flow.has_backflow(0) and not flow.has_backflow(each(1, 2, 3))
 }
 
+test "a flow that's too small to show has no blend or time, and isn't flagged" {
+  // 0.1 mbar drives about 0.0005 nL/s through 146 links of the narrowest width.
+  (end, is_shown) = each((140, true), (149, false))
+  var design = Slide()
+  draw(edit design, [at(0, 0), at(end, 0)], 10)
+  design.set_well(at(0, 0), inlet(0.2, 100))
+  design.set_well(at(end, 0), inlet(0.1, 0))
+  flow = Flow(Network(design))
+  expect flow.streams[0].rate > 0 and flow.has_backflow(1) == is_shown
+  expect (flow.liquid_in(0) is not none) == is_shown and (flow.liquid_at(1) is not none) == is_shown
+  expect (flow.travel_seconds(0) is not none) == is_shown
+}
+
 test "an inlet partway along a channel mixes with what passes" {
   var design = Slide()
   draw(edit design, [at(0, 0), at(20, 0)])

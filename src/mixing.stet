@@ -9,6 +9,8 @@ pub type Strength = Int where 0 <= it <= 1_000_000_000
 pub fn strength_of(percent: Percent) -> Strength { percent.units * 1_000_000 }
 
 pub fn shown(strength: Strength) -> Percent {
+  claim -500_000 <= strength - strength_of(result) < 500_000
+
   // Rounding never takes a blend past a concentration that an inlet could have.
   claim every limit: Percent { strength > strength_of(limit) or result <= limit }
   claim every limit: Percent { strength < strength_of(limit) or result >= limit }

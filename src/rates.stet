@@ -245,7 +245,11 @@ pub fn from_pressures(network: Network, pressures: [F64]) -> List<Stream> {
 pub type ShownRate = Decimal(3)
 
 // Returns the figure that the screen gives for a rate in either direction.
-pub fn shown(rate: Int) -> ShownRate { ShownRate.units((rate.abs() + 500) / 1000) }
+pub fn shown(rate: Int) -> ShownRate {
+  claim -500 <= rate.abs() - 1000 * result.units < 500
+
+  ShownRate.units((rate.abs() + 500) / 1000)
+}
 
 spec fn signed(rate: Int, figure: ShownRate) -> Int {
   if rate < 0 { -figure.units } else { figure.units }

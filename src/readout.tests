@@ -37,6 +37,12 @@ test "a channel that runs backward is described that way, and its inlet is flagg
   expect well_summary(flow, names, 0) == "in1  100.0%  1.0 mbar  BACKFLOW"
 }
 
+test "an outlet is on target only if it shows just that blend" {
+  (target, words) = each((499, "target 49.9%"), (500, "on target"), (501, "target 50.1%"))
+  flow = Flow(Network(tee(Tenths.units(target))))
+  expect well_summary(flow, node_names(flow.network), 3) == "out1  50.0%  2.01 s  {words}"
+}
+
 test "times get a unit that suits them" {
   expect [0.00002, 0.02, 2.0, 120.0, 7200.0].map(seconds => time_text(seconds))
     == ["20 µs", "20.0 ms", "2.00 s", "2.0 min", "2.0 h"]
@@ -88,6 +94,7 @@ test "each node's row has the model's figures for its cell" (strokes: List<Strok
     expect names.find(name) == index and place == "{cell.x},{cell.y}"
     expect shows(pressure, model.pressure(cell), 1e-6)
     expect shows(inflow, model.inflow(cell), slip) and shows(outflow, model.outflow(cell), slip)
+    expect describe(flow, names, cell)[0] == "{name} at {pressure} mbar"
     if inflow == "0.000" and outflow == "0.000" {
       expect arrival == "–" and blend == "–"
       continue

@@ -203,6 +203,10 @@ pub fn Slide.unfolded(self) -> Slide {
 
 // Fails unless each zigzag could have been folded with the new gap.
 pub fn Slide.with_gap(take self, gap: Gap) -> Slide {
+  claim if succeeds {
+    result.gap == gap and result.zigzags.size == old @zigzags.size
+  }
+
   shapes = @zigzags.map(zigzag => zigzag.shape)
   var design = Slide { ..@unfolded(), gap }
   for shape in shapes { design = design.folded(shape) }

@@ -79,9 +79,17 @@ test "the pen's width is used for new links, and W gives it to a whole channel" 
   expect not terminal.press("j").contains("Put the cursor")
 }
 
+test "at a junction, neither W nor X picks a channel" {
+  var terminal = open(tee())
+  terminal.screen.app.jump_to(at(30, 16))
+  expect terminal.press(each("w250\rW", "X")).contains("Put the cursor on one channel")
+  expect terminal.design() == tee()
+}
+
 test "the panels follow the cursor and each edit" {
   var terminal = open(tee(25))
   expect terminal.press("").contains("out1  50.0%  2.01 s  target 25.0%")
+  expect terminal.press("").contains("in1  100.0%  20.0 mbar")
   expect terminal.press("nnl").contains("Channel in1 → J1")
   expect terminal.press("hi\r50\r").contains("out1  25.0%  2.01 s  on target")
 }
@@ -95,6 +103,7 @@ test "the tables list channels and junctions, and Enter goes to one" {
     .contains("J1 out1 5.0 100 102.090 0.24 s 50.0%")
   expect terminal.press("\x1b[C").contains("30,16")
   expect terminal.press("\x1b[B\x1b[B\r").contains("J1 at 7.1 mbar")
+  expect terminal.press("t\x1b[B\r").contains("Channel in2 → J1")
 }
 
 // The junction has 36 mbar, and a quarter of its flow is sample. Two channels run leftward.
@@ -140,6 +149,13 @@ test "z folds the marked area to meet a target, and u takes it back" {
   expect terminal.press("u\x1bz").contains("Mark an area first") and terminal.design() == tee(25)
 }
 
+test "z says what it changed, and whether that was enough" {
+  var terminal = open(tee(25))
+  expect terminal.press("mLLLLJJmzz").contains("Every outlet is already on target.")
+  expect terminal.press("no40\rz").contains("Let out 27.0 mm. Every target is met.")
+  expect terminal.press("o1\rz").contains("Press z again to try to get closer.")
+}
+
 test "v goes through the figures that label the channels" {
   var terminal = open(tee(), (100, 40))
   expect terminal.press("").count("50.0%") == 2  // The other is in the outlet's summary.
@@ -160,6 +176,13 @@ test "each channel is labeled with its own figure" {
     expect lines[10..13].any(line => line.contains(sample))
     expect lines[19..25].any(line => line.contains(mixed))
   }
+}
+
+test "a width's label gives the range, if the channel has several" {
+  var terminal = open(Slide())
+  text = terminal.press(" LLw250\rLL Jw30\r HH vvv")
+  expect text.lines()[2..5].any(line => line.contains("100–250"))
+  expect text.lines()[7..10].any(line => line.contains("30"))
 }
 
 test "the screen says that a loop at a dead end has no flow, until it's given an outlet" {
