@@ -23,6 +23,17 @@ def mesh(spacing):
     return {"gap": 1, "lines": across + down, "wells": wells, "zigzags": []}
 
 
+def faint_mesh():
+    """Returns a mesh whose flows fade to nothing, so that rounding strands some."""
+    slide = mesh(1)
+    for each in slide["lines"]:
+        each["width"] = 10
+    slide["wells"][0]["well"]["inlet"]["pressure"] = 0.1
+    slide["wells"][1]["well"] = {"outlet": {"target": 30}}
+    slide["wells"][2]["cell"] = {"x": 0, "y": 2}
+    return slide
+
+
 def run(keys):
     child, terminal = pty.fork()
     if child == 0:
@@ -41,12 +52,12 @@ def run(keys):
     assert os.waitpid(child, 0)[1] == 0
 
 
-for spacing, zigzags in [(1, 0), (8, 1)]:
+for name, slide, zigzags in [("full", mesh(1), 0), ("open", mesh(8), 1), ("faint", faint_mesh(), 0)]:
     with open("chip.json", "w") as file:
-        json.dump(mesh(spacing), file)
+        json.dump(slide, file)
     started = time.monotonic()
     run(b"HKm" + b"L" * 30 + b"J" * 10 + b"z\x1bo\rtteq")
-    print(f"a mesh with a spacing of {spacing} took {time.monotonic() - started:.1f} s")
+    print(f"the {name} mesh took {time.monotonic() - started:.1f} s")
     with open("chip.json") as file, open("channels.svg") as drawing:
         saved = json.load(file)
         assert len(saved["zigzags"]) == zigzags
