@@ -4,6 +4,7 @@
 - **How big is a slide?** The spec gives no sizes. It's a standard 75 by 25 mm slide with cells of 0.5 mm, etched 50 µm deep. A channel is 10 to 400 µm wide, so that two in neighboring cells never touch, and an inlet has 0 to 10,000 mbar.
 - **Does "always keep" cover later edits?** It's taken to. A channel, an inlet or an outlet is refused inside a zigzag's gap, and so is a larger gap that a zigzag wouldn't keep.
 - **Which target does folding approach, if several outlets have one?** All of them: it lowers the sum of their squared errors, so one outlet may get worse while the others gain more.
+- **Should a flow that's too small to show count in an arrival time?** It does. Its liquid is very old, so a nearly balanced bridge that shows no flow can still lengthen the times after it.
 - **In what format are the paths exported?** As SVG, at true size.
 
 ## Rules that must always hold
@@ -20,7 +21,7 @@
 - A zigzag stands on a straight stretch of one width inside the area, with a straight lead of the gap plus one link at each end. Erasing any of that unfolds it first.
 - Each `z` makes the one change that helps most: a new zigzag, or a new length for one that's wholly in the area. Length comes in steps of 1 mm, so a target may be missed slightly, as may one that needs two changes at once.
 - A flow under 0.0005 nL/s shows as none, with no direction, blend or travel time.
-- An arrival time is the mean time from the inlets, weighted by flow.
+- An arrival time is the mean time from the inlets, weighted by flow. A flow under 0.0000005 nL/s is left out of it.
 - An inlet that liquid is pushed back into is flagged, and adds no sample.
 - The slide is saved within a second of a change, and on exit. A file that another program has changed isn't overwritten. A slide that can't be saved on exit is printed, and the exit code is 1.
 - An export replaces the last one, but never the slide's own file. A slide that has no file yet is saved first.

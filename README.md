@@ -22,13 +22,32 @@ In the example, both outlets get 50%, and want 40% and 68%. Type `Km` to mark a 
 The liquid is modeled as water in steady laminar flow through rectangular channels. It mixes completely at each junction, and outlets are open to the air.
 
 ## What's proved
-- The flow into each junction equals the flow out. Rounded for the screen, up to four such flows still add up to within one in the last digit.
-- No blend is stronger than the strongest inlet or weaker than the weakest, even after rounding.
-- A channel carries nothing if one end has no inlet or outlet and no other flowing channel. That covers dead ends that branch. Those with a loop in them are only tested.
-- After any edit, each zigzag keeps the gap from every inlet and outlet, and from everything etched but itself and its straight leads. That those leads belong to its own channel is only tested.
-- A refusal to etch, to erase or to place an inlet or outlet leaves the slide as it was.
+The proofs about flow start from the network of channels that's traced from the drawing, and end at the numbers that are handed to the screen. The tracing and the screen are only tested.
 
-## What's checked or tested
-Each fold is checked as it's made, and is dropped unless the blends on the screen get closer to their targets overall.
+- The flow into each junction equals the flow out. The table's In and Out are the totals of that junction's channels, and are the same figure.
+- Each flow and blend is rounded to the nearest digit. Up to four flows that balance then still add up to within one in the last digit. That the cursor's panel lists a junction's own flows is only tested.
+- No blend is stronger than the strongest inlet or weaker than the weakest, even after rounding. Merging two streams keeps the amount of sample, but for rounding. That the right streams are merged is only tested.
+- Nothing flows in a dead end, even one that branches or has loops. A dead end is any group of channels that meets the other channels, inlets and outlets at one place at most.
+- Each inlet has the pressure that it was given, and each outlet has none.
+- The editor's flow is always the one that's worked out from its current slide.
 
-The rest is only tested: tracing the drawing into channels, resistances (against published values), pressures (against a cell-by-cell model), the values of blends and times, folding only inside the marked area, the screen, saving (with simulated crashes) and the export.
+These are about the slide itself:
+
+- After any edit, each zigzag keeps the gap from every inlet and outlet, and from everything etched but its own path and its leads. The leads are just the straight links that carry its two ends out of the gap. The path and the leads are always etched.
+- All that a fold etches is listed as a zigzag, so that the gap applies to it. That the path has the teeth that were planned, and that no other edit drops a zigzag from the list while it's etched, is only tested.
+- Etching, and placing an inlet or outlet, are refused only in the gap around a zigzag or around the stretch that it replaced. Erasing links is refused only for a zigzag's path or leads. Such a refusal leaves the slide as it was.
+- A fold changes no inlet, no outlet and not the gap.
+
+## What's checked as it runs
+No result gets past these checks, but that the code passes them is only tested.
+
+- Each channel's flow is the pressure across it over its resistance, to within 0.000003 nL/s for each junction, tip, inlet and outlet on the slide. Otherwise it stops with an internal error.
+- A fold changes no link outside the marked area. Otherwise it stops with an internal error, and the slide stays as it was.
+- A fold is dropped unless it lowers the sum of the squared errors of the blends on the screen. Pairing each target with its outlet's blend is only tested.
+
+## What's only tested
+- Tracing the drawing into channels, their volumes, and their resistances (against published values).
+- The values of the pressures, flows, blends and times, and each row of the tables (against a cell-by-cell model).
+- The screen, including that arrows point downstream and that dead ends show no flow.
+- Finding room for a zigzag, and choosing the best one (against trying every length).
+- Undo, saving (with simulated crashes, power losses and failing disks) and the export.
