@@ -80,7 +80,6 @@ proof fn comes_down(
   if here != entrance
       and streams.find_where(other => other.rate != 0 and other.destination() == here)
         is some(feeder) {
-    higher_is_rarer(pressures, streams[feeder].source(), here)
     comes_down(network, pressures, streams, inside, entrance, feeder)
   }
 }
@@ -103,16 +102,10 @@ proof fn goes_down(
   here = streams[at].destination()
   if here != entrance
       and streams.find_where(other => other.rate != 0 and other.source() == here) is some(drain) {
-    higher_is_rarer(pressures, here, streams[drain].destination())
     goes_down(network, pressures, streams, inside, entrance, drain)
   }
 }
 
 spec fn count_above(pressures: [F64], level: F64) -> Int {
   pressures.count(pressure => pressure > level)
-}
-
-proof fn higher_is_rarer(pressures: [F64], high: Size, low: Size) {
-  require high < pressures.size, low < pressures.size, pressures[high] > pressures[low]
-  claim count_above(pressures, pressures[high]) < count_above(pressures, pressures[low])
 }

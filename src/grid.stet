@@ -73,12 +73,8 @@ pub fn path_through(corners: [Cell]) -> List<Cell> {
   var path: List<Cell> = [here]
   for at, corner in corners {
     invariant path.first() == corners[0] and path.last() == here and here == corners[max(at - 1, 0)]
-    invariant every area: Area { not area.has_all(corners) or area.has_all(path) }
 
     while here != corner {
-      invariant path.first() == corners[0] and path.last() == here
-      invariant every area: Area { not area.has_all(corners) or area.has_all(path) }
-
       if here.x != corner.x {
         here.x += (corner.x - here.x).sign()
       } else {

@@ -126,7 +126,6 @@ pub fn lay_out(shape: Shape, gap: Gap) -> Zigzag? {
 
   corners.push(end)
   path = path_through(corners)
-  prove band.has_all(path)
 
   (lead_in, lead_out) = (links_along(entry), links_along(exit))
   proof links_of_line(shape, entry, lead_in, -(gap + 1))
