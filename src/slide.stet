@@ -100,7 +100,10 @@ pub fn Slide.set_width(edit self, links: [Link], width: Width) {
 }
 
 pub fn Slide.erase(edit self, links: [Link]) {
-  claim fails == (old @zigzags).any(zigzag => links.any(link => zigzag.owns(link)))
+  claim fails == any zigzag in old @zigzags {
+    any link in links { zigzag.bends.has(link) or zigzag.leads.has(link) }
+  }
+
   claim if fails { identical(self, old self) }
   claim if succeeds {
     every link: Link {
