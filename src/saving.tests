@@ -52,6 +52,19 @@ test "a change that's a second old survives a power loss" with scenarios {
   })
 }
 
+// A simulated program is never suspended, and folds in no time. So these tests cut the power before
+// its timer is due, since a real program's timer wouldn't run.
+test "a change is saved before Ctrl-Z suspends the program" with scenarios {
+  scenarios.run(mixer.main, autostart: false, () => {
+    write_file("chip.json", slide_file.encode(Slide()))
+    program = start_command("chip.json", has_terminal: true)
+    program.type_text(" lll\x1a")
+    wait(100ms)
+    power_loss()
+    expect saved_slide().links.size == 3
+  })
+}
+
 test "the warning about a full disk goes away once the slide is saved" with scenarios {
   scenarios.run(mixer.main, autostart: false, () => {
     program = start_command("chip.json", has_terminal: true)
