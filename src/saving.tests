@@ -65,6 +65,41 @@ test "a change is saved before Ctrl-Z suspends the program" with scenarios {
   })
 }
 
+table Edit | keys: Str {
+  across   | " ll "
+  down     | " jj "
+  inlet    | "i\r\r"
+  outlet   | "o30\r"
+  erase    | "x"
+  undo     | "u"
+  rest     | ""
+}
+
+type Edits = List<Edit> where it.size <= 6
+
+// Returns the slide that's in the file after these edits, a last key and a power loss.
+fn slide_after(edits: [Edit], last_key: Str) -> Slide {
+  write_file("chip.json", slide_file.encode(tee(25)))
+  program = start_command("chip.json", has_terminal: true)
+  for step in edits {
+    program.type_text(step.keys)
+    wait(if step is :rest { 900ms } else { 10ms })
+  }
+
+  program.type_text(last_key)
+  wait(50ms)
+  power_loss()
+  saved_slide()
+}
+
+test "each key that stops the timer leaves in the file what quitting would" (edits: Edits)
+    with scenarios {
+  scenarios.run(mixer.main, autostart: false, () => {
+    expected = slide_after(edits, "q")
+    for key in ["\x03", "\x1a", "z"] { expect slide_after(edits, key) == expected }
+  })
+}
+
 test "the warning about a full disk goes away once the slide is saved" with scenarios {
   scenarios.run(mixer.main, autostart: false, () => {
     program = start_command("chip.json", has_terminal: true)
