@@ -101,13 +101,21 @@ fn export_paths(options: Options, edit state: State) -> Message {
 }
 
 fn show(options: Options, edit state: State) {
+  path = options.file.path()
+
+  // The timer can't save while Ctrl-Z has suspended the program, or while z is folding.
+  ui.intercept_keys(event => {
+    if event is :key(:char('z'), _) { save_or_warn(path, edit state) }
+    false
+  })
+
   view.show(edit state.screen)
   if ui.is_pressed(:char('e')) {
     outcome = export_paths(options, edit state) catch e { Message.warning("Not exported: {e}") }
     state.screen.app.message = outcome
   }
 
-  if ui.every("save", save_interval) { save_or_warn(options.file.path(), edit state) }
+  if ui.every("save", save_interval) { save_or_warn(path, edit state) }
 }
 
 fn run(options: Options) -> ui.Ending {
