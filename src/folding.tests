@@ -77,6 +77,44 @@ test "with two outlets, no other zigzag in the area would come closer" {
   expect squared_errors(improve(design, area), targets) == least
 }
 
+test "it meets every target, though the next length is closer before rounding" {
+  var design = Slide(gap: 2)
+  draw(edit design, [at(2, 4), at(50, 44), at(2, 4)], 400)
+  draw(edit design, [at(4, 34), at(34, 34)], 400)
+  draw(edit design, [at(34, 4), at(34, 44), at(50, 44)], 100)
+  draw(edit design, [at(18, 4), at(20, 6)], 50)
+  draw(edit design, [at(2, 34), at(4, 36)], 50)
+  draw(edit design, [at(2, 44), at(4, 46)], 20)
+  design.set_well(at(18, 44), inlet(25.7, 100))
+  design.set_well(at(2, 44), inlet(25.8, 0))
+  design.set_well(at(4, 36), outlet(12.8))
+  design.set_well(at(4, 46), outlet(95.3))
+  design.set_well(at(20, 6), outlet(46.2))
+  expect blends(improve(design, Area { from: at(0, 0), to: at(60, 49) })) == [12.8, 95.3, 46.2]
+}
+
+test "it finds a good length that lies between bad ones" {
+  var design = Slide(gap: 2)
+  draw(edit design, [at(2, 4), at(50, 44), at(2, 4)], 400)
+  draw(edit design, [at(2, 24), at(50, 24)], 400)
+  draw(edit design, [at(2, 24), at(2, 14), at(4, 16)], 20)
+  draw(edit design, [at(2, 34), at(4, 36)], 20)
+  draw(edit design, [at(2, 44), at(50, 44)], 20)
+  draw(edit design, [at(18, 24), at(20, 26)], 50)
+  draw(edit design, [at(34, 34), at(18, 44)], 50)
+  design.set_well(at(50, 34), inlet(18.6, 100))
+  design.set_well(at(2, 14), inlet(17.7, 0))
+  targets: List<Percent> = [97.9, 10.9, 96.4]
+  for index, cell in [at(4, 16), at(4, 36), at(20, 26)] {
+    design.set_well(cell, outlet(targets[index]))
+  }
+
+  improved = improve(design, Area { from: at(0, 0), to: at(60, 49) })
+
+  // The least that any one zigzag leaves, which was found by trying them all.
+  expect squared_errors(improved, targets) == 964_659
+}
+
 test "an outlet that's dry doesn't stop the others from being helped" {
   var design = tee(25)
   design.set_well(at(60, 0), outlet(70))
