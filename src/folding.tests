@@ -1,3 +1,4 @@
+import random
 import ./example
 import ./fixtures { Stroke, at, draw, inlet, outlet, scribble, tee }
 import ./grid { links_along, path_through }
@@ -77,6 +78,50 @@ test "with two outlets, no other zigzag in the area would come closer" {
   expect squared_errors(improve(design, area), targets) == least
 }
 
+// This draws every zigzag that there's room for.
+fn least_miss_with_one_more(design: Slide, area: Area) -> i128 {
+  var least = miss(shown_goals(design))
+  for site in room.sites(design, Network(design), area) {
+    for steps in 1..=site.max_steps() {
+      least = min(least, miss(shown_goals(design.folded(site.shape(steps)))))
+    }
+  }
+
+  least
+}
+
+// Returns the example with other widths, pressures and targets. Its inlets are moved off the ring,
+// so that a zigzag changes both blends.
+fn random_mixer(edit rng: random.Rng) -> Slide {
+  var design = example.two_blends()
+  for (from, to, concentration) in [(at(19, 2), at(19, 0), 100), (at(19, 10), at(19, 12), 0)] {
+    design.remove_well(from)
+    draw(edit design, [from, to], 10 + rng.below(40))
+    design.set_well(to, inlet(20, Tenths.units(10 * concentration)))
+  }
+
+  for x in [7, 31] { draw(edit design, [at(x, 5), at(x, 6)], 20 + rng.below(80)) }
+  set_targets(edit design, edit rng)
+  design
+}
+
+// Gives each outlet of a `random_mixer` a target within 10 points of its blend.
+fn set_targets(edit design: Slide, edit rng: random.Rng) {
+  for index, blend in blends(design) {
+    target = (blend else panic("it flows")).units + rng.below(201) - 100
+    design.set_well(at([3, 35][index], 6), outlet(Tenths.units(target.clamp(0, 1000))))
+  }
+}
+
+const ring = Area { from: at(8, 0), to: at(30, 13) }
+
+test "whatever the targets, no other zigzag would come closer" (seed: u64) {
+  var rng = random.new(seed)
+  design = random_mixer(edit rng)
+  improved = improve(design, ring) catch _ { design }
+  expect miss(shown_goals(improved)) == least_miss_with_one_more(design, ring)
+}
+
 test "it meets every target, though the next length is closer before rounding" {
   var design = Slide(gap: 2)
   draw(edit design, [at(2, 4), at(50, 44), at(2, 4)], 400)
@@ -150,14 +195,8 @@ test "it says why it can't help" {
 test "it finds what trying every length finds, even past an inlet that's pushed back" {
   var design = tee(Tenths.units(each(0, 20, 130, 333, 480, 700, 950, 985)))
   design.set_well(at(0, 22), inlet(each(20, 4, 1.5), 0))
-  [site] = room.sites(design, Network(design), sample_arm) else panic("it has one stretch")
-  var least = miss(shown_goals(design))
-  for steps in 1..=site.max_steps() {
-    least = min(least, miss(shown_goals(design.folded(site.shape(steps)))))
-  }
-
   improved = improve(design, sample_arm) catch :no_gain { design }
-  expect miss(shown_goals(improved)) == least
+  expect miss(shown_goals(improved)) == least_miss_with_one_more(design, sample_arm)
 }
 
 test "folding changes nothing outside the area" (strokes: List<Stroke>, target: Percent) {
