@@ -20,6 +20,7 @@
 - The gap counts empty cells, diagonally too, and starts at 1. A zigzag's own turns keep the gap that it was folded with.
 - A zigzag stands on a straight stretch of one width inside the area, with a straight lead of the gap plus one link at each end. Erasing any of that unfolds it first.
 - Each `z` makes the one change that helps most: a new zigzag, or a new length for one that's wholly in the area. Length comes in steps of 1 mm, so a target may be missed slightly, as may one that needs two changes at once.
+- On a slide of more than 200 channels, `z` samples the lengths to save time, and may overlook the best one.
 - A flow under 0.0005 nL/s shows as none, with no direction, blend or travel time.
 - An arrival time is the mean time from the inlets, weighted by flow. A flow under 0.0000005 nL/s is left out of it.
 - An inlet that liquid is pushed back into is flagged, and adds no sample.

@@ -62,15 +62,21 @@ fn goals_with(network: Network, site: Site, steps: Int) -> List<Goal> {
   goals(Flow(longer))
 }
 
+// Lengths are compared by the blends on the screen, and if those are as close, by the exact ones.
+// With several outlets, the closest before rounding needn't be the closest after it.
+type Cost = (i128, i128)
+
+fn cost_of(outlets: [Goal]) -> Cost { (miss(outlets.map(goal => goal.rounded())), miss(outlets)) }
+
 const samples_per_round = 8
 
 // Returns the least cost that it finds from `low` to `high`, and the first number with that cost.
 //
 // A blend stays flat while an inlet is pushed back, so bisection could go the wrong way. This
 // samples the range, and looks closer around both the first and the last of the best samples.
-fn minimize(low: Int, high: Int, cost: fn(Int) -> i128) -> (i128, Int) {
+fn minimize(low: Int, high: Int, cost: fn(Int) -> Cost) -> (Cost, Int) {
   stride = max((high - low).ceil_div(samples_per_round), 1)
-  var samples = List<(i128, Int)>()
+  var samples = List<(Cost, Int)>()
   for at in low..high by stride { samples.push((cost(at), at)) }
   samples.push((cost(high), high))
 
@@ -83,6 +89,21 @@ fn minimize(low: Int, high: Int, cost: fn(Int) -> i128) -> (i128, Int) {
   }
 
   best
+}
+
+// Sampling can overlook a narrow dip, so it's kept for networks where every length would take long.
+const max_channels_to_try_every_length = 200
+
+// Returns the least cost of a zigzag on this site, and its steps, which are 0 if none helps.
+fn best_length(network: Network, site: Site) -> (Cost, Int) {
+  if network.channels.size > max_channels_to_try_every_length {
+    return minimize(0, site.max_steps(), steps => cost_of(goals_with(network, site, steps)))
+  }
+
+  List
+      .filled_by(site.max_steps() + 1, steps => (cost_of(goals_with(network, site, steps)), steps))
+      .min()
+    else panic("0 steps are always tried")
 }
 
 // A change to a slide: a zigzag is unfolded, or one is folded, or both.
@@ -100,8 +121,7 @@ fn plans(design: Slide, area: Area, unfolds: Size?) -> List<Plan> {
   }
 
   sites.map(site => {
-    (_, steps) = minimize(0, site.max_steps(), size => miss(goals_with(network, site, size)))
-    shown_miss = miss(goals_with(network, site, steps).map(goal => goal.rounded()))
+    ((shown_miss, _), steps) = best_length(network, site)
     Plan { unfolds, site, steps, shown_miss, total_links: base.links.size + 2 * steps }
   })
 }

@@ -195,6 +195,13 @@ test "it says why it can't help" {
 test "it finds what trying every length finds, even past an inlet that's pushed back" {
   var design = tee(Tenths.units(each(0, 20, 130, 333, 480, 700, 950, 985)))
   design.set_well(at(0, 22), inlet(each(20, 4, 1.5), 0))
+
+  // With this many scraps of channel, the lengths are sampled.
+  for scrap in 0..each(0, max_channels_to_try_every_length) {
+    (x, y) = (50 + 2 * (scrap % 50), scrap / 50)
+    draw(edit design, [at(x, y), at(x + 1, y)])
+  }
+
   improved = improve(design, sample_arm) catch :no_gain { design }
   expect miss(shown_goals(improved)) == least_miss_with_one_more(design, sample_arm)
 }
