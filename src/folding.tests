@@ -3,6 +3,7 @@ import ./example
 import ./fixtures { Stroke, at, draw, inlet, outlet, scribble, tee }
 import ./grid { links_along, path_through }
 import ./slide { Percent, Tenths }
+import ./zigzag { Shape }
 
 const sample_arm = Area { from: at(0, 0), to: at(29, 15) }
 const everywhere = Area { from: at(0, 0), to: at(149, 49) }
@@ -174,6 +175,14 @@ test "a new target shortens a zigzag, or takes it away" {
   expect design.zigzags.map(zigzag => zigzag.shape.added_links()) == [18]
   design.set_well(at(40, 16), outlet(50))
   expect improve(design, everywhere) == tee(50)
+}
+
+test "so it does after the gap has grown, where no new zigzag would fit" {
+  (tenths, added) = each((500, 0), (450, 8))
+  tooth = Shape { start: at(10, 10), axis: :horizontal, pitch: 2, swings: [-8] }
+  design = tee(Tenths.units(tenths)).folded(tooth).with_gap(3)
+  improved = improve(design, Area { from: at(10, 2), to: at(12, 10) })
+  expect improved.links.size == tee().links.size + added and is_on_target(Flow(Network(improved)))
 }
 
 test "a zigzag that's partly outside the area is left alone" {
