@@ -123,6 +123,37 @@ test "whatever the targets, no other zigzag would come closer" (seed: u64) {
   expect miss(shown_goals(improved)) == least_miss_with_one_more(design, ring)
 }
 
+// Returns the shape with its last tooth a cell shallower, or none if that leaves no teeth.
+fn shortened(take shape: Shape) -> Shape? {
+  last = try shape.swings.pop()
+  shape.swings.push(last - last.sign())
+  while shape.swings.last() == 0 { _ = shape.swings.pop() }
+  if shape.swings.is_empty() { none } else { shape }
+}
+
+test "whatever the gap has become, letting a zigzag out wouldn't come closer" (seed: u64) {
+  var rng = random.new(seed)
+  pitch = 1 + rng.below(4)
+  var shape = Shape { start: at(11, 2), axis: :horizontal, pitch, swings: [1 + rng.below(4)] }
+  if pitch <= 2 { shape.swings.push(-1 - rng.below(2)) }
+  var design = random_mixer(edit rng).with_gap(pitch - 1).folded(shape).with_gap(rng.below(4))
+  set_targets(edit design, edit rng)
+
+  // The area is no larger than the zigzag.
+  path = design.zigzags[0].path
+  (xs, ys) = (path.map(cell => cell.x).sorted(), path.map(cell => cell.y).sorted())
+  area = Area { from: at(xs[0], ys[0]), to: at(xs[xs.size - 1], ys[ys.size - 1]) }
+  reached = miss(shown_goals(improve(design, area) catch _ { design }))
+
+  straight = design.unfolded()
+  expect reached <= miss(shown_goals(straight))
+  var next: Shape? = shape
+  while next is some(shorter) {
+    expect reached <= miss(shown_goals(straight.folded(shorter)))
+    next = shortened(shorter)
+  }
+}
+
 test "it meets every target, though the next length is closer before rounding" {
   var design = Slide(gap: 2)
   draw(edit design, [at(2, 4), at(50, 44), at(2, 4)], 400)
