@@ -5,6 +5,7 @@ import ./mixing { Strength, strength_of }
 import ./network { Network, link_resistance }
 import ./room { Site }
 import ./slide { Slide }
+import ./zigzag { Shape }
 
 pub table NoFold | message: Str {
   no_target      | "No outlet has a target blend."
@@ -107,29 +108,50 @@ fn best_length(network: Network, site: Site) -> (Cost, Int) {
 }
 
 // A change to a slide: a zigzag is unfolded, or one is folded, or both.
-data Plan { unfolds: Size?, site: Site, steps: Int, shown_miss: i128, total_links: Int }
+data Plan { unfolds: Size? = none, folds: Shape?, shown_miss: i128, total_links: Int }
 
-// Returns the best plan for each site. With the index of a zigzag, it only plans to refold that
-// one.
-fn plans(design: Slide, area: Area, unfolds: Size?) -> List<Plan> {
+// `network` has to be the design's own.
+fn best_plan(design: Slide, network: Network, site: Site) -> Plan {
+  ((shown_miss, _), steps) = best_length(network, site)
+  folds = if steps == 0 { none } else { site.shape(steps) }
+  Plan { folds, shown_miss, total_links: design.links.size + 2 * steps }
+}
+
+fn plans_to_add(design: Slide, area: Area) -> List<Plan> {
+  network = Network(design)
+  room.sites(design, network, area).map(site => best_plan(design, network, site))
+}
+
+// Returns plans to take a zigzag away, to fold it afresh, and to let it out where it stands. Once
+// the gap has changed, there may be no room to fold it afresh.
+fn plans_to_change(design: Slide, area: Area, index: Size) -> List<Plan> {
+  shape = design.zigzags[index].shape
   var base = copy design
-  if unfolds is some(index) { base.unfold(index) }
+  base.unfold(index)
   network = Network(base)
-  var sites = room.sites(base, network, area)
-  if unfolds is some(index) {
-    sites.retain(site => site.stretch.passes_through(design.zigzags[index].shape.start))
-  }
+  removal = Plan { folds: none, shown_miss: miss(shown_goals(base)), total_links: base.links.size }
+  afresh = room.sites(base, network, area)
+    .filter(site => site.stretch.passes_through(shape.start))
+    .map(site => best_plan(base, network, site))
+  in_place = room.stretches(base, network)
+    .filter(stretch => stretch.passes_through(shape.start))
+    .map(stretch => best_plan(base, network, Site { stretch, largest: copy shape }))
+    .filter(plan => plan.can_be_drawn_on(base))
+  ([removal] + afresh + in_place).map(plan => Plan { ..plan, unfolds: index })
+}
 
-  sites.map(site => {
-    ((shown_miss, _), steps) = best_length(network, site)
-    Plan { unfolds, site, steps, shown_miss, total_links: base.links.size + 2 * steps }
-  })
+// Something may have been put inside a wide tooth, in the way of a shallower one. And a shape
+// that was written by hand, with two teeth in a row on one side, is shorter than it was tried as.
+fn Plan.can_be_drawn_on(self, design: Slide) -> Bool {
+  shape = @folds else return true
+  drawn = design.folded(shape) catch _ { return false }
+  drawn.links.size == @total_links
 }
 
 fn Plan.applied_to(self, take design: Slide) -> Slide {
   if @unfolds is some(index) { design.unfold(index) }
-  if @steps == 0 { return design }
-  design.folded(@site.shape(@steps)) catch _ { panic("a site has room for its zigzags") }
+  shape = @folds else return design
+  design.folded(shape) catch _ { panic("a site has room for its zigzags") }
 }
 
 // Whether each link that's partly or wholly outside the area is in the other slide, just as wide.
@@ -161,10 +183,10 @@ pub fn improve(design: Slide, area: Area) -> Slide {
 
   var options = List<Plan>()
   for index, zigzag in design.zigzags {
-    if zigzag.path.all(cell => area.has(cell)) { options += plans(design, area, index) }
+    if zigzag.path.all(cell => area.has(cell)) { options += plans_to_change(design, area, index) }
   }
 
-  options += plans(design, area, none)
+  options += plans_to_add(design, area)
   best = options.min_by(plan => (plan.shown_miss, plan.total_links)) else fail NoFold.no_room
   improved = best.applied_to(design)
   if miss(shown_goals(improved)) >= miss(before) { fail NoFold.no_gain }

@@ -3,7 +3,6 @@ import ./example
 import ./fixtures { Stroke, at, draw, inlet, outlet, scribble, tee }
 import ./grid { links_along, path_through }
 import ./slide { Percent, Tenths }
-import ./zigzag { Shape }
 
 const sample_arm = Area { from: at(0, 0), to: at(29, 15) }
 const everywhere = Area { from: at(0, 0), to: at(149, 49) }
@@ -214,6 +213,21 @@ test "so it does after the gap has grown, where no new zigzag would fit" {
   design = tee(Tenths.units(tenths)).folded(tooth).with_gap(3)
   improved = improve(design, Area { from: at(10, 2), to: at(12, 10) })
   expect improved.links.size == tee().links.size + added and is_on_target(Flow(Network(improved)))
+}
+
+test "a tooth isn't let out onto a well that's inside it" {
+  // A depth of 3 would meet the target. Two narrow teeth beside the well come next closest.
+  var design =
+    tee(46.2).folded(Shape { start: at(10, 10), axis: :horizontal, pitch: 6, swings: [-8] })
+  design.set_well(at(13, 7), outlet())
+  expect blends(improve(design, Area { from: at(10, 2), to: at(16, 10) })) == [47.4]
+}
+
+test "a shape that was written by hand isn't taken for longer than it is" {
+  // These three teeth make one. The target needs a depth of 7, and the area allows 5.
+  shape = Shape { start: at(10, 10), axis: :horizontal, pitch: 1, swings: [-4, -4, -4] }
+  expect blends(improve(tee(41.9).folded(shape), Area { from: at(10, 5), to: at(13, 10) }))
+    == [43.9]
 }
 
 test "a zigzag that's partly outside the area is left alone" {
