@@ -1,6 +1,6 @@
 // A Session runs the view with no terminal.
 import ./example
-import ./fixtures { Stroke, at, inlet, outlet, scribble, tee }
+import ./fixtures { Stroke, at, draw, inlet, outlet, scribble, tee }
 import ./slide { Slide }
 
 type Terminal { screen: Screen, session: ui.Session }
@@ -92,6 +92,20 @@ test "the panels follow the cursor and each edit" {
   expect terminal.press("").contains("in1  100.0%  20.0 mbar")
   expect terminal.press("nnl").contains("Channel in1 → J1")
   expect terminal.press("hi\r50\r").contains("out1  25.0%  2.01 s  on target")
+}
+
+test "an inlet that's pushed back is flagged, even with six outlets" {
+  var design = Slide()
+  draw(edit design, [at(2, 4), at(34, 4)])
+  design.set_well(at(2, 4), inlet(50, 100))
+  design.set_well(at(34, 4), inlet(0.1, 0))
+  for x in 8..32 by 4 {
+    draw(edit design, [at(x, 4), at(x, 9)], 30)
+    design.set_well(at(x, 9), outlet(40))
+  }
+
+  var terminal = open(design)
+  expect terminal.press("").contains("in2    0.0%  0.1 mbar  BACKFLOW")
 }
 
 test "the tables list channels and junctions, and Enter goes to one" {
