@@ -1,7 +1,8 @@
 // A Session runs the view with no terminal.
 import ./example
-import ./fixtures { Stroke, at, draw, inlet, outlet, scribble, tee }
-import ./slide { Slide }
+import ./fixtures { Place, Stroke, at, draw, inlet, outlet, scribble, tee }
+import ./readout
+import ./slide { Slide, Well }
 
 type Terminal { screen: Screen, session: ui.Session }
 
@@ -106,6 +107,33 @@ test "an inlet that's pushed back is flagged, even with six outlets" {
 
   var terminal = open(design)
   expect terminal.press("").contains("in2    0.0%  0.1 mbar  BACKFLOW")
+}
+
+// Returns a channel with a short branch to each of these wells.
+fn comb(wells: [Well]) -> Slide {
+  var design = Slide()
+  for index, well in wells {
+    draw(edit design, [at(0, 4), at(2 * index, 6)])
+    design.set_well(at(2 * index, 6), well)
+  }
+
+  design
+}
+
+test "however many wells there are, backflow is flagged and each well's line can be seen" (
+  wells: [Well; 12],
+  left_out: Place,
+) {
+  var terminal = open(comb(wells[2 * left_out..]))
+  flow = terminal.screen.app.current.flow
+  names = readout.node_names(flow.network)
+  has_backflow = List.filled_by(names.size, index => flow.has_backflow(index)).has(true)
+  for index in 0..names.size {
+    line = readout.well_summary(flow, names, index) else continue
+    terminal.screen.app.jump_to(flow.network.nodes[index].cell)
+    text = terminal.press("")
+    expect text.contains(line) and text.contains("BACKFLOW") == has_backflow
+  }
 }
 
 test "the tables list channels and junctions, and Enter goes to one" {
