@@ -24,5 +24,6 @@
 - A flow under 0.0005 nL/s shows as none, with no direction, blend or travel time.
 - An arrival time is the mean time from the inlets, weighted by flow. A flow under 0.0000005 nL/s is left out of it.
 - An inlet that liquid is pushed back into is flagged, and adds no sample.
+- The panel of wells has five rows. It lists such inlets first, then outlets, then other inlets, and always has the well at the cursor.
 - The slide is saved within a second of showing a change, before a fold or Ctrl-Z, and on exit. A file that another program has changed isn't overwritten. A slide that can't be saved on exit is printed, and the exit code is 1.
 - An export replaces the last one, but never the slide's own file. A slide that has no file yet is saved first.

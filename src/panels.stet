@@ -5,9 +5,12 @@ import ./flow { Flow }
 import ./grid { Cell }
 import ./readout { node_names }
 
+// Inside the border.
+const panel_rows = 5
+
 pub fn summary(flow: Flow, cursor: Cell) {
   names = node_names(flow.network)
-  ui.row(height: :fixed(7), () => {
+  ui.row(height: :fixed(panel_rows + 2), () => {
     ui.panel("At the cursor", width: :fill, () => {
       lines = readout.describe(flow, names, cursor)
       for line in lines { ui.label(line) }
@@ -16,25 +19,37 @@ pub fn summary(flow: Flow, cursor: Cell) {
       }
     })
 
-    ui.panel("Outlets and inlets", width: :fill, () => wells(flow, names))
+    ui.panel("Outlets and inlets", width: :fill, () => wells(flow, names, cursor))
   })
 }
 
-// The outlets come first, since the panel may not have room for every well.
-fn wells(flow: Flow, names: [Text]) {
-  strongest = strongest_inlet(flow.network)
-  for wants_outlets in [true, false] {
-    for index, node in flow.network.nodes {
-      if (node.well is some(:outlet(_))) != wants_outlets { continue }
-      line = readout.well_summary(flow, names, index) else continue
-      style = if flow.has_backflow(index) {
-        alarm
-      } else {
-        liquid_style(flow.liquid_at(index), strongest)
-      }
+// Returns the indexes of the wells, with what matters most first, since the panel may not have room
+// for them all: inlets that are pushed back, and then outlets. The well at the cursor always fits.
+fn listed_wells(flow: Flow, cursor: Cell) -> List<Size> {
+  nodes = flow.network.nodes
+  var listed = List<Size>
+    .filled_by(nodes.size, index => index)
+    .filter(index => nodes[index].well is not none)
+    .sorted_by(index => (not flow.has_backflow(index), nodes[index].well is some(:inlet(_))))
+  if listed.find_where(index => nodes[index].cell == cursor) is some(row) and row >= panel_rows {
+    index = listed.remove(row)
+    listed.insert(panel_rows - 1, index)
+  }
 
-      ui.label(line, style: style)
+  listed
+}
+
+fn wells(flow: Flow, names: [Text], cursor: Cell) {
+  strongest = strongest_inlet(flow.network)
+  for index in listed_wells(flow, cursor) {
+    line = readout.well_summary(flow, names, index) else panic("only wells are listed")
+    style = if flow.has_backflow(index) {
+      alarm
+    } else {
+      liquid_style(flow.liquid_at(index), strongest)
     }
+
+    ui.label(line, style: style)
   }
 
   if strongest is none { ui.label("Press i to add an inlet.", style: faint) }
