@@ -180,6 +180,24 @@ test "each row of the tables has its own figures, under their headings" {
   ]
 }
 
+// Four short, wide channels meet at the cursor, and lead to these wells.
+fn cross(wells: [Well; 4], arm: Int) -> Slide {
+  var design = Slide()
+  for direction in Direction.all {
+    end = at(2 + arm * direction.dx, 2 + arm * direction.dy)
+    draw(edit design, [at(2, 2), end], 400)
+    design.set_well(end, wells[Int(direction)])
+  }
+
+  design
+}
+
+test "all three flows into a junction can be read at 80 columns" {
+  var terminal = open(cross([inlet(100, 0), outlet(), inlet(100, 100), inlet(100, 0)], 2))
+  text = terminal.press("")
+  expect text.count("9596.030") == 3 and text.contains("28788.090") and text.contains("Arrival")
+}
+
 test "z folds the marked area to meet a target, and u takes it back" {
   var terminal = open(tee(25))
   expect terminal.press("z").contains("Mark an area first")
