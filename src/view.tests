@@ -198,6 +198,34 @@ test "all three flows into a junction can be read at 80 columns" {
   expect text.count("9596.030") == 3 and text.contains("28788.090") and text.contains("Arrival")
 }
 
+test "every word of the cursor's panel and the tables is whole at 80 columns" (
+  wells: [Well; 4],
+  has_junction: Bool,
+) {
+  // A well in the middle has the largest flows that there can be.
+  var design = cross(wells, 1)
+  if not has_junction {
+    design.set_well(at(2, 2), each(outlet(), inlet(10_000, 100)))
+  }
+
+  var terminal = open(design)
+  flow = terminal.screen.app.current.flow
+  names = readout.node_names(flow.network)
+
+  screen = terminal.press("").lines().map(line => Text(line))
+  top = screen.find_where(line => line.contains("At the cursor")) else panic("it has that panel")
+  shown = screen[top + 1..].filter_map(line => line.split_text("│").get(1).map(part => Text(part)))
+  expect shown.join(" ").words().list()
+    == readout.describe(flow, names, at(2, 2)).join(" ").words().list()
+
+  expect table_lines(terminal.press("t"))
+    == [readout.channel_headings.join(" ")]
+      + List.filled_by(4, index => readout.channel_row(flow, names, index).join(" "))
+  expect table_lines(terminal.press("\x1b[C"))
+    == [readout.node_headings.join(" ")]
+      + List.filled_by(5, index => readout.node_row(flow, names, index).join(" "))
+}
+
 test "z folds the marked area to meet a target, and u takes it back" {
   var terminal = open(tee(25))
   expect terminal.press("z").contains("Mark an area first")
