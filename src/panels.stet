@@ -10,16 +10,20 @@ const panel_rows = 5
 
 pub fn summary(flow: Flow, cursor: Cell) {
   names = node_names(flow.network)
-  ui.row(height: :fixed(panel_rows + 2), () => {
+
+  // The panels grow if a long sum of flows has to wrap.
+  ui.row(height: :at_most(2 * panel_rows), () => {
     ui.panel("At the cursor", width: :fill, () => {
       lines = readout.describe(flow, names, cursor)
-      for line in lines { ui.label(line) }
+      for line in lines { ui.text(line) }
       if lines.is_empty() {
         ui.text("Bare plastic. Press Space, then draw with the arrows.", style: faint)
       }
     })
 
-    ui.panel("Outlets and inlets", width: :fill, () => wells(flow, names, cursor))
+    ui.panel("Outlets and inlets", width: :fill, () => {
+      ui.column(height: :fixed(panel_rows), () => wells(flow, names, cursor))
+    })
   })
 }
 
@@ -67,7 +71,15 @@ pub fn tables(flow: Flow, edit state: Tables) -> Cell? {
   is_channels = state.tab == 0
   headings = if is_channels { readout.channel_headings } else { readout.node_headings }
   count = if is_channels { flow.network.channels.size } else { flow.network.nodes.size }
-  columns = headings.map(title => ui.TableColumn { title, align: :right })
+  columns = headings.map(title => {
+    // A flow can have twelve characters, and anything else has nine at most.
+    ui.TableColumn {
+      title,
+      width: :weighted(if title.ends_with("nL/s") { 4 } else { 3 }),
+      align: :right,
+    }
+  })
+
   state.row = ui.table_list("rows", columns, count, state.row, (row, column) => {
     texts = if is_channels {
       readout.channel_row(flow, names, row)
