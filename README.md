@@ -34,7 +34,7 @@ The proofs about flow start from the network of channels that's traced from the 
 These are about the slide itself:
 
 - After any edit, each zigzag keeps the gap from every inlet and outlet, and from everything etched but its own path and its leads. The leads are just the straight links that carry its two ends out of the gap. The path and the leads are always etched.
-- All that a fold etches is listed as a zigzag, so that the gap applies to it. That the path has the teeth that were planned, and that no other edit drops a zigzag from the list while it's etched, is only tested.
+- All that a fold etches is listed as a zigzag, so that the gap applies to it. Erasing a channel takes a zigzag off that list only if all of it is erased. That the path has the teeth that were planned, and that the other edits keep an etched zigzag on the list, is only tested.
 - Etching, and placing an inlet or outlet, are refused only in the gap around a zigzag or around the stretch that it replaced. Erasing links is refused only for a zigzag's path or leads. Such a refusal leaves the slide as it was.
 - A fold changes no inlet, no outlet and not the gap.
 

@@ -68,6 +68,14 @@ test "a whole channel is erased with its zigzags, up to the junction" {
   expect app.current.design.links.size == 46 and app.current.design.zigzags.is_empty()
 }
 
+test "erasing a channel leaves another's zigzag with its gap" {
+  var app = App(tee().folded(tooth))
+  app.jump_to(at(5, 22))
+  app.erase_channel()
+  expect app.current.design.links.size == 52
+  expect app.current.design.is_reserved(at(2, 6))
+}
+
 // These are on or near the sample's arm, where the zigzags are.
 type NearX = Int where 0 <= it <= 32
 type NearY = Int where 6 <= it <= 14
@@ -122,6 +130,18 @@ test "any edits keep the gap and can be saved, and a refused one changes nothing
     design = app.current.design
     if app.message is some(:warning(_)) { expect design == before }
     expect slide_file.decode(slide_file.encode(design)) == design
+
+    // A bend that's still etched is still a zigzag's, unless an older slide was brought back.
+    if step is not :undo | :redo {
+      listed = Set.of(design.zigzags.flat_map(zigzag => zigzag.bends))
+      for zigzag in before.zigzags {
+        straight = links_along(zigzag.baseline)
+        expect zigzag.bends.all(
+          link => listed.has(link) or straight.has(link) or not design.links.has(link)
+        )
+      }
+    }
+
     for zigzag in design.zigzags {
       expect zigzag.bends.all(link => design.links.has(link))
       near = app.current.flow.network.channels.count(channel => {

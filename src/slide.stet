@@ -118,6 +118,11 @@ pub fn Slide.erase(edit self, links: [Link]) {
 
 // Erases the links of a whole channel, and so any zigzags in it.
 pub fn Slide.erase_channel(edit self, links: [Link]) {
+  // A zigzag leaves the list, and loses its gap, only if all of it is erased.
+  claim every zigzag in old @zigzags {
+    @zigzags.has(zigzag) or every link in zigzag.bends { not @links.has(link) }
+  }
+
   @zigzags.retain(zigzag => not zigzag.bends.all(link => links.has(link)))
   @erase(links) catch _ { panic("a zigzag and its leads are all in one channel") }
 }

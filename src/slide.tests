@@ -50,6 +50,11 @@ test "wells, branches and other zigzags are kept away too" {
   expect design.folded(Shape { ..two_teeth, start: at(16, 10) }).unfolded() == tee()
 }
 
+test "a zigzag can't stand on another's flat tooth" {
+  design = tee().folded(Shape { ..two_teeth, pitch: 8, swings: [-3, 0] })
+  expect design.folded(Shape { ..two_teeth, start: at(21, 10), swings: [2] }) fails :no_room
+}
+
 test "a zigzag needs a straight channel of one width, and has to stay on the slide" {
   var design = tee()
   expect design.folded(Shape { ..two_teeth, start: at(10, 30) }) fails :not_straight
