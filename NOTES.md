@@ -7,7 +7,7 @@
 - **Should `z` make a change that helps only together with another?** It doesn't. So it can stop far from targets that several zigzags would meet, as when it takes two to stop an inlet's backflow.
 - **Should a larger gap apply between a zigzag's own turns?** It doesn't, since the spec says "other channels". They keep the gap that they were folded with, even if `z` shortens the zigzag.
 - **What if another program deletes or replaces the slide's file?** The next change can't be saved, and the slide is printed on exit. With no further change, it exits without a warning.
-- **Should a flow that's too small to show count in an arrival time?** It does. Its liquid is very old, so a nearly balanced bridge that shows no flow can still lengthen the times after it: one 163 mm long takes an outlet from 1.7 s to 58 s. Leaving it out would only move that jump to where the flow first shows. A median would have no jump.
+- **Should a flow that's too small to show count in an arrival time?** It does. Its liquid is very old, so a nearly balanced bridge that shows no flow can still lengthen the times after it: one 163 mm long takes an outlet from 1.7 s to 58 s. Leaving it out would only move that jump to where the flow first shows. A median would ignore such a trickle.
 - **In what format are the paths exported?** As SVG, at true size.
 
 ## Rules that must always hold
