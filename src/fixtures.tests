@@ -29,6 +29,17 @@ pub fn tee(target: Percent? = none) -> Slide {
   design
 }
 
+// The sample's channel has two long stretches, and at first it pushes weak water back.
+pub fn pushed_back(water: Millibars) -> Slide {
+  var design = Slide()
+  draw(edit design, [at(2, 10), at(32, 10), at(32, 12), at(92, 12)])
+  draw(edit design, [at(62, 17), at(62, 12)])
+  design.set_well(at(2, 10), inlet(100, 100))
+  design.set_well(at(62, 17), inlet(water, 0))
+  design.set_well(at(92, 12), outlet(75))
+  design
+}
+
 // Generated strokes have few places to start and end, so that they cross and form loops.
 pub type Place = Int where 0 <= it <= 5
 pub data Stroke { from: (Place, Place), to: (Place, Place), width: Width, well: Well? }

@@ -1,6 +1,6 @@
 import random
 import ./example
-import ./fixtures { Stroke, at, draw, inlet, outlet, scribble, tee }
+import ./fixtures { Stroke, at, draw, inlet, outlet, pushed_back, scribble, tee }
 import ./grid { links_along, path_through }
 import ./slide { Percent, Tenths }
 
@@ -276,4 +276,65 @@ test "folding changes nothing outside the area" (strokes: List<Stroke>, target: 
     expect improved.wells == design.wells
     design = improved
   }
+}
+
+// Presses z until it stops.
+fn settled(take design: Slide, area: Area) -> Slide {
+  loop {
+    design = improve(design, area) catch _ { return design }
+  }
+}
+
+fn has_backflow(design: Slide) -> Bool {
+  flow = Flow(Network(design))
+  List.filled_by(flow.network.nodes.size, node => flow.has_backflow(node)).has(true)
+}
+
+const both_stretches = Area { from: at(2, 7), to: at(60, 15) }
+
+test "it folds two zigzags at once where it takes both to end a backflow" {
+  plain = pushed_back(15)
+  expect blends(plain) == [100] and has_backflow(plain)
+  first = improve(plain, both_stretches)
+  expect first.zigzags.size == 2 and not has_backflow(first)
+  last = settled(first, both_stretches)
+  expect blends(last) == [74.9] and last.links.size == plain.links.size + 176
+}
+
+test "it folds neither where both wouldn't end it" {
+  expect improve(pushed_back(9), both_stretches) fails :no_gain
+}
+
+// Rails of sample and of water are joined by a rung for each target, which has an outlet halfway.
+fn ladder(spacing: Int, targets: [Percent]) -> Slide {
+  var design = Slide()
+  for (y, concentration) in [(1, Tenths.units(1000)), (48, Tenths.units(0))] {
+    draw(edit design, [at(2, y), at(8 + spacing * (targets.size - 1), y)], 400)
+    design.set_well(at(2, y), inlet(100, concentration))
+  }
+
+  for index, target in targets {
+    x = 8 + spacing * index
+    draw(edit design, [at(x, 1), at(x, 48)])
+    draw(edit design, [at(x, 24), at(x + 6, 24)])
+    design.set_well(at(x + 6, 24), outlet(target))
+  }
+
+  design
+}
+
+fn settles_near_targets(spacing: Int, targets: [Percent]) {
+  for index, blend in blends(settled(ladder(spacing, targets), everywhere)) {
+    expect blend is some(shown) and (shown - targets[index]).abs() <= 0.5
+  }
+}
+
+test "a ladder of five twofold dilutions gets sample to its last outlet" {
+  set_time_limit(120s)
+  settles_near_targets(28, [50, 25, 12.5, 6.3, 3.1])
+}
+
+test "so does a ladder of six" {
+  set_time_limit(120s)
+  settles_near_targets(23, [64, 32, 16, 8, 4, 2])
 }
