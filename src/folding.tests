@@ -338,3 +338,82 @@ test "so does a ladder of six" {
   set_time_limit(120s)
   settles_near_targets(23, [64, 32, 16, 8, 4, 2])
 }
+
+// Draws each new zigzag that there's room for.
+fn with_one_added(design: Slide, area: Area) -> List<Slide> {
+  room.sites(design, Network(design), area).flat_map(site => {
+    List.filled_by(site.max_steps(), steps => design.folded(site.shape(steps + 1)))
+  })
+}
+
+// Draws the slide without one of its zigzags, and with each other length of it.
+fn with_one_changed(design: Slide, area: Area, index: Size) -> List<Slide> {
+  shape = design.zigzags[index].shape
+  var straight = copy design
+  straight.unfold(index)
+  var slides: List<Slide> = [straight]
+  for site in room.sites(straight, Network(straight), area) {
+    if not site.stretch.passes_through(shape.start) { continue }
+    for steps in 1..=site.max_steps() { slides.push(straight.folded(site.shape(steps))) }
+  }
+
+  var next = shortened(shape)
+  while next is some(shorter) {
+    slides.push(straight.folded(shorter))
+    next = shortened(shorter)
+  }
+
+  slides.filter(other => other.links.size != design.links.size)
+}
+
+fn one_change_away(design: Slide, area: Area) -> List<Slide> {
+  var slides = with_one_added(design, area)
+  for index, zigzag in design.zigzags {
+    if area.has_all(zigzag.path) { slides += with_one_changed(design, area, index) }
+  }
+
+  slides
+}
+
+// Two rungs join a rail of sample to a rail of water, so closely that their zigzags compete for
+// room. An inlet is often pushed back, or an outlet starved, and a zigzag changes both blends.
+fn random_ladder(edit rng: random.Rng) -> Slide {
+  var design = Slide()
+  for (y, concentration) in [(1, 100), (13, 0)] {
+    for x in [0, 7] {
+      draw(edit design, [at(x, y), at(x + 7, y)], 10 + rng.below(90))
+    }
+
+    push = Tenths.units(200 + rng.below(200))
+    design.set_well(at(0, y), inlet(push, Tenths.units(10 * concentration)))
+  }
+
+  for x in [7, 14] {
+    for y in [1, 7] {
+      draw(edit design, [at(x, y), at(x, y + 6)], 10 + rng.below(90))
+    }
+
+    draw(edit design, [at(x, 7), at(x + 2, 7)], 10 + rng.below(40))
+    design.set_well(at(x + 2, 7), outlet(50))
+  }
+
+  for index, blend in blends(design) {
+    target = (blend else panic("it flows")).units + rng.below(201) - 100
+    design.set_well(at(9 + 7 * index, 7), outlet(Tenths.units(target.clamp(0, 1000))))
+  }
+
+  design
+}
+
+test "on a small slide, z doesn't stop while one or two changes would come closer" (seed: u64) {
+  set_time_limit(120s)
+  var rng = random.new(seed)
+  area = Area { from: at(0, rng.below(2)), to: at(15, 13 + rng.below(2)) }
+  design = settled(random_ladder(edit rng), area)
+  reached = miss(shown_goals(design))
+  for first in one_change_away(design, area) {
+    for second in [first] + one_change_away(first, area) {
+      expect miss(shown_goals(second)) >= reached
+    }
+  }
+}
