@@ -4,7 +4,6 @@
 - **How big is a slide?** The spec gives no sizes. It's a standard 75 by 25 mm slide with cells of 0.5 mm, etched 50 µm deep. A channel is 10 to 400 µm wide, so that two in neighboring cells never touch, and an inlet has 0 to 10,000 mbar.
 - **Does "always keep" cover later edits?** It's taken to. A channel, an inlet or an outlet is refused inside a zigzag's gap, and so is a larger gap that a zigzag wouldn't keep.
 - **Which target does folding approach, if several outlets have one?** All of them: it lowers the sum of their squared errors, so one outlet may get worse while the others gain more.
-- **Should `z` make a change that helps only together with another?** It doesn't. So it can stop far from targets that several zigzags would meet, as when it takes two to stop an inlet's backflow.
 - **Should a larger gap apply between a zigzag's own turns?** It doesn't, since the spec says "other channels". They keep the gap that they were folded with, even if `z` shortens the zigzag.
 - **What if another program deletes or replaces the slide's file?** The next change can't be saved, and the slide is printed on exit. With no further change, it exits without a warning.
 - **Should a flow that's too small to show count in an arrival time?** It does. Its liquid is very old, so a nearly balanced bridge that shows no flow can still lengthen the times after it: one 163 mm long takes an outlet from 1.7 s to 58 s. Leaving it out would only move that jump to where the flow first shows. A median would ignore such a trickle.
@@ -14,16 +13,18 @@
 1. What flows into a junction flows out of it. The figures on the screen add up, to within one in their last digit.
 2. No blend is stronger than the strongest inlet, or weaker than the weakest.
 3. Nothing flows in a dead end.
-4. A zigzag always keeps the required number of empty cells from other channels, inlets and outlets.
-5. Folding stays inside the marked area, and never leaves the blends further from their targets.
+4. A zigzag always keeps the required number of empty cells from other channels, inlets and outlets, even from one that was folded in the same press.
+5. A press of `z` either brings the blends closer to their targets or changes nothing, and it changes nothing outside the marked area.
 6. My design isn't lost: a refused edit changes nothing, and a saved slide opens as I left it.
 
 ## Other rules
 - Lines that share a cell are joined. Lines in neighboring cells aren't.
 - The gap counts empty cells, diagonally too, and starts at 1. A new zigzag's own turns keep it too.
 - A zigzag stands on a straight stretch of one width inside the area, with a straight lead of the gap plus one link at each end. Erasing any of that unfolds it first.
-- Each `z` makes the one change that helps most: a new zigzag, or a new length for one that's wholly in the area. Length comes in steps of 1 mm, so a target may be missed slightly.
-- On a slide of more than 200 channels, `z` samples the lengths to save time, and may overlook the best one.
+- Each `z` makes the one change that helps most: a new zigzag, or a new length for one that's wholly in the area, or its removal. Length comes in steps of 1 mm, so a target may be missed slightly.
+- Where no one change helps, `z` makes the best two that it finds to help together. They're one step for undo and redo, and the message gives their net length, which is "Folded in 0.0 mm" if they cancel.
+- The same slide and area always give the same fold. On a slide of up to 200 channels, a press takes under five seconds.
+- On a larger slide, `z` samples the lengths to save time, and may overlook the best one.
 - A flow under 0.0005 nL/s shows as none, with no direction, blend or travel time.
 - An arrival time is the mean time from the inlets, weighted by flow. A flow under 0.0000005 nL/s is left out of it.
 - An inlet that liquid is pushed back into is flagged, and adds no sample.

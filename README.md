@@ -19,6 +19,8 @@ In the example, both outlets get 50%, and want 40% and 68%. Type `Km` to mark a 
 | `v`, `t` | Change the labels, and show tables |
 | `?`, `q` | List every key, and quit |
 
+Each `z` makes the one change that helps most, or if none does, two that help together. It can still stop short where it would take three at once, or a pair that it didn't try: it samples the pairs unless there are few, and tries none on a slide of more than 200 channels.
+
 The liquid is modeled as water in steady laminar flow through rectangular channels. It mixes completely at each junction, and outlets are open to the air.
 
 ## What's proved
@@ -49,5 +51,6 @@ No result gets past these checks, but that the code passes them is only tested.
 - Tracing the drawing into channels, their volumes, and their resistances (against published values).
 - The values of the pressures, flows, blends and times, and each row of the tables (against a cell-by-cell model).
 - The screen, including that arrows point downstream and that dead ends show no flow.
-- Finding room for a zigzag, and choosing the best one (against trying every length).
+- Finding room for a zigzag, and choosing the best one (against trying every length) or the best two (against drawing every pair, on small slides).
+- How long a press of `z` takes.
 - Undo, saving (with simulated crashes, power losses and failing disks) and the export.

@@ -169,7 +169,7 @@ pub fn App.cancel(edit self) {
   @mark = :unmarked
 }
 
-// Folds one zigzag in the marked area, or says why it can't.
+// Changes one or two zigzags in the marked area, as one step, or says why it can't.
 pub fn App.fold(edit self) {
   area = @marked_area() else {
     @message = :warning("Mark an area first: press m at two opposite corners.")

@@ -1,9 +1,12 @@
 // Chooses the zigzag that brings the outlets closest to their targets.
+part pairs
+
 import ./flow { Flow }
-import ./grid { Area, Link }
+import ./grid { Area, Cell, Link }
 import ./mixing { Strength, strength_of }
 import ./network { Network, link_resistance }
-import ./room { Site }
+import ./pressure
+import ./room { Site, Stretch }
 import ./slide { Slide }
 import ./zigzag { Shape }
 
@@ -56,10 +59,13 @@ fn miss(outlets: [Goal]) -> i128 {
 pub fn is_on_target(flow: Flow) -> Bool { miss(goals(flow).map(goal => goal.rounded())) == 0 }
 
 // A zigzag changes nothing but its channel's resistance, so it needn't be drawn to be tried.
+fn lengthen(edit network: Network, stretch: Stretch, steps: Int) {
+  network.channels[stretch.channel].resistance += F64(2 * steps) * link_resistance(stretch.width)
+}
+
 fn goals_with(network: Network, site: Site, steps: Int) -> List<Goal> {
-  added = F64(2 * steps) * link_resistance(site.stretch.width)
   var longer = network
-  longer.channels[site.stretch.channel].resistance += added
+  lengthen(edit longer, site.stretch, steps)
   goals(Flow(longer))
 }
 
@@ -122,22 +128,42 @@ fn plans_to_add(design: Slide, area: Area) -> List<Plan> {
   room.sites(design, network, area).map(site => best_plan(design, network, site))
 }
 
-// Returns plans to take a zigzag away, to fold it afresh, and to let it out where it stands. Once
-// the gap has changed, there may be no room to fold it afresh.
+// Returns the indexes of the zigzags that are wholly inside the area.
+fn zigzags_inside(design: Slide, area: Area) -> List<Size> {
+  var inside = List<Size>()
+  for index, zigzag in design.zigzags {
+    if area.has_all(zigzag.path) { inside.push(index) }
+  }
+
+  inside
+}
+
+// For a zigzag that was unfolded from `base`, returns the sites to fold it afresh, and those to let
+// it out where it stood. Once the gap has changed, there may be no room to fold it afresh.
+fn sites_to_refold(
+  base: Slide,
+  network: Network,
+  area: Area,
+  shape: Shape,
+) -> (List<Site>, List<Site>) {
+  afresh = room.sites(base, network, area).filter(site => site.stretch.passes_through(shape.start))
+  in_place = room.stretches(base, network)
+    .filter(stretch => stretch.passes_through(shape.start))
+    .map(stretch => Site { stretch, largest: copy shape })
+  (afresh, in_place)
+}
+
+// Returns plans to take a zigzag away, to fold it afresh, and to let it out where it stands.
 fn plans_to_change(design: Slide, area: Area, index: Size) -> List<Plan> {
-  shape = design.zigzags[index].shape
   var base = copy design
   base.unfold(index)
   network = Network(base)
   removal = Plan { folds: none, shown_miss: miss(shown_goals(base)), total_links: base.links.size }
-  afresh = room.sites(base, network, area)
-    .filter(site => site.stretch.passes_through(shape.start))
-    .map(site => best_plan(base, network, site))
-  in_place = room.stretches(base, network)
-    .filter(stretch => stretch.passes_through(shape.start))
-    .map(stretch => best_plan(base, network, Site { stretch, largest: copy shape }))
-    .filter(plan => plan.can_be_drawn_on(base))
-  ([removal] + afresh + in_place).map(plan => Plan { ..plan, unfolds: index })
+  (afresh, in_place) = sites_to_refold(base, network, area, design.zigzags[index].shape)
+  refolded = afresh.map(site => best_plan(base, network, site))
+  let_out =
+    in_place.map(site => best_plan(base, network, site)).filter(plan => plan.can_be_drawn_on(base))
+  ([removal] + refolded + let_out).map(plan => Plan { ..plan, unfolds: index })
 }
 
 // Something may have been put inside a wide tooth, in the way of a shallower one. And a shape
@@ -163,6 +189,7 @@ fn keeps_outside(design: Slide, other: Slide, area: Area) -> Bool {
 
 // Returns the slide with the one change that helps most: a new zigzag in the area, or a new length
 // for one that's wholly inside it. Of changes that help equally, it picks the shortest channels.
+// If no change helps alone, it looks for two that help together.
 pub fn improve(design: Slide, area: Area) -> Slide {
   claim if succeeds { miss(shown_goals(result)) < miss(shown_goals(design)) }
   claim if succeeds {
@@ -181,14 +208,14 @@ pub fn improve(design: Slide, area: Area) -> Slide {
   if before.all(goal => goal.blend is none) { fail NoFold.no_flow }
   if miss(before) == 0 { fail NoFold.on_target }
 
-  var options = List<Plan>()
-  for index, zigzag in design.zigzags {
-    if zigzag.path.all(cell => area.has(cell)) { options += plans_to_change(design, area, index) }
+  options = zigzags_inside(design, area).flat_map(index => plans_to_change(design, area, index))
+    + plans_to_add(design, area)
+  best = options.min_by(plan => (plan.shown_miss, plan.total_links)) else fail NoFold.no_room
+  var improved = best.applied_to(design)
+  if miss(shown_goals(improved)) >= miss(before) {
+    improved = with_best_pair(design, area) else fail NoFold.no_gain
   }
 
-  options += plans_to_add(design, area)
-  best = options.min_by(plan => (plan.shown_miss, plan.total_links)) else fail NoFold.no_room
-  improved = best.applied_to(design)
   if miss(shown_goals(improved)) >= miss(before) { fail NoFold.no_gain }
   if not (keeps_outside(design, improved, area) and keeps_outside(improved, design, area)) {
     panic("a site is inside the area")

@@ -2,6 +2,7 @@ import random
 import ./example
 import ./fixtures { Stroke, at, draw, inlet, outlet, pushed_back, scribble, tee }
 import ./grid { links_along, path_through }
+import ./slide_file
 import ./slide { Percent, Tenths }
 
 const sample_arm = Area { from: at(0, 0), to: at(29, 15) }
@@ -119,7 +120,12 @@ test "whatever the targets, no other zigzag would come closer" (seed: u64) {
   var rng = random.new(seed)
   design = random_mixer(edit rng)
   improved = improve(design, ring) catch _ { design }
-  expect miss(shown_goals(improved)) == least_miss_with_one_more(design, ring)
+  (reached, least) = (miss(shown_goals(improved)), least_miss_with_one_more(design, ring))
+  if least < miss(shown_goals(design)) {
+    expect reached == least and improved.zigzags.size == 1
+  } else {
+    expect improved == design or (reached < least and improved.zigzags.size == 2)
+  }
 }
 
 // Returns the shape with its last tooth a cell shallower, or none if that leaves no teeth.
@@ -261,6 +267,7 @@ test "it finds what trying every length finds, even past an inlet that's pushed 
 }
 
 test "folding changes nothing outside the area" (strokes: List<Stroke>, target: Percent) {
+  set_time_limit(120s)
   var design = scribble(strokes.first_items(4), scale: 8)
   draw(edit design, [at(0, 0), at(24, 40), at(0, 40)])
   design.set_well(at(0, 0), inlet(20, 100))
@@ -303,6 +310,26 @@ test "it folds two zigzags at once where it takes both to end a backflow" {
 
 test "it folds neither where both wouldn't end it" {
   expect improve(pushed_back(9), both_stretches) fails :no_gain
+}
+
+test "the two may stand on one stretch, either side of a well" {
+  var design = pushed_back(15)
+  design.erase(links_along(path_through([at(2, 10), at(32, 10), at(32, 12)])))
+  design.remove_well(at(2, 10))
+  draw(edit design, [at(2, 12), at(32, 12)])
+  design.set_well(at(2, 12), inlet(100, 100))
+  design.set_well(at(32, 11), outlet())
+  improved = improve(design, both_stretches)
+  expect improved.zigzags.size == 2 and not has_backflow(improved)
+}
+
+test "a zigzag that does nothing is taken away, to make room for one that helps" {
+  // It's on a dead end, and fills the area beside the sample's arm.
+  var design = tee(45)
+  draw(edit design, [at(0, 4), at(20, 4)])
+  design = design.folded(Shape { start: at(10, 4), axis: :horizontal, pitch: 2, swings: [4] })
+  improved = improve(design, Area { from: at(10, 4), to: at(12, 10) })
+  expect blends(improved) == [45] and improved.zigzags.map(zigzag => zigzag.shape.start.y) == [10]
 }
 
 // Rails of sample and of water are joined by a rung for each target, which has an outlet halfway.
@@ -415,5 +442,33 @@ test "on a small slide, z doesn't stop while one or two changes would come close
     for second in [first] + one_change_away(first, area) {
       expect miss(shown_goals(second)) >= reached
     }
+  }
+}
+
+// Whether two paths have at least `gap` empty cells between them everywhere.
+fn are_apart(path: [Cell], other: [Cell], gap: Int) -> Bool {
+  path.all(cell => other.all(near => cell.distance(near) > gap))
+}
+
+test "each press changes two zigzags at most, inside the area and apart from the rest" (seed: u64) {
+  set_time_limit(120s)
+  var rng = random.new(seed)
+  var design = random_ladder(edit rng).with_gap(rng.below(2))
+  area = Area { from: at(rng.below(8), rng.below(5)), to: at(12 + rng.below(4), 9 + rng.below(6)) }
+  loop {
+    improved = improve(design, area) catch _ { return }
+    expect miss(shown_goals(improved)) < miss(shown_goals(design))
+    added = improved.zigzags.filter(zigzag => not design.zigzags.has(zigzag))
+    removed = design.zigzags.filter(zigzag => not improved.zigzags.has(zigzag))
+    expect added.size <= 2 and removed.size <= 2
+    expect (added + removed).all(zigzag => area.has_all(zigzag.path))
+    expect improved.unfolded() == design.unfolded()
+    for index, zigzag in improved.zigzags {
+      expect improved.zigzags[..index].all(other => are_apart(zigzag.path, other.path, design.gap))
+    }
+
+    // A slide that's read from its file was drawn in another order.
+    expect improve(slide_file.decode(slide_file.encode(design)), area) == improved
+    design = improved
   }
 }

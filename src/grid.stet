@@ -97,3 +97,8 @@ pub fn Area.has(self, cell: Cell) -> Bool {
 }
 
 pub fn Area.has_all(self, cells: [Cell]) -> Bool { cells.all(cell => @has(cell)) }
+
+// In cells.
+pub fn Area.size(self) -> Int {
+  ((@from.x - @to.x).abs() + 1) * ((@from.y - @to.y).abs() + 1)
+}

@@ -4,7 +4,7 @@ import sockets { FakeSignals }
 import system { FakeDisk, FakeEnv, FakeLog, FakeStdin, FakeStdout }
 import tasks
 import unix { FakeTerminal }
-import ./fixtures { at, tee }
+import ./fixtures { at, pushed_back, tee }
 import ./zigzag { Shape }
 
 with Env = FakeEnv { vars: Map(), arguments: ["chip.json"] },
@@ -52,6 +52,13 @@ test "work is saved at a signal, and carried on in the next run" {
   expect saved_links() == 3
   Stdin.after(1s, " jjq")
   expect main() == 0 and saved_links() == 5
+}
+
+test "two zigzags from one press of z are both in the file" {
+  run_as_written()
+  Fs.files["chip.json"] = slide_file.encode(pushed_back(15)).into_bytes()
+  Stdin.after(1s, "Jm" + "L".repeat(11) + "lllJjjjzurq")
+  expect main() == 0 and parse(Fs.files["chip.json"]).zigzags.size == 2
 }
 
 test "a slide that can't be saved is flagged, and printed at the end" {

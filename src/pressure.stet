@@ -91,3 +91,16 @@ pub fn solve(network: Network) -> List<F64> {
 
   pressures
 }
+
+// Estimates how many pairs of arms `solve` joins. A star has no more arms than there are channels
+// that cross from its node, or an earlier one, to a later one.
+pub fn work(network: Network) -> Int {
+  var pairs = 0
+  for index, node in network.nodes {
+    if node.well is not none { continue }
+    arms = network.channels.count(channel => (channel.from <= index) != (channel.to <= index))
+    pairs += arms * arms / 2
+  }
+
+  pairs
+}

@@ -1,6 +1,6 @@
 // A Session runs the view with no terminal.
 import ./example
-import ./fixtures { Place, Stroke, at, draw, inlet, outlet, scribble, tee }
+import ./fixtures { Place, Stroke, at, draw, inlet, outlet, pushed_back, scribble, tee }
 import ./readout
 import ./slide { Slide, Well }
 
@@ -242,6 +242,29 @@ test "z says what it changed, and whether that was enough" {
   expect terminal.press("mLLLLJJmzz").contains("Every outlet is already on target.")
   expect terminal.press("no40\rz").contains("Let out 27.0 mm. Every target is met.")
   expect terminal.press("o1\rz").contains("Press z again to try to get closer.")
+}
+
+test "two zigzags from one press of z are one step to undo and redo" {
+  var terminal = open(pushed_back(15))
+  expect terminal.press("Jm" + "L".repeat(11) + "lllJjjjm").contains("BACKFLOW")
+  text = terminal.press("z")
+  folded = terminal.design()
+  expect folded.zigzags.size == 2 and not text.contains("BACKFLOW") and text.contains("out1  74.9%")
+  expect text.contains("Folded in 88.0 mm. Press z again to try to get closer.")
+  expect terminal.press("z").contains("No zigzag in the marked area would bring the blends closer.")
+  _ = terminal.press("u")
+  expect terminal.design() == pushed_back(15)
+  _ = terminal.press("r")
+  expect terminal.design() == folded
+}
+
+test "the example takes two presses of z, with the keys that README.md gives" {
+  var terminal = open(example.two_blends())
+  _ = terminal.press("KmLLLLLLJJjjz")
+  expect terminal.design().zigzags.size == 1
+  text = terminal.press("z")
+  expect terminal.design().zigzags.size == 2
+  expect text.contains("out1  40.0%") and text.contains("out2  68.0%")
 }
 
 test "v goes through the figures that label the channels" {

@@ -1,14 +1,9 @@
 #!/usr/bin/env python3
 """Opens, folds, edits, exports and saves slides that are covered in channels."""
 import json
-import os
-import pty
-import select
 import time
 
-
-def line(start, end, width):
-    return {"from": dict(zip("xy", start)), "to": dict(zip("xy", end)), "width": width}
+from mixer import line, run
 
 
 def mesh(spacing):
@@ -32,24 +27,6 @@ def faint_mesh():
     slide["wells"][1]["well"] = {"outlet": {"target": 30}}
     slide["wells"][2]["cell"] = {"x": 0, "y": 2}
     return slide
-
-
-def run(keys):
-    child, terminal = pty.fork()
-    if child == 0:
-        os.execve(os.environ["PROGRAM"], ["mixer", "chip.json"], {"TERM": "xterm"})
-    while True:
-        assert select.select([terminal], [], [], 120)[0], "it stopped responding"
-        try:
-            output = os.read(terminal, 65536)
-        except OSError:  # The program has closed its terminal.
-            break
-        if not output:
-            break
-        if keys:
-            os.write(terminal, keys)
-            keys = b""
-    assert os.waitpid(child, 0)[1] == 0
 
 
 for name, slide, zigzags in [("full", mesh(1), 0), ("open", mesh(8), 1), ("faint", faint_mesh(), 0)]:

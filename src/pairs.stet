@@ -1,0 +1,158 @@
+// Looks for two changes that help together, where none helps alone.
+//
+// There are too many pairs to draw them all. So pairs are first tried as resistances, which shows
+// which first changes are worth drawing. The second change is then chosen with the first one drawn,
+// since that may take room from it or make room for it.
+part of folding
+
+const max_channels_to_try_pairs = 200
+
+// The work that each stage of the search may do, in units of a few nanoseconds. It's estimated and
+// not timed, so that the same slide and area always give the same result.
+const work_limit = 150_000_000
+
+// How many zigzags may be changed, how many changes are tried on a slide, and how many first
+// changes are drawn. On a small slide, that's all of them.
+data Budget { zigzags: Size, changes: Size, drawings: Size }
+
+fn Budget.new(design: Slide, network: Network, area: Area) -> Budget {
+  work_to_solve = 800 + 25 * (network.nodes.size + network.channels.size) + pressure.work(network)
+  changes = (2 * work_limit / work_to_solve).isqrt()
+
+  // Each drawing seeks room once for new zigzags, and once for each zigzag that may be changed.
+  // The estimate is far too high for a wide gap, which leaves few cells free.
+  work_to_seek_room = 150 * design.links.size + 2 * area.size() * (2 * design.gap + 1).pow(2)
+  searches = max(work_limit / work_to_seek_room, 16)
+  zigzags = min(zigzags_inside(design, area).size + 1, searches / 4)
+  Budget { zigzags, changes, drawings: min(searches / (zigzags + 1), changes / 2) }
+}
+
+// A site that can be given a zigzag of any length. If it has one now, that's unfolded first.
+data Lever { site: Site, unfolds: Size? = none, steps_now: Int = 0 }
+
+// Tells one zigzag from another. A zigzag that's there already may have two levers.
+type Place = folded(Size) | bare(Cell)
+
+fn Lever.place(self) -> Place {
+  if @unfolds is some(index) { :folded(index) } else { :bare(@site.largest.start) }
+}
+
+fn levers_to_change(design: Slide, area: Area, index: Size) -> List<Lever> {
+  shape = design.zigzags[index].shape
+  var base = copy design
+  base.unfold(index)
+  steps_now = (design.links.size - base.links.size) / 2
+  (afresh, in_place) = sites_to_refold(base, Network(base), area, shape)
+
+  // Usually it would be folded afresh just where it stands, and then one lever is enough.
+  is_same =
+    afresh.any(site => 1 <= steps_now <= site.max_steps() and site.shape(steps_now) == shape)
+  sites = if is_same { afresh } else { afresh + in_place }
+  sites.map(site => Lever { site, unfolds: index, steps_now })
+}
+
+// `network` has to be the design's own.
+fn levers_in(design: Slide, network: Network, area: Area, budget: Budget) -> List<Lever> {
+  inside = zigzags_inside(design, area)
+  inside.last_items(budget.zigzags).flat_map(index => levers_to_change(design, area, index))
+    + room.sites(design, network, area).map(site => Lever { site })
+}
+
+data Change { lever: read Lever, steps: Int }
+
+fn Change.added_steps(self) -> Int { @steps - @lever.steps_now }
+
+// The extremes come first, since a blend may not move at all short of them. Then come changes of
+// 1, 2, 4… steps, then of 3, 6, 12…, and so on, so that the first few cover every scale.
+fn Change.rank(self) -> (Int, Int) {
+  size = @added_steps().abs()
+  is_extreme = @steps == 0 or @steps == @lever.site.max_steps()
+  (if is_extreme { 0 } else { size >> size.trailing_zeros() }, -size)
+}
+
+fn changes_to_try(levers: [Lever], budget: Budget) -> List<Change> {
+  var changes = List<Change>()
+  for lever in levers {
+    for steps in 0..=lever.site.max_steps() {
+      if steps != lever.steps_now { changes.push(Change { lever, steps }) }
+    }
+  }
+
+  changes.sort_by(change => change.rank())
+  changes.truncate(budget.changes)
+  changes
+}
+
+spec fn has_same_wells_and_gap(design: Slide, other: Slide) -> Bool {
+  identical(design.wells, other.wells) and design.gap == other.gap
+}
+
+// Returns none if something is in the way, such as a well inside a tooth that's let out.
+fn Change.drawn_on(self, take design: Slide) -> Slide? {
+  claim if result is some(changed) { has_same_wells_and_gap(changed, old design) }
+
+  if @lever.unfolds is some(index) { design.unfold(index) }
+  if @steps == 0 { return design }
+  design.folded(@lever.site.shape(@steps)) catch _ { none }
+}
+
+// Returns the miss on the screen after these changes, and the steps that they add. A channel that
+// carries any flow has the same index whether its zigzags are folded or not.
+fn outcome_of(changes: [Change], network: Network) -> (i128, Int) {
+  var changed = network
+  for change in changes {
+    lengthen(edit changed, change.lever.site.stretch, change.added_steps())
+  }
+
+  (cost_of(goals(Flow(changed))).0, changes.sum(change => change.added_steps()))
+}
+
+// Returns the changes' indexes in the order to draw them. The best pairs' changes come first, but
+// only one for each zigzag, since if a pair has no room then others like it seldom have.
+fn most_promising_first(changes: [Change], network: Network) -> List<Size> {
+  (miss_now, _) = outcome_of([], network)
+  var helpful = List<((i128, Int), Size, Size)>()
+  for later, second in changes {
+    for earlier, first in changes[..later] {
+      if first.lever.place() == second.lever.place() { continue }
+      outcome = outcome_of([first, second], network)
+      if outcome.0 < miss_now { helpful.push((outcome, earlier, later)) }
+    }
+  }
+
+  var best = Map<Place, Size>()
+  for (_, earlier, later) in helpful.sorted() {
+    for index in [earlier, later] { _ = best.get_or_insert(changes[index].lever.place(), index) }
+  }
+
+  var order = best.values()
+  for index in 0..changes.size { order.push_unique(index) }
+  order
+}
+
+fn with_best_change(design: Slide, area: Area, budget: Budget) -> Slide? {
+  claim if result is some(changed) { has_same_wells_and_gap(changed, design) }
+
+  network = Network(design)
+  levers = levers_in(design, network, area, budget)
+  changes = changes_to_try(levers, budget)
+  best = try changes.min_by(change => outcome_of([change], network))
+  best.drawn_on(design)
+}
+
+// Returns the slide with the best two changes that it finds, which may be no closer than it is now.
+fn with_best_pair(design: Slide, area: Area) -> Slide? {
+  claim if result is some(changed) { has_same_wells_and_gap(changed, design) }
+
+  network = Network(design)
+  if network.channels.size > max_channels_to_try_pairs { return none }
+  budget = Budget(design, network, area)
+  levers = levers_in(design, network, area, budget)
+  changes = changes_to_try(levers, budget)
+  order = most_promising_first(changes, network)
+  slides = order.first_items(budget.drawings).filter_map(index => {
+    with_best_change(try changes[index].drawn_on(copy design), area, budget)
+  })
+
+  try slides.min_by(slide => (miss(shown_goals(slide)), slide.links.size))
+}

@@ -1,0 +1,18 @@
+#!/usr/bin/env python3
+"""Checks that no press of z takes five seconds, on slides of up to 200 channels."""
+from mixer import inlet, line, outlet, press_z, slide_of
+
+
+def mesh():
+    across = [line((10, y), (130, y), 100) for y in range(4, 45, 5)]
+    down = [line((x, 4), (x, 44), 100) for x in range(10, 131, 15)]
+    wells = [inlet(10, 4, 100), inlet(10, 44, 0), outlet(130, 4, 70), outlet(130, 44, 45)]
+    return slide_of(across + down, wells)
+
+
+# The last press is the one that has to look for a pair, and finds none.
+slide, presses = mesh(), 0
+while (folded := press_z(slide, "the mesh")) != slide:
+    slide, presses = folded, presses + 1
+print(f"the mesh took {presses} presses")
+assert presses > 0
