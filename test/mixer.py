@@ -51,3 +51,28 @@ def press_z(slide, name):
     assert seconds < 5, f"a press on {name} took {seconds:.1f} s"
     with open("chip.json") as file:
         return json.load(file)
+
+
+def serpentine(gap, spacing, tooth_spacing):
+    """Returns one channel that covers the slide, with a small zigzag every `tooth_spacing` cells."""
+    rows = range(2, 50, spacing)
+    lines = [line((0, y), (149, y), 100) for y in rows]
+    for turn, y in enumerate(rows[1:]):
+        x = 0 if turn % 2 else 149
+        lines.append(line((x, y - spacing), (x, y), 100))
+    teeth = [
+        {"start": {"x": x, "y": y}, "axis": "horizontal", "pitch": gap + 1, "swings": [-1]}
+        for y in rows
+        for x in range(gap + 2, 147 - 2 * gap, tooth_spacing)
+    ]
+    wells = [inlet(0, 2, 50), outlet(149 if len(rows) % 2 else 0, rows[-1], 30)]
+    return slide_of(lines, wells, gap, teeth)
+
+
+def knot(gap, rungs):
+    """Returns a tall knot of channels, which is slow to solve, beside a box with much room."""
+    lines = [line((x, 0), (x, 49), 100) for x in [1, 2, 5, 149]]
+    lines += [line((1, y), (3 if y < rungs else 2, y), 100) for y in range(50)]
+    lines += [line((3, 0), (3, rungs - 1), 100)]
+    lines += [line((2, y), (149, y), 100) for y in [0, 49]]
+    return slide_of(lines, [inlet(1, 0, 50), inlet(1, 49, 50), outlet(149, 49, 30)], gap)
