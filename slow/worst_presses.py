@@ -5,11 +5,35 @@ This measures time with little to spare, so run it alone, in an empty folder, wi
 program's path in PROGRAM.
 """
 import os
+import random
 import sys
 
 sys.path.append(os.path.join(os.path.dirname(__file__), "..", "test"))
-from mixer import knot, press_z, serpentine
+from mixer import knot, line, outlet, press_z, serpentine
+
+
+def drawn(rng):
+    """Returns a knot whose box has any mix of zigzags, dry outlets and empty room."""
+    gap = rng.choice([0, 0, 0, 1, 1, 2, 5, 10, 20])
+    slide = knot(gap, rng.choice([2, 10, 20]))
+    rows = range(gap + 2, rng.choice([0, 12, 25, 48 - gap]), gap + 2)
+    slide["lines"] += [line((7, y), (147, y), 100) for y in rows]
+    for turn, y in enumerate(rows[1:]):
+        x = 7 if turn % 2 else 147
+        slide["lines"].append(line((x, y - gap - 2), (x, y), 100))
+    tooth_spacing = (gap + 1) * rng.choice([2, 3, 10])
+    slide["zigzags"] = [
+        {"start": {"x": x, "y": y}, "axis": "horizontal", "pitch": gap + 1, "swings": [-1]}
+        for y in rows
+        for x in range(gap + 9, 145 - 2 * gap, tooth_spacing)
+    ]
+    below = range((rows[-1] if rows else 0) + gap + 1, 49)
+    slide["wells"] += [outlet(x, y, 30) for x in range(7, rng.choice([7, 7, 70])) for y in below]
+    return slide
+
 
 # No zigzag changes these slides' blends, so each press tries all that it can.
 press_z(knot(0, 20), "the knot")
 press_z(serpentine(0, 2, 2), "the serpentine")
+for seed in range(60):
+    press_z(drawn(random.Random(seed)), f"slide {seed}")
