@@ -1,6 +1,7 @@
 // Chooses the zigzag that brings the outlets closest to their targets.
 part pairs
 
+import cores
 import ./flow { Flow }
 import ./grid { Area, Cell, Link }
 import ./mixing { Strength, strength_of }
@@ -125,7 +126,7 @@ fn best_plan(design: Slide, network: Network, site: Site) -> Plan {
 
 fn plans_to_add(design: Slide, area: Area) -> List<Plan> {
   network = Network(design)
-  room.sites(design, network, area).map(site => best_plan(design, network, site))
+  cores.map(room.sites(design, network, area), site => best_plan(design, network, site))
 }
 
 // Returns the indexes of the zigzags that are wholly inside the area.
@@ -158,7 +159,8 @@ fn plans_to_change(design: Slide, area: Area, index: Size) -> List<Plan> {
   var base = copy design
   base.unfold(index)
   network = Network(base)
-  removal = Plan { folds: none, shown_miss: miss(shown_goals(base)), total_links: base.links.size }
+  (shown_miss, _) = cost_of(goals(Flow(network)))
+  removal = Plan { folds: none, shown_miss, total_links: base.links.size }
   (afresh, in_place) = sites_to_refold(base, network, area, design.zigzags[index].shape)
   refolded = afresh.map(site => best_plan(base, network, site))
   let_out =
@@ -208,8 +210,9 @@ pub fn improve(design: Slide, area: Area) -> Slide {
   if before.all(goal => goal.blend is none) { fail NoFold.no_flow }
   if miss(before) == 0 { fail NoFold.on_target }
 
-  options = zigzags_inside(design, area).flat_map(index => plans_to_change(design, area, index))
-    + plans_to_add(design, area)
+  // A `parallel` loop would keep to one core, since this runs inside the screen's event.
+  changes = cores.map(zigzags_inside(design, area), index => plans_to_change(design, area, index))
+  options = changes.flat_map(plans => plans) + plans_to_add(design, area)
   best = options.min_by(plan => (plan.shown_miss, plan.total_links)) else fail NoFold.no_room
   var improved = best.applied_to(design)
   if miss(shown_goals(improved)) >= miss(before) {

@@ -5,14 +5,32 @@
 // channel resists a million times more than the next.
 import ./network { Network, Node }
 
-// What a node is joined to. Conductances are in nL/s per mbar.
+// Conductances are in nL/s per mbar.
+data Arm { node: Size, conductance: F64 }
+
+// What a node is joined to.
 type Star {
-  to_later_nodes: Map<Size, F64> = Map(),
+  to_later_nodes: List<Arm> = [],  // sorted by node
   to_wells: F64 = 0.0,
   drive: F64 = 0.0,  // the sum of each well's pressure times the conductance to it
 }
 
-fn Star.total(self) -> F64 { @to_wells + @to_later_nodes.values().sum() }
+fn Star.total(self) -> F64 { @to_wells + @to_later_nodes.sum(arm => arm.conductance) }
+
+// Adds a share of each of these arms, which have to be sorted. Most of a fold's time can go here.
+fn Star.add_arms(edit self, arms: [Arm], share: F64) {
+  edit own = @to_later_nodes
+  var at = 0
+  for arm in arms {
+    while at < own.size and own[at].node < arm.node { at += 1 }
+    if at == own.size or own[at].node != arm.node {
+      own.insert(at, Arm { ..arm, conductance: 0.0 })
+    }
+
+    own[at].conductance += share * arm.conductance
+    at += 1
+  }
+}
 
 fn fixed_pressure(node: Node) -> F64? {
   match try node.well {
@@ -33,7 +51,7 @@ fn stars_of(network: Network) -> List<Star> {
         star.to_wells += conductance
         star.drive += conductance * pressure
       } else if far > near {
-        star.to_later_nodes.get_or_insert(far, 0.0) += conductance
+        star.add_arms([Arm { node: far, conductance }], 1.0)
       }
     }
   }
@@ -43,15 +61,13 @@ fn stars_of(network: Network) -> List<Star> {
 
 fn join_neighbors(edit stars: [Star], removed: Star) {
   total = removed.total()
-  arms = removed.to_later_nodes.entry_list().sorted_by(arm => arm.key)
+  arms = removed.to_later_nodes
   for at, arm in arms {
-    share = arm.value / total
-    edit star = stars[arm.key]
+    share = arm.conductance / total
+    edit star = stars[arm.node]
     star.to_wells += share * removed.to_wells
     star.drive += share * removed.drive
-    for later in arms[at + 1..] {
-      star.to_later_nodes.get_or_insert(later.key, 0.0) += share * later.value
-    }
+    star.add_arms(arms[at + 1..], share)
   }
 }
 
@@ -84,7 +100,7 @@ pub fn solve(network: Network) -> List<F64> {
       pressures[index] = pressure
     } else if star.total() > 0.0 {
       var drive = star.drive
-      for later, conductance in star.to_later_nodes { drive += conductance * pressures[later] }
+      for arm in star.to_later_nodes { drive += arm.conductance * pressures[arm.node] }
       pressures[index] = drive / star.total()
     }
   }

@@ -39,6 +39,7 @@ def run(keys):
             os.write(terminal, keys)
             keys = b""
     assert os.waitpid(child, 0)[1] == 0
+    os.close(terminal)
 
 
 def press_z(slide, name):

@@ -1,6 +1,6 @@
 #!/usr/bin/env python3
 """Checks that no press of z takes five seconds, on slides of up to 200 channels."""
-from mixer import inlet, line, outlet, press_z, slide_of
+from mixer import inlet, knot, line, outlet, press_z, serpentine, slide_of
 
 
 def mesh():
@@ -16,3 +16,7 @@ while (folded := press_z(slide, "the mesh")) != slide:
     slide, presses = folded, presses + 1
 print(f"the mesh took {presses} presses")
 assert presses > 0
+
+# slow/worst_presses.py has harder ones.
+press_z(knot(1, 20), "the knot")
+press_z(serpentine(1, 3, 4), "the serpentine")
