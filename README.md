@@ -23,6 +23,8 @@ Each `z` makes the one change that helps most, or if none does, two that help to
 
 The liquid is modeled as water in steady laminar flow through rectangular channels. It mixes completely at each junction, and outlets are open to the air.
 
+An arrival time is the mean time from the inlets, weighted by flow, and it counts flows that are too small to show. So a trickle through a long channel can make it much longer than most of the liquid takes.
+
 ## What's proved
 The proofs about flow start from the network of channels that's traced from the drawing, and end at the numbers that are handed to the screen. The tracing and the screen are only tested.
 
