@@ -23,6 +23,8 @@ fn Budget.new(design: Slide, network: Network, area: Area) -> Budget {
   // The estimate is far too high for a wide gap, which leaves few cells free.
   work_to_seek_room = 150 * design.links.size + 2 * area.size() * (2 * design.gap + 1).pow(2)
   searches = max(work_limit / work_to_seek_room, 16)
+
+  // The first change may add a zigzag.
   zigzags = min(zigzags_inside(design, area).size + 1, searches / 4)
   Budget { zigzags, changes, drawings: min(searches / (zigzags + 1), changes / 2) }
 }
@@ -51,7 +53,7 @@ fn levers_to_change(design: Slide, area: Area, index: Size) -> List<Lever> {
   sites.map(site => Lever { site, unfolds: index, steps_now })
 }
 
-// `network` has to be the design's own.
+// `network` has to be the design's own. If there are too many zigzags, the newest are taken.
 fn levers_in(design: Slide, network: Network, area: Area, budget: Budget) -> List<Lever> {
   inside = zigzags_inside(design, area)
   inside.last_items(budget.zigzags).flat_map(index => levers_to_change(design, area, index))
