@@ -10,6 +10,10 @@ None.
 4. A zigzag always keeps the required number of empty cells from other channels, inlets and outlets, even from one that was folded in the same press.
 5. A press of `z` either brings the blends closer to their targets or changes nothing, and it changes nothing outside the marked area.
 6. My design isn't lost: a refused edit changes nothing, and a saved slide opens as I left it.
+7. An outlet says UNMIXED whenever it, or any split that feeds it, is over the limit.
+8. Spread never grows along a channel, and `d` changes no flow, time or blend.
+9. `f` keeps the gap, and changes nothing outside the marked area.
+10. `s` leaves nothing unmixed, or changes nothing.
 
 ## Other rules
 - The slide is 75 by 25 mm, with cells of 0.5 mm, and is etched 50 µm deep. A channel is 10 to 400 µm wide, and an inlet has 0 to 10,000 mbar.
@@ -25,7 +29,25 @@ None.
 - A flow under 0.0005 nL/s shows as none, with no direction, blend or travel time.
 - Only a flow under 0.0000005 nL/s is left out of an arrival time.
 - An inlet that liquid is pushed back into is flagged, and adds no sample.
-- The panel of wells has five rows. It lists such inlets first, then outlets, then other inlets, and always has the well at the cursor.
-- The slide is saved within a second of showing a change, before a fold or Ctrl-Z, and on exit. A file that another program has changed isn't overwritten. A slide that can't be saved on exit is printed, and the exit code is 1.
+- The panel of wells has five rows. It lists such inlets first, then outlets, then other inlets, and always has the well at the cursor. If some outlets don't fit, those that say UNMIXED get the rows.
+- The slide is saved within a second of showing a change, before `z`, `f`, `s` or Ctrl-Z, and on exit. A file that another program has changed isn't overwritten. A slide that can't be saved on exit is printed, and the exit code is 1.
 - If another program deletes or replaces the file, there's no warning until the next change, which can't be saved.
 - An export replaces the last one, but never the slide's own file. A slide that has no file yet is saved first.
+
+### Spread
+- `d` asks for the sample's diffusivity D (1 to 10,000 µm²/s, whole, or `none`), and after a number, for the largest spread allowed (0.1 to 50, in steps of 0.1, at first 1.0). Both are saved, and undo as one step. `none` keeps the limit for next time.
+- New slides, the example and older files have `none`. Then no spread shows, `v` skips that view, and `f` and `s` only say to press `d`.
+- Spread is in percentage points, shown like ±25.4, and only where a blend shows. Both tables, the cursor's panel and a view of `v` give it, for a channel at its far end.
+- What an inlet feeds in has no spread. Where streams meet, the spread squared is the mean, weighted by flow, of each stream's spread² + (its blend − the merged blend)². Each channel that leaves starts with that, and each length of width w, passed in time t, multiplies it by exp(−π²Dt/w²).
+- A place is unmixed if its spread, as shown, is over the limit, and it's an outlet or liquid leaves it by two or more channels whose flows show. The hole of a pushed-back inlet isn't a channel. Such a place stands out on the slide, and the cursor's panel says UNMIXED there.
+- In the panel of wells, an outlet says UNMIXED if it's unmixed, or if flows that show lead to it from an unmixed place. The word shows in full at 80 columns, and takes the arrival time's place if the line wouldn't fit.
+
+### Folding and slowing to mix
+- `f` lengthens the channel at the cursor by one change in the marked area: a new zigzag, or more length for one that's wholly inside. It adds the least that brings the channel's spread within the limit, or failing that, the least that shows the lowest spread. Blends may move. The message gives the length added and the new spread.
+- `f` never stops or reverses a flow that shows, in a channel or through a well's hole. So it won't push back an inlet that's partway along a channel.
+- If the channel is still, already within the limit or can't be improved, `f` changes nothing, and says which.
+- Where a new zigzag would do as well as a longer one, `f` adds a new one. One that it lengthens is folded afresh, with today's gap between its turns, and may move along its stretch. The cursor stays where it is, even if the channel no longer passes there.
+- `z` looks only at blends, and never changes a zigzag that `f` made or lengthened, even after reopening. Erasing one works as usual.
+- `s` lowers the highest inlet's pressure in steps of 0.1 mbar, but never to 0. The others keep their proportion to it, rounded to the nearest 0.1, halves up. It takes the highest step that it finds to leave nothing unmixed, no outlet newly dry, and no outlet's blend moved by more than 0.1 on the screen. The message gives the new highest pressure.
+- If nothing is unmixed, `s` says so. If it finds no such step, it changes nothing, and names the unmixed place with the largest spread.
+- `f` and `s` are each one step for undo, and take under five seconds on a slide of up to 200 channels.
