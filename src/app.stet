@@ -4,7 +4,7 @@ import ./folding
 import ./grid { Area, Cell, Direction, Link, links_along, path_through }
 import ./network { Network }
 import ./readout { millimeters }
-import ./slide { Refusal, Slide, Well, Width }
+import ./slide { Refusal, Sample, Slide, Well, Width }
 import ./zigzag { Gap }
 
 pub type Message = notice(Text) | warning(Text)
@@ -146,6 +146,10 @@ pub fn App.set_well(edit self, well: Well) {
 
 pub fn App.set_gap(edit self, gap: Gap) {
   @change((edit design) => design = (copy design).with_gap(gap))
+}
+
+pub fn App.set_sample(edit self, sample: Sample) {
+  @change((edit design) => design.sample = sample)
 }
 
 pub fn App.marked_area(self) -> Area? {

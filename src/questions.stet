@@ -1,14 +1,23 @@
 // The numbers that the editor asks for, and what each answer does.
 import ./app { App }
-import ./slide { Inlet, Millibars, Outlet, Percent, Tenths, Width }
+import ./slide {
+  Diffusivity, Inlet, Millibars, Outlet, Percent, Sample, SpreadLimit, Tenths, Width,
+}
 import ./zigzag { Gap }
 
-// An inlet takes two questions, and the second carries the answer to the first.
-pub type Question = pressure | concentration(Millibars) | target | width | gap
+// An inlet and the sample each take two questions, and the second carries the answer to the first.
+pub type Question =
+  | pressure
+  | concentration(Millibars)
+  | target
+  | width
+  | gap
+  | diffusivity
+  | max_spread(Diffusivity)
 
 pub data BadAnswer {}
 
-const no_target = "none"
+const no_number = "none"
 const new_inlet = Inlet { pressure: 20, concentration: 0 }
 
 // A title, and the answers that are allowed.
@@ -18,6 +27,8 @@ pub table wording(question: Question) -> (Str, Str) {
   :target           => ("Outlet's target blend", "0 to 100%, in steps of 0.1, or none")
   :width            => ("Width of the pen", "10 to 400 µm, as a whole number")
   :gap              => ("Gap around zigzags", "0 to 49 empty cells")
+  :diffusivity      => ("Sample's diffusivity", "1 to 10000 µm²/s, as a whole number, or none")
+  :max_spread(_)    => ("Largest spread allowed", "0.1 to 50 points, in steps of 0.1")
 }
 
 fn inlet_at_cursor(app: App) -> Inlet {
@@ -31,10 +42,15 @@ pub fn Question.default_answer(self, app: App) -> Text {
     :concentration(_) => "{inlet_at_cursor(app).concentration}"
     :target => match app.current.design.wells.get(app.cursor) {
       some(:outlet(Outlet { target: some(target) })) => "{target}"
-      else => no_target
+      else => no_number
     }
     :width => "{app.pen_width}"
     :gap => "{app.current.design.gap}"
+    :diffusivity => match app.current.design.sample.diffusivity {
+      some(diffusivity) => "{diffusivity}"
+      none => no_number
+    }
+    :max_spread(_) => "{app.current.design.sample.max_spread}"
   }
 }
 
@@ -53,10 +69,17 @@ pub fn Question.answer(self, edit app: App, typed: Str) -> Question? {
     :pressure => return :concentration(Millibars.of(tenths(answer)) else fail BadAnswer {})
     :concentration(pressure) =>
       app.set_well(:inlet(Inlet { pressure, concentration: percent(answer) }))
-    :target if answer == no_target => app.set_well(:outlet(Outlet { target: none }))
+    :target if answer == no_number => app.set_well(:outlet(Outlet { target: none }))
     :target => app.set_well(:outlet(Outlet { target: percent(answer) }))
     :width => app.pen_width = Width.of(whole(answer)) else fail BadAnswer {}
     :gap => app.set_gap(Gap.of(whole(answer)) else fail BadAnswer {})
+    :diffusivity if answer == no_number =>
+      app.set_sample(Sample { ..app.current.design.sample, diffusivity: none })
+    :diffusivity => return :max_spread(Diffusivity.of(whole(answer)) else fail BadAnswer {})
+    :max_spread(diffusivity) => {
+      max_spread = SpreadLimit.of(tenths(answer)) else fail BadAnswer {}
+      app.set_sample(Sample { diffusivity, max_spread })
+    }
   }
 
   none

@@ -19,6 +19,15 @@ pub data Outlet { target: Percent? }
 // A hole in the slide's lid.
 pub type Well = inlet(Inlet) | outlet(Outlet)
 
+// In µm²/s.
+pub type Diffusivity = Int where 1 <= it <= 10_000
+
+// In percentage points.
+pub type SpreadLimit = Tenths where 0.1 <= it <= 50
+
+// With no diffusivity, no spread is worked out.
+pub data Sample { diffusivity: Diffusivity? = none, max_spread: SpreadLimit = 1 }
+
 pub table Refusal | message: Str {
   near_zigzag     | "That's too close to a zigzag."
   part_of_zigzag  | "That's part of a zigzag."
@@ -32,6 +41,7 @@ pub type Slide {
   // These are etched like any channel, so their links are in `links` too.
   pub readonly zigzags: List<Zigzag> = [],
   pub readonly gap: Gap,
+  pub sample: Sample = Sample {},
 }
   claim every zigzag in @zigzags {
     every link, _ in @links { is_own_or_clear(zigzag, link, @gap) }

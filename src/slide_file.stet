@@ -4,7 +4,7 @@ import json { Json }
 import ./grid { Cell, links_along, path_through }
 import ./network { Network }
 import ./room
-import ./slide { Slide, Well, Width }
+import ./slide { Sample, Slide, Well, Width }
 import ./zigzag { Gap, Shape }
 
 // A line runs across or down, and never at a slant.
@@ -13,7 +13,13 @@ data Line { from: Cell, to: Cell, width: Width }
 
 data PlacedWell { cell: Cell, well: Well }
 
-data Saved { gap: Gap, lines: List<Line>, wells: List<PlacedWell>, zigzags: List<Shape> }
+data Saved {
+  gap: Gap,
+  lines: List<Line>,
+  wells: List<PlacedWell>,
+  zigzags: List<Shape>,
+  sample: Sample = Sample {},
+}
 
 Saved is Json { is_saved = true }
 
@@ -30,6 +36,7 @@ pub fn encode(design: Slide) -> Text {
     lines,
     wells: design.wells.map((cell, well) => PlacedWell { cell, well }),
     zigzags: design.zigzags.map(zigzag => zigzag.shape),
+    sample: design.sample,
   }
 
   json.encode(saved) + "\n"
@@ -38,6 +45,7 @@ pub fn encode(design: Slide) -> Text {
 pub fn decode(bytes: [u8]) -> Slide {
   saved = json.decode_saved<Saved>(bytes)
   var design = Slide(saved.gap)
+  design.sample = saved.sample
   for line in saved.lines {
     design.etch(links_along(path_through([line.from, line.to])), line.width)
   }

@@ -1,9 +1,17 @@
 import ./fixtures { Stroke, at, scribble, tee }
 import ./slide
 
-test "a slide reads back the same" (strokes: List<Stroke>, gap: Gap) {
-  design = scribble(strokes).with_gap(gap)
+test "a slide reads back the same" (strokes: List<Stroke>, gap: Gap, sample: Sample) {
+  var design = scribble(strokes).with_gap(gap)
+  design.sample = sample
   expect decode(encode(design)) == design
+}
+
+test "a file from before there was a diffusivity opens with none" {
+  line = `{"from":{"x":0,"y":5},"to":{"x":9,"y":5},"width":100}`
+  zigzag = `{"start":{"x":3,"y":5},"axis":"horizontal","pitch":2,"swings":[-3]}`
+  design = decode(`{"gap":1,"lines":[` + line + `],"wells":[],"zigzags":[` + zigzag + `]}`)
+  expect design.links.size == 15 and design.sample == Sample { diffusivity: none, max_spread: 1 }
 }
 
 test "a file can't get around the rules" {
@@ -12,5 +20,6 @@ test "a file can't get around the rules" {
   expect decode(saved) == design
   expect decode(saved.replace("[10]", "[11]")) fails slide.Refusal.no_room
   expect decode(saved.replace(`"width":100`, `"width":0`)) fails json.Error { .. }
+  expect decode(saved.replace(`"max_spread":1.0`, `"max_spread":0`)) fails json.Error { .. }
   expect decode(saved.replace(`"x":40,"y":16`, `"x":40,"y":17`)) fails json.Error { .. }
 }

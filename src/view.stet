@@ -15,6 +15,7 @@ const question_keys: List<(Char, Question)> = [
   ('o', :target),
   ('w', :width),
   ('g', :gap),
+  ('d', :diffusivity),
 ]
 
 const help = """
@@ -26,6 +27,7 @@ const help = """
   m                 Mark a corner of an area. Esc clears the mark
   z                 Fold a zigzag in that area, to approach the targets
   g                 Set the gap that zigzags keep from other channels
+  d                 Set the sample's diffusivity, and the spread allowed
   v, t              Change what the labels show. List everything in tables
   u, r              Undo and redo
   e                 Export the channel paths as SVG

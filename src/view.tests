@@ -2,7 +2,7 @@
 import ./example
 import ./fixtures { Place, Stroke, at, draw, inlet, outlet, pushed_back, scribble, tee }
 import ./readout
-import ./slide { Slide, Well }
+import ./slide { Sample, Slide, Well }
 
 type Terminal { screen: Screen, session: ui.Session }
 
@@ -69,6 +69,41 @@ test "a bad number leaves the question open, and Esc changes nothing" {
   expect terminal.press("{keys}\r").contains("Esc cancels")
   expect not terminal.press("\x1b").contains("Esc cancels")
   expect terminal.design() == Slide() and terminal.screen.app.pen_width == 100
+}
+
+test "d takes a diffusivity and a limit, which are undone as one step" {
+  var terminal = open(Slide())
+  expect terminal.press("d400\r").contains("Largest spread allowed")
+  _ = terminal.press("\r")
+  expect terminal.design().sample == Sample { diffusivity: 400, max_spread: 1 }
+  _ = terminal.press("d10000\r50\rd1\r0.1\r")
+  expect terminal.design().sample == Sample { diffusivity: 1, max_spread: 0.1 }
+  _ = terminal.press("ud\r\rg2\r")
+  expect terminal.design().sample == Sample { diffusivity: 10_000, max_spread: 50 }
+}
+
+test "a diffusivity of none takes no second question, and keeps the limit for next time" {
+  var terminal = open(Slide())
+  expect not terminal.press("d400\r2.5\rdnone\r").contains("Esc cancels")
+  expect terminal.design().sample.diffusivity is none
+  _ = terminal.press("d30\r\r")
+  expect terminal.design().sample == Sample { diffusivity: 30, max_spread: 2.5 }
+}
+
+test "d refuses a bad number, and Esc at either question changes nothing" {
+  var terminal = open(tee())
+  (keys, title) = each(
+    ("0", "diffusivity"),
+    ("10001", "diffusivity"),
+    ("2.5", "diffusivity"),
+    ("400", "Largest spread"),
+    ("400\r0", "Largest spread"),
+    ("400\r50.1", "Largest spread"),
+    ("400\r1.25", "Largest spread"),
+    ("400\rnone", "Largest spread"),
+  )
+  expect terminal.press("d{keys}\r").contains(title)
+  expect not terminal.press("\x1b").contains("Esc cancels") and terminal.design() == tee()
 }
 
 test "the pen's width is used for new links, and W gives it to a whole channel" {
@@ -329,7 +364,7 @@ test "? lists the keys" {
 }
 
 test "no keys cause a panic, at any size" (choices: List<u8>, columns: u8, rows: u8) {
-  keys = "hjklHJKLn wWioxXmzgvtur?150.\r\r\t\x1b".char_list()
+  keys = "hjklHJKLn wWioxXmzgdvtur?150.\r\r\t\x1b".char_list()
   var terminal = open(example.two_blends(), (Int(columns) % 100, Int(rows) % 30))
   for choice in choices.first_items(60) { _ = terminal.press("{keys[choice % keys.size]}") }
 }
