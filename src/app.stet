@@ -17,10 +17,10 @@ pub type Mark = unmarked | from_corner(Cell) | marked(Area)
 
 // A slide, with the flow that was worked out for it.
 pub type Version { pub readonly design: Slide, pub readonly flow: Flow }
-  claim identical(@flow, Flow(Network(@design)))
+  claim identical(@flow, Flow(Network(@design), @design.sample))
 
 fn version_of(take design: Slide) -> Frozen<Version> {
-  Frozen.of(Version { flow: Flow(Network(design)), design })
+  Frozen.of(Version { flow: Flow(Network(design), design.sample), design })
 }
 
 pub type App {

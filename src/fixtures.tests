@@ -1,6 +1,6 @@
 // Short ways for tests to make slides.
 import ./grid { Cell, Column, Row, links_along, path_through }
-import ./slide { Inlet, Millibars, Outlet, Percent, Slide, Tenths, Well, Width }
+import ./slide { Inlet, Millibars, Outlet, Percent, Sample, Slide, Tenths, Well, Width }
 
 pub fn at(x: Column, y: Row) -> Cell { Cell { x, y } }
 
@@ -26,6 +26,20 @@ pub fn tee(target: Percent? = none) -> Slide {
   design.set_well(at(0, 10), inlet(20, 100))
   design.set_well(at(0, 22), inlet(20, 0))
   design.set_well(at(40, 16), outlet(target))
+  design
+}
+
+const usual_sample = Sample { diffusivity: 400, max_spread: 1 }
+
+// Sample and water meet at (60, 25), and leave 30 links further on, long before they've mixed.
+pub fn long_tee(water: Millibars = 20, target: Percent? = none) -> Slide {
+  var design = Slide()
+  design.sample = usual_sample
+  draw(edit design, [at(2, 12), at(60, 12), at(60, 38), at(2, 38)])
+  draw(edit design, [at(60, 25), at(90, 25)])
+  design.set_well(at(2, 12), inlet(20, 100))
+  design.set_well(at(2, 38), inlet(water, 0))
+  design.set_well(at(90, 25), outlet(target))
   design
 }
 

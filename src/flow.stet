@@ -1,10 +1,12 @@
 // Everything that's worked out about a slide. The screen takes all of its figures from here.
 import ./dead_ends
 import ./grid { Cell }
-import ./mixing { Liquid, is_within_inlets }
+import ./mixing { Liquid, Strength, is_within_inlets }
 import ./network { Network }
 import ./pressure { match_wells }
 import ./rates { Stream, Traffic, follow_pressures, is_balanced, is_traffic_of }
+import ./slide { Percent, Sample }
+import ./spread
 
 // `streams` has an item for each channel, and the other lists have one for each node.
 pub type Flow {
@@ -13,6 +15,8 @@ pub type Flow {
   pub readonly pressures: List<F64>,
   pub readonly traffic: List<Traffic>,
   liquids: List<Liquid?>,
+  pub readonly sample: Sample,
+  spreads: List<Strength>,  // empty if the sample has no diffusivity
 }
   claim match_wells(@network.nodes, @pressures)
   claim follow_pressures(@network, @pressures, @streams)
@@ -26,12 +30,18 @@ pub type Flow {
     if mixed is some(liquid) { is_within_inlets(@network.nodes, liquid.strength) }
   }
 
-pub fn Flow.new(take network: Network) -> Flow {
+// The sample bears only on the spreads, so leave it out where they aren't needed.
+pub fn Flow.new(take network: Network, sample: Sample = Sample {}) -> Flow {
   pressures = pressure.solve(network)
   streams = rates.from_pressures(network, pressures)
   liquids = mixing.mix(network, pressures, streams)
   traffic = rates.traffic_of(network.nodes.size, streams)
-  Flow { network, streams, pressures, traffic, liquids }
+  spreads: List<Strength> = match sample.diffusivity {
+    some(diffusivity) => spread.at_nodes(network, pressures, streams, traffic, liquids, diffusivity)
+    none => []
+  }
+
+  Flow { network, streams, pressures, traffic, liquids, sample, spreads }
 }
 
 // A flow that's too small to show has no direction, blend or travel time.
@@ -49,6 +59,29 @@ pub fn Flow.liquid_in(self, channel: Size) -> Liquid? {
   claim if result is some(liquid) { is_within_inlets(@network.nodes, liquid.strength) }
 
   if is_visible(@streams[channel].rate) { @liquid_at(@streams[channel].source()) } else { none }
+}
+
+// Returns the spread after a node, as it's shown.
+pub fn Flow.spread_at(self, node: Size) -> Percent? {
+  claim (result is none) == (@sample.diffusivity is none or @liquid_at(node) is none)
+
+  if @sample.diffusivity is none or @liquid_at(node) is none { return none }
+  mixing.shown(@spreads[node])
+}
+
+// Returns the spread at a channel's far end, as it's shown.
+pub fn Flow.spread_after(self, channel: Size) -> Percent? {
+  claim (result is none) == (@sample.diffusivity is none or @liquid_in(channel) is none)
+  claim if result is some(leaving) {
+    @spread_at(@streams[channel].source()) is some(entering) and leaving <= entering
+  }
+
+  diffusivity = try @sample.diffusivity
+  if @liquid_in(channel) is none { return none }
+  stream = @streams[channel]
+  mixing.shown(
+    spread.after(@spreads[stream.source()], @network.channels[channel], stream.rate, diffusivity)
+  )
 }
 
 // Returns a channel's cells in the order that the liquid passes them.

@@ -1,6 +1,9 @@
-import ./fixtures { Feed, Stroke, at, draw, fed_scribble, inlet, is_near, outlet, scribble, tee }
+import ./fixtures {
+  Feed, Stroke, at, draw, fed_scribble, inlet, is_near, long_tee, outlet, scribble, tee,
+}
+import ./grid { links_along, path_through }
 import ./model { Model }
-import ./slide { Percent, Slide, Tenths }
+import ./slide { Diffusivity, Slide, Tenths }
 
 fn blends(design: Slide) -> List<Percent?> {
   flow = Flow(Network(design))
@@ -161,4 +164,79 @@ test "a channel has a blend exactly when it shows a flow" (strokes: List<Stroke>
   for index, stream in flow.streams {
     expect (flow.liquid_in(index) is none) == (rates.shown(stream.rate) == 0)
   }
+}
+
+fn spreads(design: Slide) -> List<Percent?> {
+  flow = Flow(Network(design), design.sample)
+  List.filled_by(flow.traffic.size, node => flow.spread_at(node))
+}
+
+test "streams that meet even out with time, and sooner if they diffuse faster" {
+  var design = long_tee()
+  expect spreads(design) == [0, 0, 50, 25.4]
+  design.sample.diffusivity = 2000
+  expect spreads(design) == [0, 0, 50, 1.7]
+  design.sample.diffusivity = none
+  expect spreads(design) == [none, none, none, none]
+}
+
+test "each length of a channel evens out by its own width" {
+  var design = long_tee()
+  design.set_width(links_along(path_through([at(75, 25), at(90, 25)])), 50)
+  expect spreads(design)[3] == 10.7
+}
+
+test "an inlet partway along a channel adds a stream, unless it's pushed back" {
+  // A quarter of the flow has 80%, so the spread is 80 × √(1/4 × 3/4).
+  (pressure, expected) = each((25, 346), (50, 0))
+  var design = Slide()
+  design.sample.diffusivity = 400
+  draw(edit design, [at(0, 0), at(20, 0)])
+  design.set_well(at(0, 0), inlet(Tenths.units(10 * pressure), 80))
+  design.set_well(at(10, 0), inlet(20, 0))
+  design.set_well(at(20, 0), outlet())
+  expect spreads(design)[1] == Tenths.units(expected)
+}
+
+// Whether a shown spread fits the model's, where `passing` nL/s flow. Rates are rounded, so up to
+// 10 fL/s may be counted as any other liquid, or may change the time that the rest takes.
+fn is_near_spread(shown: Percent, expected: F64, passing: F64) -> Bool {
+  slip = 10_000.0 * (1e-10 + 0.00001 / passing)
+  (figure, square) = (F64(shown.units) * 0.1, expected * expected)
+  max(figure - 0.0501, 0.0).powi(2) <= square + slip and square - slip <= (figure + 0.0501).powi(2)
+}
+
+test "spreads match the model's, and show just where blends do" (
+  strokes: List<Stroke>,
+  feed: Feed,
+  diffusivity: Diffusivity,
+) {
+  var design = fed_scribble(strokes, feed)
+  design.sample.diffusivity = diffusivity
+  (flow, model) = (Flow(Network(design), design.sample), Model(design))
+  expected = model.spreads()
+  for index, node in flow.network.nodes {
+    expect (flow.spread_at(index) is none) == (flow.liquid_at(index) is none)
+    shown = flow.spread_at(index) else continue
+    passing = max(model.inflow(node.cell), model.outflow(node.cell))
+    expect is_near_spread(shown, expected[node.cell], passing)
+  }
+
+  for index in 0..flow.streams.size {
+    expect (flow.spread_after(index) is none) == (flow.liquid_in(index) is none)
+    shown = flow.spread_after(index) else continue
+    [.., from, to] = flow.downstream_path(index) else panic("a channel has a link")
+    expect is_near_spread(shown, model.spread_after(expected[from], from, to), model.rate(from, to))
+  }
+}
+
+test "the sample changes no flow, time or blend" (
+  strokes: List<Stroke>,
+  feed: Feed,
+  sample: Sample,
+) {
+  var design = fed_scribble(strokes, feed)
+  plain = Flow(Network(design))
+  design.sample = sample
+  expect Flow { ..Flow(Network(design), sample), sample: Sample {}, spreads: [] } == plain
 }

@@ -1,4 +1,4 @@
-// Follows the liquid downstream. Streams that meet at a node mix completely.
+// Follows the liquid downstream. A blend is the mean of the streams that have met, however uneven.
 import ./network { Network, Node }
 import ./rates { Stream, femtoliters_per_nanoliter }
 import ./slide { Percent, Tenths }
@@ -62,6 +62,14 @@ pub spec fn is_within_inlets(nodes: [Node], strength: Int) -> Bool {
     })
 }
 
+// Returns the streams' indexes. Liquid only runs to a lower pressure, so in this order a node is
+// filled before it's drawn from.
+pub fn downhill(pressures: [F64], streams: [Stream]) -> List<Size> {
+  List<Size>
+    .filled_by(streams.size, index => index)
+    .sorted_by(index => -pressures[streams[index].source()])
+}
+
 // Returns what leaves each node, or none if nothing flows there.
 pub fn mix(network: Network, pressures: [F64], streams: [Stream]) -> List<Liquid?> {
   claim every mixed in result {
@@ -69,12 +77,7 @@ pub fn mix(network: Network, pressures: [F64], streams: [Stream]) -> List<Liquid
   }
 
   var arrived = supplies(network.nodes, streams)
-
-  // Liquid only runs to a lower pressure, so in this order a node is filled before it's drawn from.
-  downhill = List
-    .filled_by(streams.size, index => index)
-    .sorted_by(index => -pressures[streams[index].source()])
-  for index in downhill {
+  for index in downhill(pressures, streams) {
     invariant are_within_inlets(network.nodes, arrived)
 
     stream = streams[index]

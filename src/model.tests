@@ -1,5 +1,6 @@
 // A slow, plain model of the physics. It works cell by cell and link by link, and knows nothing of
 // channels. All that it shares with the program is the resistance of one link.
+import math { pi }
 import ./grid { Cell, Link }
 import ./network { link_resistance }
 import ./slide { Slide }
@@ -110,6 +111,39 @@ pub fn Model.mixtures(self) -> Map<Cell, Mixture> {
   }
 
   mixtures
+}
+
+// Returns what's left of a spread after the link from a cell to its neighbor.
+pub fn Model.spread_after(self, spread: F64, from: Cell, to: Cell) -> F64 {
+  diffusivity = F64(@design.sample.diffusivity else panic("the slide has a diffusivity"))
+  seconds = @volume(Link(from, to)) / @rate(from, to)
+  width = F64(@design.links[Link(from, to)])
+  spread * (-pi * pi * diffusivity * seconds / (width * width)).exp()
+}
+
+// Returns the spread after each cell that anything flows to, in percentage points.
+pub fn Model.spreads(self) -> Map<Cell, F64> {
+  mixtures = @mixtures()
+  var spreads = Map<Cell, F64>()
+  for cell, merged in mixtures {
+    var total = 0.0, squares = 0.0
+    if @design.wells.get(cell) is some(:inlet(source)) {
+      total = max(@outflow(cell) - @inflow(cell), 0.0)
+      squares = total * (F64(source.concentration.units) * 0.1 - merged.percent).powi(2)
+    }
+
+    for neighbor in @design.joined_to(cell) {
+      rate = @rate(neighbor, cell)
+      if rate < least_rate { continue }
+      spread = @spread_after(spreads.get(neighbor) else continue, neighbor, cell)
+      total += rate
+      squares += rate * (spread.powi(2) + (mixtures[neighbor].percent - merged.percent).powi(2))
+    }
+
+    spreads[cell] = (squares / total).sqrt()
+  }
+
+  spreads
 }
 
 // Returns the cells that can be reached from a well without passing the blocked one.

@@ -18,8 +18,9 @@ pub data Channel {
   to: Size,
   path: List<Cell>,
   widths: List<Width>,
-  resistance: F64,  // mbar per nL/s
-  volume: F64,      // nL
+  resistance: F64,     // mbar per nL/s
+  volume: F64,         // nL
+  mixing_length: F64,  // µm
 }
 
 // The nodes are sorted from left to right, and the order in which things were drawn leaves no
@@ -42,6 +43,9 @@ pub fn link_resistance(width: Width) -> F64 {
 
 // In nL.
 fn link_volume(width: Width) -> F64 { F64(width * depth_microns * cell_microns) / 1e6 }
+
+// A link's volume over its width squared, in µm. The greater this is, the more a flow evens out.
+pub fn link_mixing_length(width: Width) -> F64 { F64(depth_microns * cell_microns) / F64(width) }
 
 fn is_node(design: Slide, cell: Cell) -> Bool {
   design.wells.has(cell) or design.joined_to(cell).size != 2
@@ -95,6 +99,7 @@ pub fn Network.new(design: Slide) -> Network {
       widths,
       resistance: widths.sum(link_resistance),
       volume: widths.sum(link_volume),
+      mixing_length: widths.sum(link_mixing_length),
     }
   })
 

@@ -50,7 +50,7 @@ test "a trickle that rounding cuts off is stopped all the way back" {
   // 1 fL/s passes two junctions, and then splits in three. The other way round, three such join.
   nodes: List<Node> = [node(inlet(1, 100)), node(), node(), node(outlet())]
   channels = [(0, 1), (1, 2), (2, 3), (2, 3), (2, 3)].map(((from, to)) => {
-    Channel { from, to, path: [], widths: [], resistance: 1e6, volume: 1.0 }
+    Channel { from, to, path: [], widths: [], resistance: 1e6, volume: 1.0, mixing_length: 1.0 }
   })
 
   pressures = each([2.8, 1.6, 0.4, 0.0], [0.0, 1.2, 2.4, 2.8])
