@@ -10,10 +10,23 @@ pub table Figure | title: Str {
   rate           | "flows in nL/s"
   time           | "travel times"
   width          | "widths in µm"
+  spread         | "spreads at far ends"
   hidden         | "no labels"
 }
 
-pub fn Figure.next(self) -> Figure { Figure.all[(Int(self) + 1) % Figure.all.size] }
+fn Figure.is_known(self, flow: Flow) -> Bool {
+  self is not :spread or flow.sample.diffusivity is not none
+}
+
+// Blends stand in for spreads while the sample has no diffusivity.
+pub fn Figure.shown_for(self, flow: Flow) -> Figure {
+  if @is_known(flow) { self } else { :blend }
+}
+
+pub fn Figure.next(self, flow: Flow) -> Figure {
+  later = Figure.all[Int(@shown_for(flow)) + 1..].first_where(figure => figure.is_known(flow))
+  later else Figure.all[0]
+}
 
 fn Figure.for_channel(self, flow: Flow, index: Size) -> Text? {
   match self {
@@ -21,6 +34,7 @@ fn Figure.for_channel(self, flow: Flow, index: Size) -> Text? {
     :rate => rates.shown(flow.streams[index].rate).text()
     :time => readout.time_text(try flow.travel_seconds(index))
     :width => readout.width_text(flow.network.channels[index])
+    :spread => readout.spread_text(try flow.spread_after(index))
     :hidden => none
   }
 }
@@ -46,7 +60,7 @@ fn Layout.try_put(
   true
 }
 
-// `places` are those of a channel's cells. The label goes as far upstream as it can.
+// `places` are those of a channel's cells. The label goes as near the first as it can.
 fn Layout.put_along(edit self, edit frame: Frame, places: [(Int, Int)], text: Str, style: Style) {
   size = text.char_count()
   for at in min(2, places.size / 2)..places.size {
@@ -88,7 +102,8 @@ pub fn draw_labels(edit frame: Frame, scroll: Scroll, flow: Flow, figure: Figure
   strongest = strongest_inlet(flow.network)
   for index in 0..flow.streams.size {
     text = figure.for_channel(flow, index) else continue
-    places = flow.downstream_path(index).map(cell => scroll.place(cell))
+    var places = flow.downstream_path(index).map(cell => scroll.place(cell))
+    if figure is :spread { places.reverse() }
     layout.put_along(edit frame, places, text, liquid_style(flow.liquid_in(index), strongest))
   }
 }

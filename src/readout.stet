@@ -4,7 +4,7 @@ import ./grid { Cell, cell_microns }
 import ./mixing { Liquid }
 import ./network { Channel, Network }
 import ./rates
-import ./slide { Tenths }
+import ./slide { Percent, Tenths }
 
 const nothing = "–"
 
@@ -37,6 +37,10 @@ pub fn blend_text(liquid: Liquid?) -> Text {
   if liquid is some(flowing) { "{mixing.shown(flowing.strength)}%" } else { nothing }
 }
 
+pub fn spread_text(spread: Percent?) -> Text {
+  if spread is some(points) { "±{points}" } else { nothing }
+}
+
 pub fn time_text(time: F64?) -> Text {
   seconds = time else return nothing
   if seconds == 0.0 { return "0 s" }
@@ -55,14 +59,20 @@ pub fn width_text(channel: Channel) -> Text {
   if least == most { "{least}" } else { "{least}–{most}" }
 }
 
-pub const channel_headings: List<Text> = [
-  "From", "To", "Length mm", "Width µm", "Flow nL/s", "Travel", "Blend",
-]
+// The tables have a last column for spreads, if the sample has a diffusivity.
+fn spread_column(flow: Flow, text: Str) -> List<Text> {
+  if flow.sample.diffusivity is none { [] } else { [text] }
+}
+
+pub fn channel_headings(flow: Flow) -> List<Text> {
+  titles: List<Text> = ["From", "To", "Length mm", "Width µm", "Flow nL/s", "Travel", "Blend"]
+  titles + spread_column(flow, "Spread")
+}
 
 pub fn channel_row(flow: Flow, names: [Text], index: Size) -> List<Text> {
   stream = flow.streams[index]
   channel = flow.network.channels[index]
-  [
+  texts: List<Text> = [
     names[stream.source()],
     names[stream.destination()],
     "{millimeters(channel.widths.size)}",
@@ -71,18 +81,20 @@ pub fn channel_row(flow: Flow, names: [Text], index: Size) -> List<Text> {
     time_text(flow.travel_seconds(index)),
     blend_text(flow.liquid_in(index)),
   ]
+  texts + spread_column(flow, spread_text(flow.spread_after(index)))
 }
 
-pub const node_headings: List<Text> = [
-  "Name", "Cell", "mbar", "In nL/s", "Out nL/s", "Arrival", "Blend",
-]
+pub fn node_headings(flow: Flow) -> List<Text> {
+  titles: List<Text> = ["Name", "Cell", "mbar", "In nL/s", "Out nL/s", "Arrival", "Blend"]
+  titles + spread_column(flow, "Spread")
+}
 
 pub fn node_row(flow: Flow, names: [Text], index: Size) -> List<Text> {
   // A junction's row has the same figure under In as under Out.
   claim flow.network.nodes[index].well is not none or result[3] == result[4]
 
   cell = flow.network.nodes[index].cell
-  [
+  texts: List<Text> = [
     names[index],
     "{cell.x},{cell.y}",
     flow.pressures[index].to_fixed(1),
@@ -91,6 +103,7 @@ pub fn node_row(flow: Flow, names: [Text], index: Size) -> List<Text> {
     time_text(flow.liquid_at(index)?.age),
     blend_text(flow.liquid_at(index)),
   ]
+  texts + spread_column(flow, spread_text(flow.spread_at(index)))
 }
 
 fn describe_channel(flow: Flow, names: [Text], index: Size) -> List<Text> {
@@ -99,11 +112,12 @@ fn describe_channel(flow: Flow, names: [Text], index: Size) -> List<Text> {
   size = "{millimeters(channel.widths.size)} mm long, {width_text(channel)} µm wide"
   liquid = flow.liquid_in(index)
     else return ["Channel {names[stream.from]} – {names[stream.to]}", size, "No flow"]
+  spread = flow.spread_after(index).map(points => ", spread {spread_text(points)} at end") else ""
   [
     "Channel {names[stream.source()]} → {names[stream.destination()]}",
     size,
     "Flow    {rates.shown(stream.rate)} nL/s",
-    "Blend   {blend_text(liquid)}",
+    "Blend   {blend_text(liquid)}{spread}",
     "Travel  {time_text(flow.travel_seconds(index))}",
   ]
 }
@@ -120,11 +134,12 @@ fn sum_text(streams: [rates.Stream]) -> Text {
 fn describe_node(flow: Flow, names: [Text], index: Size) -> List<Text> {
   title = "{names[index]} at {flow.pressures[index].to_fixed(1)} mbar"
   liquid = flow.liquid_at(index) else return [title, "No flow"]
+  spread = flow.spread_at(index).map(points => ", spread {spread_text(points)}") else ""
   [
     title,
     "In      {sum_text(flow.streams.filter(stream => stream.destination() == index))}",
     "Out     {sum_text(flow.streams.filter(stream => stream.source() == index))}",
-    "Blend   {blend_text(liquid)}",
+    "Blend   {blend_text(liquid)}{spread}",
     "Arrival {time_text(liquid.age)}",
   ]
 }

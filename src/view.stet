@@ -73,7 +73,7 @@ pub fn show(edit screen: Screen) {
   status_line(screen.app)
   drawing_keys(edit screen.app)
   if ui.is_pressed(:char('q')) { ui.quit() }
-  if ui.is_pressed(:char('v')) { screen.figure = screen.figure.next() }
+  if ui.is_pressed(:char('v')) { screen.figure = screen.figure.next(screen.app.current.flow) }
   if ui.is_pressed(:char('t')) { screen.tables = Tables {} }
   for (letter, question) in question_keys {
     if ui.is_pressed(:char(letter)) { screen.prompt = Prompt { question } }
@@ -149,7 +149,7 @@ fn slide_title(screen: Screen) -> Text {
     "Cell {app.cursor.x},{app.cursor.y}",
     "{pen}, {app.pen_width} µm",
     "gap {app.current.design.gap}",
-    screen.figure.title,
+    screen.figure.shown_for(app.current.flow).title,
   ]
   parts.join(" · ")
 }
@@ -158,7 +158,8 @@ fn slide_panel(edit screen: Screen) {
   ui.panel(slide_title(screen), height: :fill, () => ui.canvas((edit frame) => {
     screen.scroll.follow(screen.app.cursor, frame)
     draw_slide(edit frame, screen.scroll, screen.app)
-    draw_labels(edit frame, screen.scroll, screen.app.current.flow, screen.figure)
+    flow = screen.app.current.flow
+    draw_labels(edit frame, screen.scroll, flow, screen.figure.shown_for(flow))
     frame.cursor = screen.scroll.place(screen.app.cursor)
   }))
 }

@@ -1,6 +1,7 @@
 // A Session runs the view with no terminal.
 import ./example
-import ./fixtures { Place, Stroke, at, draw, inlet, outlet, pushed_back, scribble, tee }
+import ./fixtures { Place, Stroke, at, draw, inlet, long_tee, outlet, pushed_back, scribble, tee }
+import ./grid { Cell }
 import ./readout
 import ./slide { Sample, Slide, Well }
 
@@ -236,9 +237,11 @@ test "all three flows into a junction can be read at 80 columns" {
 test "every word of the cursor's panel and the tables is whole at 80 columns" (
   wells: [Well; 4],
   has_junction: Bool,
+  sample: Sample,
 ) {
   // A well in the middle has the largest flows that there can be.
   var design = cross(wells, 1)
+  design.sample = sample
   if not has_junction {
     design.set_well(at(2, 2), each(outlet(), inlet(10_000, 100)))
   }
@@ -254,10 +257,10 @@ test "every word of the cursor's panel and the tables is whole at 80 columns" (
     == readout.describe(flow, names, at(2, 2)).join(" ").words().list()
 
   expect table_lines(terminal.press("t"))
-    == [readout.channel_headings.join(" ")]
+    == [readout.channel_headings(flow).join(" ")]
       + List.filled_by(4, index => readout.channel_row(flow, names, index).join(" "))
   expect table_lines(terminal.press("\x1b[C"))
-    == [readout.node_headings.join(" ")]
+    == [readout.node_headings(flow).join(" ")]
       + List.filled_by(5, index => readout.node_row(flow, names, index).join(" "))
 }
 
@@ -308,6 +311,54 @@ test "v goes through the figures that label the channels" {
   expect terminal.press("v").contains("102.090")
   expect terminal.press("v").contains("0.24 s")
   expect terminal.press("vv").count("50.0%") == 1
+}
+
+fn Terminal.text_at(edit self, cell: Cell) -> Text {
+  @screen.app.jump_to(cell)
+  @press("")
+}
+
+test "the cursor's panel and both tables give the spread, for a channel at its far end" {
+  var terminal = open(long_tee())
+  expect terminal.text_at(at(60, 25)).contains("Blend   50.0%, spread ±50.0")
+  expect terminal.text_at(at(62, 25)).contains("Blend   50.0%, spread ±25.4 at end")
+  expect terminal.text_at(at(90, 25)).contains("Blend   50.0%, spread ±25.4")
+  _ = terminal.press(" l ")  // That's a dead end.
+  expect table_lines(terminal.press("t")).map(line => line.words().list().last_items(2).join(" "))
+    == ["Blend Spread", "100.0% ±0.0", "0.0% ±0.0", "50.0% ±25.4", "– –"]
+  expect table_lines(terminal.press("\x1b[C"))
+      .map(line => line.words().list().last_items(2).join(" "))
+    == ["Blend Spread", "100.0% ±0.0", "0.0% ±0.0", "50.0% ±50.0", "50.0% ±25.4", "– –"]
+}
+
+test "the longest times and the highest pressures are whole beside a spread, at 80 columns" {
+  // One narrow link holds back the flow through a long, wide channel.
+  var design = Slide()
+  design.sample.diffusivity = 1
+  for y in 10..49 by 2 {
+    draw(edit design, [at(0, y), at(149, y + 1), at(0, y + 2 - y / 48)], 400)
+  }
+
+  draw(edit design, [at(0, 0), at(0, 10)], 10)
+  design.set_well(at(0, 0), inlet(10_000, 100))
+  design.set_well(at(100, 49), inlet(9_999.9, 100))
+  var terminal = open(design)
+  flow = terminal.screen.app.current.flow
+  names = readout.node_names(flow.network)
+  expect table_lines(terminal.press("t"))[1] == readout.channel_row(flow, names, 0).join(" ")
+  expect table_lines(terminal.press("\x1b[C"))[1..]
+    == List.filled_by(names.size, index => readout.node_row(flow, names, index).join(" "))
+}
+
+test "v has a view of the spreads, but only while there's a diffusivity" {
+  var terminal = open(long_tee(), (200, 60))
+  text = terminal.press("vvvv")
+  expect text.contains("spreads at far ends") and text.count("±0.0") == 2
+  expect text.lines()[25].char_list()[170..].has('±') and text.lines()[25].contains("±25.4")
+  hidden = terminal.press("dnone\r")
+  expect not hidden.contains("±") and not hidden.contains("spread") and hidden.contains("blends")
+  expect not terminal.press("t").contains("Spread") and terminal.press("tu") == text
+  expect terminal.press("rvvvv").contains("no labels")
 }
 
 test "each channel is labeled with its own figure" {
