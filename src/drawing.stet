@@ -6,6 +6,7 @@ import ./grid { Area, Cell, Direction, Link, cell_at, columns, rows }
 import ./mixing { Liquid, strength_of }
 import ./network { Network }
 import ./slide { Percent, Slide }
+import ./unmixed
 
 // Channels at least this wide get heavy lines.
 const wide_microns = 200
@@ -154,6 +155,7 @@ pub fn draw_slide(edit frame: Frame, scroll: Scroll, app: App) {
     draw_channel(edit frame, scroll, design, flow.downstream_path(index), liquid is not none, style)
   }
 
+  is_unmixed = unmixed.places(flow)
   for index, node in flow.network.nodes {
     glyph = match node.well {
       some(:inlet(_)) => '●'
@@ -161,6 +163,13 @@ pub fn draw_slide(edit frame: Frame, scroll: Scroll, app: App) {
       none => line_glyph(design, node.cell)
     }
 
-    put(edit frame, scroll.place(node.cell), glyph, liquid_style(flow.liquid_at(index), strongest))
+    // Reverse video stands out even on a terminal that has no colors.
+    style = if is_unmixed[index] {
+      Style { ..alarm, reverse: true }
+    } else {
+      liquid_style(flow.liquid_at(index), strongest)
+    }
+
+    put(edit frame, scroll.place(node.cell), glyph, style)
   }
 }

@@ -43,6 +43,36 @@ pub fn long_tee(water: Millibars = 20, target: Percent? = none) -> Slide {
   design
 }
 
+// The middle of three channels is split at (70, 25), between the second and third of four outlets.
+pub fn gradient_tree() -> Slide {
+  var design = Slide()
+  design.sample = usual_sample
+  draw(edit design, [at(12, 9), at(12, 41)])
+  draw(edit design, [at(70, 4), at(70, 46)])
+  for y in [9, 25, 41] { draw(edit design, [at(12, y), at(70, y)]) }
+  for y in [17, 33] { draw(edit design, [at(2, y), at(12, y)]) }
+  design.set_well(at(2, 17), inlet(200, 100))
+  design.set_well(at(2, 33), inlet(200, 0))
+  for y in [4, 17, 33, 46] {
+    draw(edit design, [at(70, y), at(140, y)])
+    design.set_well(at(140, y), outlet())
+  }
+
+  design
+}
+
+// Sample and water meet head-on at (30, 20), and part at once.
+pub fn crossing() -> Slide {
+  var design = Slide()
+  design.sample = usual_sample
+  draw(edit design, [at(10, 20), at(50, 20)])
+  draw(edit design, [at(30, 10), at(30, 30)])
+  design.set_well(at(10, 20), inlet(20, 100))
+  design.set_well(at(50, 20), inlet(20, 0))
+  for y in [10, 30] { design.set_well(at(30, y), outlet()) }
+  design
+}
+
 // The sample's channel has two long stretches, and at first it pushes weak water back.
 pub fn pushed_back(water: Millibars) -> Slide {
   var design = Slide()

@@ -45,7 +45,7 @@ pub fn Flow.new(take network: Network, sample: Sample = Sample {}) -> Flow {
 }
 
 // A flow that's too small to show has no direction, blend or travel time.
-fn is_visible(rate: Int) -> Bool { rates.shown(rate) > 0 }
+pub fn is_visible(rate: Int) -> Bool { rates.shown(rate) > 0 }
 
 // Returns the liquid after a node, or none if nothing flows there.
 pub fn Flow.liquid_at(self, node: Size) -> Liquid? {

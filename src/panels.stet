@@ -4,6 +4,7 @@ import ./drawing { alarm, faint, liquid_style, strongest_inlet }
 import ./flow { Flow }
 import ./grid { Cell }
 import ./readout { node_names }
+import ./unmixed
 
 // Inside the border.
 const panel_rows = 5
@@ -22,32 +23,40 @@ pub fn summary(flow: Flow, cursor: Cell) {
     })
 
     ui.panel("Outlets and inlets", width: :fill, () => {
-      ui.column(height: :fixed(panel_rows), () => wells(flow, names, cursor))
+      ui.with_size(height: :fixed(panel_rows), (columns, _) => wells(flow, names, cursor, columns))
     })
   })
 }
 
 // Returns the indexes of the wells, with what matters most first, since the panel may not have room
 // for them all: inlets that are pushed back, and then outlets. The well at the cursor always fits.
-fn listed_wells(flow: Flow, cursor: Cell) -> List<Size> {
+// Tainted outlets get their rows before the others do, but aren't moved above them.
+fn listed_wells(flow: Flow, tainted: [Bool], cursor: Cell) -> List<Size> {
   nodes = flow.network.nodes
   var listed = List<Size>
     .filled_by(nodes.size, index => index)
     .filter(index => nodes[index].well is not none)
-    .sorted_by(index => (not flow.has_backflow(index), nodes[index].well is some(:inlet(_))))
+    .sorted_by(index => (group_of(flow, index), not tainted[index]))
   if listed.find_where(index => nodes[index].cell == cursor) is some(row) and row >= panel_rows {
     index = listed.remove(row)
     listed.insert(panel_rows - 1, index)
   }
 
+  listed[..min(listed.size, panel_rows)].sort_by(index => (group_of(flow, index), index))
   listed
 }
 
-fn wells(flow: Flow, names: [Text], cursor: Cell) {
+fn group_of(flow: Flow, well: Size) -> (Bool, Bool) {
+  (not flow.has_backflow(well), flow.network.nodes[well].well is some(:inlet(_)))
+}
+
+fn wells(flow: Flow, names: [Text], cursor: Cell, columns: Size) {
+  tainted = unmixed.tainted_outlets(flow)
   strongest = strongest_inlet(flow.network)
-  for index in listed_wells(flow, cursor) {
-    line = readout.well_summary(flow, names, index) else panic("only wells are listed")
-    style = if flow.has_backflow(index) {
+  for index in listed_wells(flow, tainted, cursor) {
+    line =
+      readout.well_summary(flow, names, tainted, index, columns) else panic("only wells are listed")
+    style = if flow.has_backflow(index) or tainted[index] {
       alarm
     } else {
       liquid_style(flow.liquid_at(index), strongest)

@@ -5,8 +5,10 @@ import ./mixing { Liquid }
 import ./network { Channel, Network }
 import ./rates
 import ./slide { Percent, Tenths }
+import ./unmixed
 
 const nothing = "–"
+const unmixed_flag = "  UNMIXED"
 
 // Names each node by its kind and its place from left to right, as in in1, J2 and out1.
 pub fn node_names(network: Network) -> List<Text> {
@@ -135,11 +137,12 @@ fn describe_node(flow: Flow, names: [Text], index: Size) -> List<Text> {
   title = "{names[index]} at {flow.pressures[index].to_fixed(1)} mbar"
   liquid = flow.liquid_at(index) else return [title, "No flow"]
   spread = flow.spread_at(index).map(points => ", spread {spread_text(points)}") else ""
+  warning = if unmixed.places(flow)[index] { unmixed_flag } else { "" }
   [
     title,
     "In      {sum_text(flow.streams.filter(stream => stream.destination() == index))}",
     "Out     {sum_text(flow.streams.filter(stream => stream.source() == index))}",
-    "Blend   {blend_text(liquid)}{spread}",
+    "Blend   {blend_text(liquid)}{spread}{warning}",
     "Arrival {time_text(liquid.age)}",
   ]
 }
@@ -153,13 +156,22 @@ pub fn describe(flow: Flow, names: [Text], cell: Cell) -> List<Text> {
   describe_channel(flow, names, flow.network.channel_at(cell) else return [])
 }
 
-// Returns a line about a node, if it's a well.
-pub fn well_summary(flow: Flow, names: [Text], index: Size) -> Text? {
+// Returns a line about a node, if it's a well. `tainted` has an item for each node. An outlet that
+// says UNMIXED leaves out its arrival time, if that's needed to fit in `columns`.
+pub fn well_summary(
+  flow: Flow,
+  names: [Text],
+  tainted: [Bool],
+  index: Size,
+  columns: Size,
+) -> Text? {
   liquid = flow.liquid_at(index)
-  (blend, details) = match try flow.network.nodes[index].well {
+  name = names[index].pad_end(4)
+  match try flow.network.nodes[index].well {
     :inlet(inlet) => {
+      blend = "{inlet.concentration}%".pad_start(6)
       warning = if flow.has_backflow(index) { "  BACKFLOW" } else { "" }
-      ("{inlet.concentration}%", "{inlet.pressure} mbar{warning}")
+      "{name} {blend}  {inlet.pressure} mbar{warning}"
     }
     :outlet(outlet) => {
       var goal = ""
@@ -168,9 +180,12 @@ pub fn well_summary(flow: Flow, names: [Text], index: Size) -> Text? {
         goal = if is_met { "  on target" } else { "  target {target}%" }
       }
 
-      (blend_text(liquid), "{time_text(liquid?.age)}{goal}")
+      warning = if tainted[index] { unmixed_flag } else { "" }
+      start = "{name} {blend_text(liquid).pad_start(6)}{warning}"
+      whole = "{start}  {time_text(liquid?.age)}{goal}"
+
+      // The last column is kept for the ellipsis that a full panel ends in.
+      if tainted[index] and whole.char_count() >= columns { "{start}{goal}" } else { whole }
     }
   }
-
-  "{names[index].pad_end(4)} {blend.pad_start(6)}  {details}"
 }

@@ -34,13 +34,14 @@ test "a channel that runs backward is described that way, and its inlet is flagg
   flow = Flow(Network(design))
   names = node_names(flow.network)
   expect lines_at(design, at(5, 10))[0] == "Channel J1 → in1"
-  expect well_summary(flow, names, 0) == "in1  100.0%  1.0 mbar  BACKFLOW"
+  expect well_summary(flow, names, [false; 4], 0, 38) == "in1  100.0%  1.0 mbar  BACKFLOW"
 }
 
 test "an outlet is on target only if it shows just that blend" {
   (target, words) = each((499, "target 49.9%"), (500, "on target"), (501, "target 50.1%"))
   flow = Flow(Network(tee(Tenths.units(target))))
-  expect well_summary(flow, node_names(flow.network), 3) == "out1  50.0%  2.01 s  {words}"
+  expect well_summary(flow, node_names(flow.network), [false; 4], 3, 38)
+    == "out1  50.0%  2.01 s  {words}"
 }
 
 test "times get a unit that suits them" {

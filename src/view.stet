@@ -35,6 +35,7 @@ const help = """
 
   ● is an inlet and ◎ an outlet. Arrows point downstream. Water is blue,
   the strongest inlet is orange, and a channel with no flow has no color.
+  A red block marks where liquid is split or collected before it's mixed.
   """
 
 type Prompt { question: Question, typed: Text = "", was_refused: Bool = false }

@@ -1,9 +1,13 @@
 // A Session runs the view with no terminal.
 import ./example
-import ./fixtures { Place, Stroke, at, draw, inlet, long_tee, outlet, pushed_back, scribble, tee }
+import ./fixtures {
+  Place, Stroke, at, crossing, draw, gradient_tree, inlet, long_tee, outlet, pushed_back, scribble,
+  tee,
+}
 import ./grid { Cell }
 import ./readout
 import ./slide { Sample, Slide, Well }
+import ./unmixed
 
 type Terminal { screen: Screen, session: ui.Session }
 
@@ -159,13 +163,16 @@ fn comb(wells: [Well]) -> Slide {
 test "however many wells there are, backflow is flagged and each well's line can be seen" (
   wells: [Well; 12],
   left_out: Place,
+  sample: Sample,
 ) {
-  var terminal = open(comb(wells[2 * left_out..]))
+  var design = comb(wells[2 * left_out..])
+  design.sample = sample
+  var terminal = open(design)
   flow = terminal.screen.app.current.flow
   names = readout.node_names(flow.network)
   has_backflow = List.filled_by(names.size, index => flow.has_backflow(index)).has(true)
   for index in 0..names.size {
-    line = readout.well_summary(flow, names, index) else continue
+    line = readout.well_summary(flow, names, unmixed.tainted_outlets(flow), index, 38) else continue
     terminal.screen.app.jump_to(flow.network.nodes[index].cell)
     text = terminal.press("")
     expect text.contains(line) and text.contains("BACKFLOW") == has_backflow
@@ -359,6 +366,63 @@ test "v has a view of the spreads, but only while there's a diffusivity" {
   expect not hidden.contains("±") and not hidden.contains("spread") and hidden.contains("blends")
   expect not terminal.press("t").contains("Spread") and terminal.press("tu") == text
   expect terminal.press("rvvvv").contains("no labels")
+}
+
+test "an unmixed outlet says so in both panels, until the limit allows what it shows" {
+  var terminal = open(long_tee())
+  expect not terminal.text_at(at(60, 25)).contains("±50.0  UNMIXED")
+  text = terminal.text_at(at(90, 25))
+  expect text.contains("±25.4  UNMIXED") and text.contains("out1  50.0%  UNMIXED  9.85 s")
+  expect terminal.press("d2000\r\r").contains("±1.7  UNMIXED")
+  expect not terminal.press("d\r1.7\r").contains("UNMIXED")
+  expect terminal.press("d\r1.6\r").count("UNMIXED") == 2
+  hidden = terminal.press("dnone\r")
+  expect not hidden.contains("UNMIXED") and not hidden.contains("±")
+  expect terminal.press("u").count("UNMIXED") == 2
+}
+
+test "UNMIXED leaves room for a target, and takes the arrival time's place only if it must" {
+  var narrow = open(long_tee(target: 100)), wide = open(long_tee(target: 100), (100, 24))
+  expect narrow.press("").contains("out1  50.0%  UNMIXED  target 100.0% ")
+  expect wide.press("").contains(" s  target 100.0%") and wide.press("").contains("UNMIXED")
+}
+
+test "a gradient tree's middle outlets say UNMIXED, even when only their split is" {
+  var terminal = open(gradient_tree())
+  expect terminal.text_at(at(70, 25)).contains("±38.3  UNMIXED")
+  for y in [17, 33] {
+    expect terminal.text_at(at(140, y)).contains("±24.3  UNMIXED")
+  }
+
+  for y in [4, 46] { expect terminal.text_at(at(140, y)).contains("±0.0    ") }
+  text = terminal.press(each("", "d\r30\r"))
+  expect text.contains("out2  66.5%  UNMIXED") and text.contains("out3  33.5%  UNMIXED")
+  expect text.count("UNMIXED") == 2
+  expect text.find_bytes("out1 100.0%") is some(first)
+    and text.find_bytes("out2  66.5%") is some(second)
+    and first < second
+}
+
+test "unmixed places stand out on the slide" {
+  var terminal = open(crossing(), (120, 50))
+  expect terminal.text_at(at(30, 20)).contains("±50.0  UNMIXED")
+  for y in [10, 30] {
+    expect terminal.text_at(at(30, y)).contains("±45.1  UNMIXED")
+  }
+
+  runs = terminal.render().runs().flat_map(row => row)
+  expect runs.filter(run => run.style.reverse).map(run => run.text) == ["◎", "┼", "◎"]
+}
+
+test "an unmixed outlet isn't crowded out of the panel by others" {
+  var design = long_tee()
+  for x in 10..40 by 5 {
+    draw(edit design, [at(x, 12), at(x, 8)], 10)
+    design.set_well(at(x, 8), outlet(100))
+  }
+
+  var terminal = open(design)
+  expect terminal.press("").lines().any(line => line.contains("out7") and line.contains("UNMIXED"))
 }
 
 test "each channel is labeled with its own figure" {
