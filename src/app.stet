@@ -3,7 +3,7 @@ import ./flow { Flow }
 import ./folding
 import ./grid { Area, Cell, Direction, Link, links_along, path_through }
 import ./network { Network }
-import ./readout { millimeters }
+import ./readout { millimeters, spread_text }
 import ./slide { Refusal, Sample, Slide, Well, Width }
 import ./zigzag { Gap }
 
@@ -118,15 +118,17 @@ pub fn App.erase_cell(edit self) {
   }
 }
 
-// Applies an edit to the links of the channel under the cursor. A junction selects none.
-fn App.change_channel(edit self, apply: fn(edit Slide, [Link])) {
-  network = @current.flow.network
-  index = network.channel_at(@cursor) else {
-    @message = :warning("Put the cursor on one channel first.")
-    return
-  }
+// Returns the channel under the cursor, or asks for one. A junction selects none.
+fn App.need_channel(edit self) -> Size? {
+  index = @current.flow.network.channel_at(@cursor)
+  if index is none { @message = :warning("Put the cursor on one channel first.") }
+  index
+}
 
-  links = links_along(network.channels[index].path)
+// Applies an edit to the links of the channel under the cursor.
+fn App.change_channel(edit self, apply: fn(edit Slide, [Link])) {
+  index = @need_channel() else return
+  links = links_along(@current.flow.network.channels[index].path)
   @change((edit design) => apply(edit design, links))
 }
 
@@ -173,14 +175,20 @@ pub fn App.cancel(edit self) {
   @mark = :unmarked
 }
 
-// Changes one or two zigzags in the marked area, as one step, or says why it can't.
-pub fn App.fold(edit self) {
+// Returns the marked area, and stops marking it, or asks for one.
+fn App.need_area(edit self) -> Area? {
   area = @marked_area() else {
     @message = :warning("Mark an area first: press m at two opposite corners.")
-    return
+    return none
   }
 
   @mark = :marked(area)
+  area
+}
+
+// Changes one or two zigzags in the marked area, as one step, or says why it can't.
+pub fn App.fold(edit self) {
+  area = @need_area() else return
   improved = folding.improve(@current.design, area) catch reason {
     @message = if reason is :on_target { :notice(reason.message) } else { :warning(reason.message) }
     return
@@ -196,4 +204,33 @@ pub fn App.fold(edit self) {
   }
 
   @message = :notice("{change} {millimeters(added.abs())} mm. {outcome}")
+}
+
+// Whether the sample has a diffusivity. If not, it asks for one.
+fn App.need_diffusivity(edit self) -> Bool {
+  is_known = @current.design.sample.diffusivity is not none
+  if not is_known {
+    @message = :warning("First press d, and give the sample's diffusivity.")
+  }
+
+  is_known
+}
+
+// Lengthens the channel under the cursor so that it mixes, or says why it can't.
+pub fn App.fold_to_mix(edit self) {
+  if not @need_diffusivity() { return }
+  area = @need_area() else return
+  channel = @need_channel() else return
+  mixed = folding.mix_channel(@current.design, area, channel) catch reason {
+    is_fine = reason is :within_limit
+    @message = if is_fine { :notice(reason.message) } else { :warning(reason.message) }
+    return
+  }
+
+  added = millimeters(mixed.links.size - @current.design.links.size)
+  @commit(mixed)
+  spread = @current.flow.spread_after(channel) else panic("a fold stops no flow")
+  outcome = if spread <= @current.design.sample.max_spread { "within" } else { "still over" }
+  @message =
+    :notice("Folded in {added} mm. The spread is {spread_text(spread)}, {outcome} the limit.")
 }

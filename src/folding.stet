@@ -1,14 +1,14 @@
 // Chooses the zigzag that brings the outlets closest to their targets.
-part pairs
+part pairs, to_mix
 
 import cores
-import ./flow { Flow }
+import ./flow { Flow, is_visible }
 import ./grid { Area, Cell, Link }
 import ./mixing { Strength, strength_of }
-import ./network { Network, link_resistance }
+import ./network { Network, link_mixing_length, link_resistance }
 import ./pressure
 import ./room { Site, Stretch }
-import ./slide { Slide }
+import ./slide { Percent, Slide, Width }
 import ./zigzag { Shape }
 
 pub table NoFold | message: Str {
@@ -59,9 +59,12 @@ fn miss(outlets: [Goal]) -> i128 {
 
 pub fn is_on_target(flow: Flow) -> Bool { miss(goals(flow).map(goal => goal.rounded())) == 0 }
 
-// A zigzag changes nothing but its channel's resistance, so it needn't be drawn to be tried.
+// Blends and spreads depend on a zigzag only through these sums, so it needn't be drawn to be
+// tried.
 fn lengthen(edit network: Network, stretch: Stretch, steps: Int) {
-  network.channels[stretch.channel].resistance += F64(2 * steps) * link_resistance(stretch.width)
+  edit channel = network.channels[stretch.channel]
+  channel.resistance += F64(2 * steps) * link_resistance(stretch.width)
+  channel.mixing_length += F64(2 * steps) * link_mixing_length(stretch.width)
 }
 
 fn goals_with(network: Network, site: Site, steps: Int) -> List<Goal> {

@@ -425,6 +425,55 @@ test "an unmixed outlet isn't crowded out of the panel by others" {
   expect terminal.press("").lines().any(line => line.contains("out7") and line.contains("UNMIXED"))
 }
 
+// Marks the area around a long tee's last channel, and puts the cursor on that.
+fn Terminal.mark_outlet_channel(edit self) {
+  for corner in [at(61, 0), at(89, 49)] {
+    @screen.app.jump_to(corner)
+    _ = @press("m")
+  }
+
+  @screen.app.jump_to(at(75, 25))
+}
+
+test "f folds a channel until it mixes, and u takes it back" {
+  var terminal = open(long_tee())
+  terminal.mark_outlet_channel()
+  text = terminal.press("f")
+  expect text.contains("Folded in 30.0 mm. The spread is ±1.0, within the limit.")
+  expect text.contains("out1  50.0%") and not text.contains("UNMIXED")
+  folded = terminal.design()
+  expect terminal.press("f").contains("already within the limit") and terminal.design() == folded
+  expect terminal.text_at(at(90, 25)).contains("50.0%, spread ±1.0")
+  expect terminal.press("u").contains("UNMIXED") and terminal.design() == long_tee()
+}
+
+test "f stops short of pushing an inlet back" {
+  var terminal = open(long_tee(water: 7))
+  terminal.mark_outlet_channel()
+  text = terminal.press("d40\r\rf")
+  expect text.contains("Folded in 4.0 mm. The spread is ±3.4, still over the limit.")
+  expect text.contains("out1  99.8%  UNMIXED") and not text.contains("BACKFLOW")
+  folded = terminal.design()
+  expect terminal.press("f").contains("can't be improved") and terminal.design() == folded
+}
+
+test "f says what it lacks, and changes nothing" {
+  var design = long_tee()
+  draw(edit design, [at(70, 10), at(80, 10)])
+  var terminal = open(design)
+  expect terminal.press("dnone\rf").contains("press d")
+  expect terminal.press("uf").contains("Mark an area first")
+  expect terminal.press("mlmf").contains("Put the cursor on one channel")
+  for (cell, words) in [
+    (at(60, 25), "Put the cursor on one channel"),
+    (at(75, 10), "Nothing flows in this channel"),
+    (at(75, 25), "can't be improved: the marked area has no room"),
+  ] {
+    terminal.screen.app.jump_to(cell)
+    expect terminal.press("f").contains(words) and terminal.design() == design
+  }
+}
+
 test "each channel is labeled with its own figure" {
   // The sample's arm is on row 10, and the outlet's on row 22.
   var terminal = open(uneven_tee(), (100, 40))
@@ -479,7 +528,7 @@ test "? lists the keys" {
 }
 
 test "no keys cause a panic, at any size" (choices: List<u8>, columns: u8, rows: u8) {
-  keys = "hjklHJKLn wWioxXmzgdvtur?150.\r\r\t\x1b".char_list()
+  keys = "hjklHJKLn wWioxXmzfgdvtur?150.\r\r\t\x1b".char_list()
   var terminal = open(example.two_blends(), (Int(columns) % 100, Int(rows) % 30))
   for choice in choices.first_items(60) { _ = terminal.press("{keys[choice % keys.size]}") }
 }

@@ -1,0 +1,139 @@
+// Chooses the zigzag that lets one channel's streams mix.
+//
+// A longer channel moves every other flow too, so its spread needn't fall steadily as it grows.
+// That's why every length is tried.
+part of folding
+
+pub table NoMix | message: Str {
+  still         | "Nothing flows in this channel."
+  within_limit  | "This channel's spread is already within the limit."
+  no_room       | "This channel can't be improved: the marked area has no room to lengthen it."
+  no_gain       | "This channel can't be improved by a zigzag in the marked area."
+}
+
+spec fn goes_on(rate: Int, later: Int) -> Bool {
+  not is_visible(rate) or (is_visible(later) and (later > 0) == (rate > 0))
+}
+
+// Whether each flow that shows, in a channel or through a well's hole, still shows and goes the
+// same way. Folding leaves the index of each node and each flowing channel as it was.
+fn keeps_flows(before: Flow, after: Flow) -> Bool {
+  claim result
+    == ((every at, stream in before.streams { goes_on(stream.rate, after.streams[at].rate) })
+      and every node in 0..before.traffic.size {
+        goes_on(before.drained_at(node), after.drained_at(node))
+      })
+
+  for at, stream in before.streams {
+    if is_stopped_or_reversed(stream.rate, after.streams[at].rate) { return false }
+  }
+
+  for node in 0..before.traffic.size {
+    if is_stopped_or_reversed(before.drained_at(node), after.drained_at(node)) { return false }
+  }
+
+  true
+}
+
+fn is_stopped_or_reversed(rate: Int, later: Int) -> Bool {
+  is_visible(rate) and (not is_visible(later) or later.sign() != rate.sign())
+}
+
+// Returns a channel's spread after a change, if that has lowered it and kept every flow.
+fn lowered_spread(before: Flow, after: Flow, channel: Size) -> Percent? {
+  spread = try after.spread_after(channel)
+  if spread < try before.spread_after(channel) and keeps_flows(before, after) {
+    spread
+  } else {
+    none
+  }
+}
+
+fn levers_to_refold(design: Slide, area: Area, index: Size) -> List<Lever> {
+  var base = copy design
+  base.unfold(index)
+  steps_now = (design.links.size - base.links.size) / 2
+  (afresh, _) = sites_to_refold(base, Network(base), area, design.zigzags[index].shape)
+  afresh.map(site => Lever { site, unfolds: index, steps_now })
+}
+
+// Returns the sites for new zigzags on a channel, and then those of the zigzags that it has.
+// `network` has to be the design's own.
+fn levers_on(design: Slide, network: Network, area: Area, channel: Size) -> List<Lever> {
+  cells = Set.of(network.channels[channel].path)
+  own = zigzags_inside(design, area).filter(index => cells.has(design.zigzags[index].shape.start))
+  fresh = room.sites(design, network, area).filter(site => site.stretch.channel == channel)
+  refolded = cores.map(own, index => levers_to_refold(design, area, index))
+  fresh.map(site => Lever { site }) + refolded.flat_map(levers => levers)
+}
+
+// Only the width and the length that a change adds bear on the flow. So of the changes that are
+// alike in those, this returns the first.
+fn lengthenings(levers: [Lever]) -> List<Change> {
+  var changes = List<Change>(), seen = Set<(Width, Int)>()
+  for lever in levers {
+    for steps in lever.steps_now + 1..=lever.site.max_steps() {
+      change = Change { lever, steps }
+      if seen.add((lever.site.stretch.width, change.added_steps())) { changes.push(change) }
+    }
+  }
+
+  changes
+}
+
+// Returns the slide with a channel lengthened by one change in the area. That's the least that
+// brings its spread within the limit, or else the least that shows the lowest spread.
+pub fn mix_channel(design: Slide, area: Area, channel: Size) -> Slide {
+  require design.sample.diffusivity is not none
+  claim if succeeds {
+    every link: Link {
+      (area.has(link.first) and area.has(link.second))
+        or result.links.get(link) == design.links.get(link)
+    }
+  }
+
+  claim if succeeds {
+    has_same_wells_and_gap(result, design) and result.sample == design.sample
+  }
+
+  claim if succeeds {
+    (before, after) = (Flow(Network(design), design.sample), Flow(Network(result), design.sample))
+    keeps_flows(before, after)
+      and before.spread_after(channel) is some(was)
+      and after.spread_after(channel) is some(now)
+      and now < was
+  }
+
+  (network, sample) = (Network(design), design.sample)
+  before = Flow(network, sample)
+  spread_now = before.spread_after(channel) else fail NoMix.still
+  if spread_now <= sample.max_spread { fail NoMix.within_limit }
+
+  levers = levers_on(design, network, area, channel)
+  changes = lengthenings(levers)
+  if changes.is_empty() { fail NoMix.no_room }
+  spreads = cores.map(changes, change => {
+    var longer = network
+    lengthen(edit longer, change.lever.site.stretch, change.added_steps())
+    lowered_spread(before, Flow(longer, sample), channel)
+  })
+
+  var helpful = List<(Percent, Int, Percent, Size)>()
+  for index, change in changes {
+    spread = spreads[index] else continue
+    helpful.push((max(spread, sample.max_spread), change.added_steps(), spread, index))
+  }
+
+  // A trial may round a flow differently from the drawing, so the drawing has the last word.
+  for (_, _, _, index) in helpful.sorted() {
+    mixed = changes[index].drawn_on(copy design) else panic("a site has room for its zigzags")
+    if lowered_spread(before, Flow(Network(mixed), sample), channel) is none { continue }
+    if not (keeps_outside(design, mixed, area) and keeps_outside(mixed, design, area)) {
+      panic("a site is inside the area")
+    }
+
+    return mixed
+  }
+
+  fail NoMix.no_gain
+}
