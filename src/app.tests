@@ -88,7 +88,9 @@ type Step =
   | widen
   | well(Well)
   | gap(Few)
+  | sample(Sample)
   | fold
+  | fold_to_mix
   | undo
   | redo
 
@@ -108,9 +110,15 @@ fn App.perform(edit self, cell: Cell, step: Step) {
     }
     :well(well) => @set_well(well)
     :gap(gap) => @set_gap(gap)
+    :sample(sample) => @set_sample(sample)
     :fold => {
       @mark = :marked(Area { from: at(cell.x, 7), to: at(cell.x + 8, 25) })
       @fold()
+    }
+    :fold_to_mix => {
+      @mark = :marked(Area { from: at(cell.x, 7), to: at(cell.x + 12, 25) })
+      @jump_to(at(31, 16))
+      @fold_to_mix()
     }
     :undo => @undo()
     :redo => @redo()
@@ -121,6 +129,7 @@ test "any edits keep the gap and can be saved, and a refused one changes nothing
   steps: List<(NearX, NearY, Step)>,
 ) {
   var app = App(tee(10))
+  app.set_sample(Sample { diffusivity: 2000 })
   app.perform(at(4, 10), :fold)
   app.perform(at(12, 10), :fold)
   expect app.current.design.zigzags.size == 2

@@ -142,6 +142,11 @@ fn zigzags_inside(design: Slide, area: Area) -> List<Size> {
   inside
 }
 
+// Returns the indexes of the zigzags that may be changed to approach the targets.
+fn changeable_zigzags(design: Slide, area: Area) -> List<Size> {
+  zigzags_inside(design, area).filter(index => not design.zigzags[index].shape.is_for_mixing)
+}
+
 // For a zigzag that was unfolded from `base`, returns the sites to fold it afresh, and those to let
 // it out where it stood. Once the gap has changed, there may be no room to fold it afresh.
 fn sites_to_refold(
@@ -208,13 +213,18 @@ pub fn improve(design: Slide, area: Area) -> Slide {
     identical(result.wells, design.wells) and result.gap == design.gap
   }
 
+  claim if succeeds {
+    every zigzag in design.zigzags { not zigzag.shape.is_for_mixing or result.zigzags.has(zigzag) }
+  }
+
   before = shown_goals(design)
   if before.is_empty() { fail NoFold.no_target }
   if before.all(goal => goal.blend is none) { fail NoFold.no_flow }
   if miss(before) == 0 { fail NoFold.on_target }
 
   // A `parallel` loop would keep to one core, since this runs inside the screen's event.
-  changes = cores.map(zigzags_inside(design, area), index => plans_to_change(design, area, index))
+  changes =
+    cores.map(changeable_zigzags(design, area), index => plans_to_change(design, area, index))
   options = changes.flat_map(plans => plans) + plans_to_add(design, area)
   best = options.min_by(plan => (plan.shown_miss, plan.total_links)) else fail NoFold.no_room
   var improved = best.applied_to(design)
@@ -225,6 +235,10 @@ pub fn improve(design: Slide, area: Area) -> Slide {
   if miss(shown_goals(improved)) >= miss(before) { fail NoFold.no_gain }
   if not (keeps_outside(design, improved, area) and keeps_outside(improved, design, area)) {
     panic("a site is inside the area")
+  }
+
+  if design.zigzags.any(zigzag => zigzag.shape.is_for_mixing and not improved.zigzags.has(zigzag)) {
+    panic("a zigzag that's for mixing is never unfolded")
   }
 
   improved

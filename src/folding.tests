@@ -491,6 +491,25 @@ test "to mix, a zigzag is made longer if there's no room for another, but only i
   expect with_outlet_mixed(design, outlet_arm).zigzags.has(design.zigzags[0])
 }
 
+test "z leaves alone a zigzag that f made longer, even after the gap has changed" {
+  tooth = Shape { start: at(70, 25), axis: :horizontal, pitch: 2, swings: [-5] }
+  design = long_tee(water: 18, target: 54.9).folded(tooth)
+  area = Area { from: at(70, 0), to: at(74, 49) }
+  expect blends(improve(design, area)) == [54.9]
+  mixed = with_outlet_mixed(design, area).with_gap(each(0, 1))
+  expect mixed.zigzags.size == 1 and mixed.links.size > design.links.size
+  expect improve(mixed, outlet_arm) fails :no_gain
+}
+
+test "nor does z take one away as half of a pair" {
+  // It's on a dead end, and fills the area beside the sample's arm.
+  var design = tee(45)
+  draw(edit design, [at(0, 4), at(20, 4)])
+  shape = Shape { start: at(10, 4), axis: :horizontal, pitch: 2, swings: [4], is_for_mixing: true }
+  last = settled(design.folded(shape), Area { from: at(10, 4), to: at(12, 11) })
+  expect last.zigzags[0].shape == shape and blends(last) != [45]
+}
+
 test "to mix, the narrower stretch is folded, since it takes less length" {
   var design = long_tee()
   design.set_width(links_along(path_through([at(75, 25), at(90, 25)])), 50)
@@ -594,7 +613,7 @@ test "f adds what drawing every change finds best, and only inside the area" (se
     expect expected == (mixed.links.size - design.links.size, spread)
     added = mixed.zigzags.filter(zigzag => not design.zigzags.has(zigzag))
     removed = design.zigzags.filter(zigzag => not mixed.zigzags.has(zigzag))
-    expect added.size == 1 and removed.size <= 1
+    expect added.size == 1 and added[0].shape.is_for_mixing and removed.size <= 1
     expect (added + removed).all(zigzag => area.has_all(zigzag.path))
     expect mixed.unfolded() == design.unfolded()
     design = mixed

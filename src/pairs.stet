@@ -25,7 +25,7 @@ fn Budget.new(design: Slide, network: Network, area: Area) -> Budget {
   searches = max(work_limit / work_to_seek_room, 16)
 
   // The first change may add a zigzag.
-  zigzags = min(zigzags_inside(design, area).size + 1, searches / 4)
+  zigzags = min(changeable_zigzags(design, area).size + 1, searches / 4)
   Budget { zigzags, changes, drawings: min(searches / (zigzags + 1), changes / 2) }
 }
 
@@ -55,7 +55,7 @@ fn levers_to_change(design: Slide, area: Area, index: Size) -> List<Lever> {
 
 // `network` has to be the design's own. If there are too many zigzags, the newest are taken.
 fn levers_in(design: Slide, network: Network, area: Area, budget: Budget) -> List<Lever> {
-  inside = zigzags_inside(design, area)
+  inside = changeable_zigzags(design, area)
   inside.last_items(budget.zigzags).flat_map(index => levers_to_change(design, area, index))
     + room.sites(design, network, area).map(site => Lever { site })
 }

@@ -12,6 +12,7 @@ test "a file from before there was a diffusivity opens with none" {
   zigzag = `{"start":{"x":3,"y":5},"axis":"horizontal","pitch":2,"swings":[-3]}`
   design = decode(`{"gap":1,"lines":[` + line + `],"wells":[],"zigzags":[` + zigzag + `]}`)
   expect design.links.size == 15 and design.sample == Sample { diffusivity: none, max_spread: 1 }
+  expect not design.zigzags[0].shape.is_for_mixing
 }
 
 test "a file can't get around the rules" {

@@ -49,12 +49,17 @@ fn lowered_spread(before: Flow, after: Flow, channel: Size) -> Percent? {
   }
 }
 
+// Each zigzag that's folded on the result is marked as being for mixing.
+fn for_mixing(site: Site) -> Site {
+  Site { ..site, largest: Shape { ..site.largest, is_for_mixing: true } }
+}
+
 fn levers_to_refold(design: Slide, area: Area, index: Size) -> List<Lever> {
   var base = copy design
   base.unfold(index)
   steps_now = (design.links.size - base.links.size) / 2
   (afresh, _) = sites_to_refold(base, Network(base), area, design.zigzags[index].shape)
-  afresh.map(site => Lever { site, unfolds: index, steps_now })
+  afresh.map(site => Lever { site: for_mixing(site), unfolds: index, steps_now })
 }
 
 // Returns the sites for new zigzags on a channel, and then those of the zigzags that it has.
@@ -64,7 +69,7 @@ fn levers_on(design: Slide, network: Network, area: Area, channel: Size) -> List
   own = zigzags_inside(design, area).filter(index => cells.has(design.zigzags[index].shape.start))
   fresh = room.sites(design, network, area).filter(site => site.stretch.channel == channel)
   refolded = cores.map(own, index => levers_to_refold(design, area, index))
-  fresh.map(site => Lever { site }) + refolded.flat_map(levers => levers)
+  fresh.map(site => Lever { site: for_mixing(site) }) + refolded.flat_map(levers => levers)
 }
 
 // Only the width and the length that a change adds bear on the flow. So of the changes that are

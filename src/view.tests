@@ -7,6 +7,7 @@ import ./fixtures {
 import ./grid { Cell }
 import ./readout
 import ./slide { Sample, Slide, Well }
+import ./slide_file
 import ./unmixed
 
 type Terminal { screen: Screen, session: ui.Session }
@@ -445,6 +446,30 @@ test "f folds a channel until it mixes, and u takes it back" {
   expect terminal.press("f").contains("already within the limit") and terminal.design() == folded
   expect terminal.text_at(at(90, 25)).contains("50.0%, spread ±1.0")
   expect terminal.press("u").contains("UNMIXED") and terminal.design() == long_tee()
+}
+
+test "f may move a blend, and z mends that without f's zigzag, even after reopening" {
+  var terminal = open(long_tee(water: 18, target: 54.9))
+  terminal.mark_outlet_channel()
+  expect terminal.press("").contains("out1  54.9%  UNMIXED  on target")
+  text = terminal.press("f")
+  expect text.contains("Folded in 29.0 mm. The spread is ±0.9") and text.contains("out1  59.2%")
+  folded = terminal.design()
+
+  terminal = open(slide_file.decode(slide_file.encode(folded)))
+  terminal.mark_outlet_channel()
+  expect terminal.press("z").contains("No zigzag") and terminal.design() == folded
+  _ = terminal.press("HK".repeat(20) + "m" + "LJ".repeat(30))
+  while terminal.press("z").contains("Press z again") {}
+  text_after = terminal.press("")
+  expect ["54.6", "54.7", "54.8", "54.9", "55.0", "55.1", "55.2"].any(
+    blend => text_after.contains("out1  {blend}%")
+  )
+  expect terminal.design().zigzags[0] == folded.zigzags[0]
+
+  terminal.screen.app.jump_to(folded.zigzags[0].shape.start)
+  expect terminal.press("x").contains("Unfolded the zigzag.")
+  expect not terminal.design().zigzags.has(folded.zigzags[0])
 }
 
 test "f stops short of pushing an inlet back" {

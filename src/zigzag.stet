@@ -33,7 +33,13 @@ pub type Pitch = Int where 1 <= it < columns
 pub type Swing = Int where -columns < it < columns
 
 // Each tooth is `pitch` links wide, and its swing is how far it stands off the baseline.
-pub data Shape { start: Cell, axis: Axis, pitch: Pitch, swings: List<Swing> }
+pub data Shape {
+  start: Cell,
+  axis: Axis,
+  pitch: Pitch,
+  swings: List<Swing>,
+  is_for_mixing: Bool = false,  // then folding toward the targets leaves it alone
+}
 
 pub fn Shape.added_links(self) -> Int { 2 * @swings.sum(swing => swing.abs()) }
 
@@ -104,7 +110,7 @@ proof fn links_of_line(shape: Shape, cells: [Cell], links: [Link], from: Int) {
 pub fn lay_out(shape: Shape, gap: Gap) -> Zigzag? {
   claim if result is some(zigzag) { zigzag.shape == shape and has_true_leads(zigzag, gap) }
 
-  Shape { start, axis, pitch, swings } = shape
+  Shape { start, axis, pitch, swings, .. } = shape
   baseline = try axis.line(start, swings.size * pitch)
   end = baseline[baseline.size - 1]
   entry = try axis.line(try axis.offset(start, -(gap + 1), 0), gap + 1)
