@@ -3,8 +3,9 @@ import ./flow { Flow }
 import ./folding
 import ./grid { Area, Cell, Direction, Link, links_along, path_through }
 import ./network { Network }
-import ./readout { millimeters, spread_text }
+import ./readout { millimeters, node_names, spread_text }
 import ./slide { Refusal, Sample, Slide, Well, Width }
+import ./slowing
 import ./zigzag { Gap }
 
 pub type Message = notice(Text) | warning(Text)
@@ -233,4 +234,26 @@ pub fn App.fold_to_mix(edit self) {
   outcome = if spread <= @current.design.sample.max_spread { "within" } else { "still over" }
   @message =
     :notice("Folded in {added} mm. The spread is {spread_text(spread)}, {outcome} the limit.")
+}
+
+// Lowers the pressures so that nothing is unmixed, or says why it can't.
+pub fn App.slow_to_mix(edit self) {
+  if not @need_diffusivity() { return }
+  slowed = slowing.slow_to_mix(@current.design) catch reason {
+    network = @current.flow.network
+    @message = match reason {
+      :all_mixed => :notice("Nothing is unmixed.")
+      :stays_unmixed(node) => {
+        cell = network.nodes[node].cell
+        place = "{node_names(network)[node]} at {cell.x},{cell.y}"
+        :warning("Found no pressure that mixes and keeps every blend. {place} is unmixed.")
+      }
+    }
+
+    return
+  }
+
+  highest = slowed.highest_pressure() else panic("an inlet was slowed")
+  @commit(slowed)
+  @message = :notice("Slowed to {highest} mbar at the highest inlet. Nothing is unmixed.")
 }

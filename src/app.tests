@@ -91,6 +91,7 @@ type Step =
   | sample(Sample)
   | fold
   | fold_to_mix
+  | slow_to_mix
   | undo
   | redo
 
@@ -120,6 +121,7 @@ fn App.perform(edit self, cell: Cell, step: Step) {
       @jump_to(at(31, 16))
       @fold_to_mix()
     }
+    :slow_to_mix => @slow_to_mix()
     :undo => @undo()
     :redo => @redo()
   }

@@ -44,6 +44,11 @@ pub fn Flow.new(take network: Network, sample: Sample = Sample {}) -> Flow {
   Flow { network, streams, pressures, traffic, liquids, sample, spreads }
 }
 
+// Estimates the work of finding a network's flow and blends, in units of a few nanoseconds.
+pub fn work_to_solve(network: Network) -> Int {
+  800 + 25 * (network.nodes.size + network.channels.size) + pressure.work(network)
+}
+
 // A flow that's too small to show has no direction, blend or travel time.
 pub fn is_visible(rate: Int) -> Bool { rates.shown(rate) > 0 }
 

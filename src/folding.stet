@@ -2,11 +2,10 @@
 part pairs, to_mix
 
 import cores
-import ./flow { Flow, is_visible }
+import ./flow { Flow, is_visible, work_to_solve }
 import ./grid { Area, Cell, Link }
 import ./mixing { Strength, strength_of }
 import ./network { Network, link_mixing_length, link_resistance }
-import ./pressure
 import ./room { Site, Stretch }
 import ./slide { Percent, Slide, Width }
 import ./zigzag { Shape }

@@ -103,9 +103,9 @@ fn export_paths(options: Options, edit state: State) -> Message {
 fn show(options: Options, edit state: State) {
   path = options.file.path()
 
-  // The timer can't save while Ctrl-Z has suspended the program, or while a key is folding.
+  // The timer can't save while Ctrl-Z has suspended the program, or while z, f or s is searching.
   ui.intercept_keys(event => {
-    if event is :key(:char('z' | 'f'), _) { save_or_warn(path, edit state) }
+    if event is :key(:char('z' | 'f' | 's'), _) { save_or_warn(path, edit state) }
     false
   })
 

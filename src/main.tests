@@ -4,7 +4,7 @@ import sockets { FakeSignals }
 import system { FakeDisk, FakeEnv, FakeLog, FakeStdin, FakeStdout }
 import tasks
 import unix { FakeTerminal }
-import ./fixtures { at, pushed_back, tee }
+import ./fixtures { at, long_tee, pushed_back, tee }
 import ./zigzag { Shape }
 
 with Env = FakeEnv { vars: Map(), arguments: ["chip.json"] },
@@ -59,6 +59,19 @@ test "two zigzags from one press of z are both in the file" {
   Fs.files["chip.json"] = slide_file.encode(pushed_back(15)).into_bytes()
   Stdin.after(1s, "Jm" + "L".repeat(11) + "lllJjjjzurq")
   expect main() == 0 and parse(Fs.files["chip.json"]).zigzags.size == 2
+}
+
+test "the diffusivity and the limit are there in the next run" {
+  run_as_written()
+  var design = long_tee()
+  design.sample.diffusivity = none
+  Fs.files["chip.json"] = slide_file.encode(design).into_bytes()
+  Stdin.after(1s, "d400\r2\rq")
+  expect main() == 0 and parse(Fs.files["chip.json"]).sample.max_spread == 2
+  expect not Stdout.out.contains("±25.4")
+  Stdin.after(1s, "nnn")
+  Stdin.after(2s, "q")
+  expect main() == 0 and Stdout.out.contains("±25.4")
 }
 
 test "a slide that can't be saved is flagged, and printed at the end" {

@@ -16,8 +16,7 @@ const work_limit = 150_000_000
 data Budget { zigzags: Size, changes: Size, drawings: Size }
 
 fn Budget.new(design: Slide, network: Network, area: Area) -> Budget {
-  work_to_solve = 800 + 25 * (network.nodes.size + network.channels.size) + pressure.work(network)
-  changes = (2 * work_limit / work_to_solve).isqrt()
+  changes = (2 * work_limit / work_to_solve(network)).isqrt()
 
   // Each drawing seeks room once for new zigzags, and once for each zigzag that may be changed.
   // The estimate is far too high for a wide gap, which leaves few cells free.

@@ -96,7 +96,7 @@ test "each key that stops the timer leaves in the file what quitting would" (edi
     with scenarios {
   scenarios.run(mixer.main, autostart: false, () => {
     expected = slide_after(edits, "q")
-    for key in ["\x03", "\x1a", "z", "f"] { expect slide_after(edits, key) == expected }
+    for key in ["\x03", "\x1a", "z", "f", "s"] { expect slide_after(edits, key) == expected }
   })
 }
 

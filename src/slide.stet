@@ -19,6 +19,25 @@ pub data Outlet { target: Percent? }
 // A hole in the slide's lid.
 pub type Well = inlet(Inlet) | outlet(Outlet)
 
+// Returns the well as it is when the highest pressure comes down from `highest` to `lowered`.
+pub fn Well.slowed(self, highest: Millibars, lowered: Millibars) -> Well {
+  require 0 < highest and lowered <= highest
+  claim if self is :inlet(was) {
+    // The pressure keeps its proportion, to the nearest 0.1, and a half goes up.
+    result is :inlet(now)
+      and now.concentration == was.concentration
+      and -highest.units
+        < 2 * (now.pressure.units * highest.units - was.pressure.units * lowered.units)
+        <= highest.units
+  } else {
+    result == self
+  }
+
+  :inlet(inlet) = self else return self
+  units = (2 * inlet.pressure.units * lowered.units + highest.units) / (2 * highest.units)
+  :inlet(Inlet { ..inlet, pressure: Tenths.units(units) })
+}
+
 // In µm²/s.
 pub type Diffusivity = Int where 1 <= it <= 10_000
 
@@ -146,6 +165,16 @@ pub fn Slide.set_well(edit self, cell: Cell, well: Well) {
 }
 
 pub fn Slide.remove_well(edit self, cell: Cell) { _ = @wells.swap_remove(cell) }
+
+pub fn Slide.highest_pressure(self) -> Millibars? {
+  @wells.filter_map((_, well) => if well is :inlet(inlet) { inlet.pressure } else { none }).max()
+}
+
+pub fn Slide.slow(edit self, highest: Millibars, lowered: Millibars) {
+  require 0 < highest and lowered <= highest
+
+  for _, edit well in @wells { well = well.slowed(highest, lowered) }
+}
 
 // Returns the index of a zigzag that has any of these links in its path or its leads.
 fn Slide.zigzag_with(self, links: [Link]) -> Size? {

@@ -29,6 +29,7 @@ const help = """
   g                 Set the gap that zigzags keep from other channels
   d                 Set the sample's diffusivity, and the spread allowed
   f                 Fold this channel in the marked area, until it mixes
+  s                 Slow the inlets together, until nothing is unmixed
   v, t              Change what the labels show. List everything in tables
   u, r              Undo and redo
   e                 Export the channel paths as SVG
@@ -140,6 +141,7 @@ fn drawing_keys(edit app: App) {
   if ui.is_pressed(:char('m')) { app.mark_corner() }
   if ui.is_pressed(:char('z')) { app.fold() }
   if ui.is_pressed(:char('f')) { app.fold_to_mix() }
+  if ui.is_pressed(:char('s')) { app.slow_to_mix() }
   if ui.is_pressed(:escape) { app.cancel() }
   if ui.is_pressed(:char('u')) { app.undo() }
   if ui.is_pressed(:char('r')) { app.redo() }

@@ -499,6 +499,22 @@ test "f says what it lacks, and changes nothing" {
   }
 }
 
+test "s slows both inlets until the outlet is mixed, and u takes it back" {
+  var terminal = open(long_tee())
+  expect terminal.press("dnone\rs").contains("press d")
+  text = terminal.press("us")
+  expect text.contains("Slowed to 3.5 mbar") and text.count("%  3.5 mbar") == 2
+  expect text.contains("out1  50.0%") and not text.contains("UNMIXED")
+  slowed = terminal.design()
+  expect terminal.press("s").contains("Nothing is unmixed.") and terminal.design() == slowed
+  expect terminal.press("u").count("20.0 mbar") == 2 and terminal.design() == long_tee()
+}
+
+test "where s can't help, it names a place that's unmixed" {
+  var terminal = open(crossing())
+  expect terminal.press("s").contains("J1 at 30,20 is unmixed.") and terminal.design() == crossing()
+}
+
 test "each channel is labeled with its own figure" {
   // The sample's arm is on row 10, and the outlet's on row 22.
   var terminal = open(uneven_tee(), (100, 40))
@@ -548,12 +564,15 @@ test "the example meets both of its targets, by the keys in the README" {
 
 test "? lists the keys" {
   var terminal = open(Slide())
-  expect terminal.press("?").contains("Undo and redo")
+  text = terminal.press("?")
+  expect help.lines().all(line => text.contains(line))
+  expect ["d", "f", "s"].all(key => text.contains("│ {key}      "))
+  expect text.contains("Undo and redo")
   expect not terminal.press("\x1b").contains("Undo and redo")
 }
 
 test "no keys cause a panic, at any size" (choices: List<u8>, columns: u8, rows: u8) {
-  keys = "hjklHJKLn wWioxXmzfgdvtur?150.\r\r\t\x1b".char_list()
+  keys = "hjklHJKLn wWioxXmzfsgdvtur?150.\r\r\t\x1b".char_list()
   var terminal = open(example.two_blends(), (Int(columns) % 100, Int(rows) % 30))
   for choice in choices.first_items(60) { _ = terminal.press("{keys[choice % keys.size]}") }
 }
