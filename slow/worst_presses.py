@@ -1,5 +1,5 @@
 #!/usr/bin/env python3
-"""Checks that z takes under five seconds on the hardest slides of up to 200 channels.
+"""Checks that z, f and s take under five seconds on the hardest slides of up to 200 channels.
 
 This measures time with little to spare, so run it alone, in an empty folder, with the built
 program's path in PROGRAM.
@@ -9,7 +9,8 @@ import random
 import sys
 
 sys.path.append(os.path.join(os.path.dirname(__file__), "..", "test"))
-from mixer import knot, line, outlet, press_z, serpentine
+from mixer import knot, line, outlet, press_f, press_s, press_z, serpentine
+from mixer import unmixed_knot, unmixed_serpentine
 
 
 def drawn(rng):
@@ -37,3 +38,10 @@ press_z(knot(0, 20), "the knot")
 press_z(serpentine(0, 2, 2), "the serpentine")
 for seed in range(60):
     press_z(drawn(random.Random(seed)), f"slide {seed}")
+
+press_f(unmixed_serpentine(0, 2, 2), "the serpentine", 0, 2)
+press_s(unmixed_serpentine(0, 2, 2), "the serpentine")
+for seed in range(60):
+    slide = unmixed_knot(drawn(random.Random(seed)))
+    press_f(slide, f"slide {seed}", 149, 0)
+    press_s(slide, f"slide {seed}")

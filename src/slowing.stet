@@ -13,7 +13,7 @@ pub type NoSlowing = all_mixed | stays_unmixed(Size)
 
 // The work that each part of the search may do. It's estimated and not timed, so that the same
 // slide always gives the same result.
-const work_limit = 100_000_000
+const work_limit = 400_000_000
 
 // Even a slide that's covered in channels gets this many.
 const fewest_tries = 50

@@ -1,9 +1,9 @@
 #!/usr/bin/env python3
-"""Opens, folds, edits, exports and saves slides that are covered in channels."""
+"""Opens, folds, slows, edits, exports and saves slides that are covered in channels."""
 import json
 import time
 
-from mixer import line, run
+from mixer import MARK_ALL, barely_diffusing, inlet, line, outlet, run, slide_of
 
 
 def mesh(spacing):
@@ -39,3 +39,24 @@ for name, slide, zigzags in [("full", mesh(1), 0), ("open", mesh(8), 1), ("faint
         saved = json.load(file)
         assert len(saved["zigzags"]) == zigzags
         assert len(saved["wells"]) == drawing.read().count("<circle") == 4
+
+
+def draining_mesh(last_column):
+    """Returns a full mesh on the left, whose sample and water leave by one channel on the right."""
+    lines = [line((0, y), (last_column, y), 100) for y in range(50)]
+    lines += [line((x, 0), (x, 49), 100) for x in range(last_column + 1)]
+    lines += [line((last_column, 25), (149, 25), 100)]
+    wells = [inlet(0, 0, 100, 10000), inlet(0, 49, 0, 10000), outlet(149, 25, 30)]
+    return barely_diffusing(slide_of(lines, wells, gap=0))
+
+
+# The cursor is on that last channel. Half a slide of room is the most work for f, and three cells
+# are too little to show in the spread.
+for last_column, zigzags in [(75, 1), (145, 0)]:
+    with open("chip.json", "w") as file:
+        json.dump(draining_mesh(last_column), file)
+    started = time.monotonic()
+    run(MARK_ALL + b"mhKKKKkkkkfsvvvvttq")
+    print(f"mixing {last_column} columns of mesh took {time.monotonic() - started:.1f} s")
+    with open("chip.json") as file:
+        assert len(json.load(file)["zigzags"]) == zigzags

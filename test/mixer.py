@@ -10,8 +10,8 @@ def line(start, end, width):
     return {"from": dict(zip("xy", start)), "to": dict(zip("xy", end)), "width": width}
 
 
-def inlet(x, y, concentration):
-    well = {"inlet": {"pressure": 100, "concentration": concentration}}
+def inlet(x, y, concentration, pressure=100):
+    well = {"inlet": {"pressure": pressure, "concentration": concentration}}
     return {"cell": {"x": x, "y": y}, "well": well}
 
 
@@ -42,14 +42,33 @@ def run(keys):
     os.close(terminal)
 
 
+MARK_ALL = b"HKm" + b"L" * 30 + b"J" * 10
+
+
 def press_z(slide, name):
-    """Returns the slide after one z with all of it marked. The time counts opening and saving."""
+    return press(slide, name, MARK_ALL + b"z")
+
+
+def press_f(slide, name, x, y):
+    return press(slide, name, MARK_ALL + b"m" + b"H" * 30 + b"K" * 10 + steps_to(x, y) + b"f")
+
+
+def press_s(slide, name):
+    return press(slide, name, b"s")
+
+
+def steps_to(x, y):
+    return b"L" * (x // 5) + b"l" * (x % 5) + b"J" * (y // 5) + b"j" * (y % 5)
+
+
+def press(slide, name, keys):
+    """Returns the slide after these keys. The time counts opening and saving."""
     with open("chip.json", "w") as file:
         json.dump(slide, file)
     started = time.monotonic()
-    run(b"HKm" + b"L" * 30 + b"J" * 10 + b"zq")
+    run(keys + b"q")
     seconds = time.monotonic() - started
-    assert seconds < 5, f"a press on {name} took {seconds:.1f} s"
+    assert seconds < 5, f"{keys[-1:].decode()} on {name} took {seconds:.1f} s"
     with open("chip.json") as file:
         return json.load(file)
 
@@ -77,3 +96,23 @@ def knot(gap, rungs):
     lines += [line((3, 0), (3, rungs - 1), 100)]
     lines += [line((2, y), (149, y), 100) for y in [0, 49]]
     return slide_of(lines, [inlet(1, 0, 50), inlet(1, 49, 50), outlet(149, 49, 30)], gap)
+
+
+def barely_diffusing(slide):
+    return {**slide, "sample": {"diffusivity": 1, "max_spread": 0.1}}
+
+
+def unmixed_serpentine(gap, spacing, tooth_spacing):
+    """Returns a serpentine that's fed by a tee. Its one long channel passes 0,2."""
+    slide = serpentine(gap, spacing, tooth_spacing)
+    slide["lines"] += [line((0, 0), (0, 2), 100), line((0, 1), (1, 1), 100)]
+    slide["wells"][:1] = [inlet(0, 0, 100, 10000), inlet(1, 1, 0, 9999.9)]
+    return barely_diffusing(slide)
+
+
+def unmixed_knot(slide):
+    """Feeds a knot unevenly, and gives the channel that passes 149,0 stretches of many widths."""
+    lines = [line((x, 0), (x + 7, 0), 50 + x) for x in range(9, 143, 7)]
+    lines += [line((149, y), (149, y + 7), 300 + y) for y in range(0, 43, 7)]
+    wells = [inlet(1, 0, 100, 10000), inlet(1, 1, 0, 9999.9)] + slide["wells"][2:]
+    return barely_diffusing({**slide, "lines": slide["lines"] + lines, "wells": wells})

@@ -1,6 +1,7 @@
 #!/usr/bin/env python3
-"""Checks that no press of z takes five seconds, on slides of up to 200 channels."""
-from mixer import inlet, knot, line, outlet, press_z, serpentine, slide_of
+"""Checks that no press of z, f or s takes five seconds, on slides of up to 200 channels."""
+from mixer import inlet, knot, line, outlet, press_f, press_s, press_z, serpentine, slide_of
+from mixer import unmixed_knot, unmixed_serpentine
 
 
 def mesh():
@@ -20,3 +21,15 @@ assert presses > 0
 # slow/worst_presses.py has harder ones.
 press_z(knot(1, 20), "the knot")
 press_z(serpentine(1, 3, 4), "the serpentine")
+
+# f tries every length. No step mixes these slides, so s tries all that it can.
+for name, slide, cursor in [
+    ("the knot", unmixed_knot(knot(1, 20)), (149, 0)),
+    ("the serpentine", unmixed_serpentine(0, 4, 2), (0, 2)),
+]:
+    assert press_f(slide, name, *cursor)["zigzags"][-1]["is_for_mixing"]
+    assert press_s(slide, name) == slide
+
+# Of this slide's 100,000 steps, only the lowest two mix.
+slowed = press_s(unmixed_serpentine(0, 48, 2), "one long channel")
+assert [each["well"]["inlet"]["pressure"] for each in slowed["wells"][:2]] == [0.2, 0.2]
