@@ -152,6 +152,9 @@ pub fn App.set_gap(edit self, gap: Gap) {
 }
 
 pub fn App.set_sample(edit self, sample: Sample) {
+  claim @current.design.links == (old @current).design.links
+  claim @current.design.wells == (old @current).design.wells
+
   @change((edit design) => design.sample = sample)
 }
 

@@ -44,6 +44,15 @@ pub fn Flow.new(take network: Network, sample: Sample = Sample {}) -> Flow {
   Flow { network, streams, pressures, traffic, liquids, sample, spreads }
 }
 
+pub proof fn sample_changes_no_flow(network: Network, sample: Sample, other: Sample) {
+  claim if Flow(network, sample) returns one and Flow(network, other) returns two {
+    identical(one.pressures, two.pressures)
+      and one.streams == two.streams
+      and one.traffic == two.traffic
+      and identical(one.liquids, two.liquids)
+  }
+}
+
 // Estimates the work of finding a network's flow and blends, in units of a few nanoseconds.
 pub fn work_to_solve(network: Network) -> Int {
   800 + 25 * (network.nodes.size + network.channels.size) + pressure.work(network)

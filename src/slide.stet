@@ -172,6 +172,9 @@ pub fn Slide.highest_pressure(self) -> Millibars? {
 
 pub fn Slide.slow(edit self, highest: Millibars, lowered: Millibars) {
   require 0 < highest and lowered <= highest
+  claim every cell: Cell {
+    @wells.get(cell) == (old @wells).get(cell).map(well => well.slowed(highest, lowered))
+  }
 
   for _, edit well in @wells { well = well.slowed(highest, lowered) }
 }

@@ -11,18 +11,25 @@ pub table NoMix | message: Str {
   no_gain       | "This channel can't be improved by a zigzag in the marked area."
 }
 
+// A rate of 500 fL/s is the least that shows.
 spec fn goes_on(rate: Int, later: Int) -> Bool {
-  not is_visible(rate) or (is_visible(later) and (later > 0) == (rate > 0))
+  (rate < 500 or later >= 500) and (rate > -500 or later <= -500)
 }
 
-// Whether each flow that shows, in a channel or through a well's hole, still shows and goes the
-// same way. Folding leaves the index of each node and each flowing channel as it was.
+// Each flow that shows, in a channel or through a well's hole, still shows and goes the same way.
+spec fn flows_go_on(before: Flow, after: Flow) -> Bool {
+  (every at, stream in before.streams {
+    after.streams.get(at) is some(later) and goes_on(stream.rate, later.rate)
+  })
+    and every node, totals in before.traffic {
+      after.traffic.get(node) is some(later)
+        and goes_on(totals.inflow - totals.outflow, later.inflow - later.outflow)
+    }
+}
+
+// Folding a channel that flows leaves each node's and each channel's index as it was.
 fn keeps_flows(before: Flow, after: Flow) -> Bool {
-  claim result
-    == ((every at, stream in before.streams { goes_on(stream.rate, after.streams[at].rate) })
-      and every node in 0..before.traffic.size {
-        goes_on(before.drained_at(node), after.drained_at(node))
-      })
+  claim result == flows_go_on(before, after)
 
   for at, stream in before.streams {
     if is_stopped_or_reversed(stream.rate, after.streams[at].rate) { return false }
@@ -103,7 +110,7 @@ pub fn mix_channel(design: Slide, area: Area, channel: Size) -> Slide {
 
   claim if succeeds {
     (before, after) = (Flow(Network(design), design.sample), Flow(Network(result), design.sample))
-    keeps_flows(before, after)
+    flows_go_on(before, after)
       and before.spread_after(channel) is some(was)
       and after.spread_after(channel) is some(now)
       and now < was

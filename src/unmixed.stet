@@ -3,11 +3,17 @@ import ./flow { Flow, is_visible }
 import ./mixing
 import ./rates { Stream }
 
+// A rate of 500 fL/s is the least that shows.
+spec fn shows(stream: Stream) -> Bool { stream.rate >= 500 or stream.rate <= -500 }
+
+spec fn exits_from(streams: [Stream], node: Int) -> Int {
+  streams.count(stream => stream.source() == node and shows(stream))
+}
+
 spec fn is_unmixed(flow: Flow, node: Size) -> Bool {
   flow.spread_at(node) is some(spread)
     and spread > flow.sample.max_spread
-    and (flow.network.nodes[node].well is some(:outlet(_))
-      or flow.streams.count(stream => stream.source() == node and is_visible(stream.rate)) >= 2)
+    and (flow.network.nodes[node].well is some(:outlet(_)) or exits_from(flow.streams, node) >= 2)
 }
 
 // Returns whether each node is unmixed.
@@ -17,7 +23,9 @@ pub fn places(flow: Flow) -> List<Bool> {
 
   nodes = flow.network.nodes
   var exits = List.filled(nodes.size, 0)
-  for stream in flow.streams {
+  for at, stream in flow.streams {
+    invariant every node, count in exits { count == exits_from(flow.streams[..at], node) }
+
     if is_visible(stream.rate) { exits[stream.source()] += 1 }
   }
 
@@ -28,19 +36,26 @@ pub fn places(flow: Flow) -> List<Bool> {
   })
 }
 
+// No flow that shows leads from a node that's reached to one that isn't.
+spec fn goes_no_further(streams: [Stream], reached: [Bool]) -> Bool {
+  every stream in streams {
+    if shows(stream) and reached.get(stream.source()) == true {
+      reached.get(stream.destination()) == true
+    }
+  }
+}
+
 // Returns whether each node is unmixed, or gets any liquid that has passed one that is.
 fn downstream(flow: Flow) -> List<Bool> {
   claim result.size == flow.network.nodes.size
   claim every node, is_reached in result { is_reached or not is_unmixed(flow, node) }
-  claim every stream in flow.streams {
-    if is_visible(stream.rate) and result[stream.source()] { result[stream.destination()] }
-  }
+  claim goes_no_further(flow.streams, result)
 
   // There are no false alarms.
   claim every node, is_reached in result {
     if is_reached and not is_unmixed(flow, node) {
       any stream in flow.streams {
-        is_visible(stream.rate) and stream.destination() == node and result[stream.source()]
+        shows(stream) and stream.destination() == node and result[stream.source()]
       }
     }
   }
@@ -70,4 +85,41 @@ pub fn tainted_outlets(flow: Flow) -> List<Bool> {
   reached = downstream(flow)
   nodes = flow.network.nodes
   List.filled_by(nodes.size, node => reached[node] and nodes[node].well is some(:outlet(_)))
+}
+
+// Liquid passes these channels, one after the other, on its way from one node to another.
+spec fn is_route(streams: [Stream], route: [Size], from: Size, to: Size) -> Bool {
+  last = route.last() else return from == to
+  streams.get(last) is some(stream)
+    and shows(stream)
+    and stream.destination() == to
+    and is_route(streams, route[..route.size - 1], from, stream.source())
+}
+
+proof fn routes_are_followed(
+  streams: [Stream],
+  reached: [Bool],
+  route: [Size],
+  from: Size,
+  to: Size,
+) {
+  require is_route(streams, route, from, to) and reached.get(from) == true
+  require goes_no_further(streams, reached)
+  claim reached.get(to) == true
+
+  if route.last() is some(last) {
+    routes_are_followed(streams, reached, route[..route.size - 1], from, streams[last].source())
+  }
+}
+
+// However long the way is, liquid from an unmixed place never reaches an outlet unflagged.
+pub proof fn no_outlet_is_missed(flow: Flow, route: [Size], place: Size, outlet: Size) {
+  require place < flow.network.nodes.size and is_unmixed(flow, place)
+  require flow.network.nodes.get(outlet)?.well is some(:outlet(_))
+  require is_route(flow.streams, route, place, outlet)
+  claim if tainted_outlets(flow) returns tainted { tainted[outlet] }
+
+  if downstream(flow) returns reached {
+    routes_are_followed(flow.streams, reached, route, place, outlet)
+  }
 }
