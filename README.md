@@ -1,6 +1,6 @@
 # Tiny Channel Mixer
 
-Draw hair-thin channels on a plastic slide, in a terminal, and see the direction, flow, travel time and blend in each. Mark an area, and it folds zigzags there to bring the outlets toward their target blends.
+Draw hair-thin channels on a plastic slide, in a terminal, and see the direction, flow, travel time and blend in each. Mark an area, and it folds zigzags there to bring the outlets toward their target blends. It also shows whether the streams have mixed, and can fold or slow them until they have.
 
     stet build
     tmp/main chip.json --example    # start a new file from an example
@@ -15,13 +15,19 @@ In the example, both outlets get 50%, and want 40% and 68%. Type `Km` to mark a 
 | `w`, `W` | Set the pen's width, and give it to the channel at the cursor |
 | `i`, `o` | Add or change an inlet, or an outlet and its target |
 | `m`, `z`, `g` | Mark a corner, fold a zigzag, and set the gap that zigzags keep |
+| `d` | Set the sample's diffusivity, and the largest spread allowed |
+| `f`, `s` | Fold the channel at the cursor in the marked area, or slow the inlets, until the streams mix |
 | `x`, `u` | Erase, and undo |
 | `v`, `t` | Change the labels, and show tables |
 | `?`, `q` | List every key, and quit |
 
 Each `z` makes the one change that helps most, or if none does, two that help together. It can still stop short where it would take three at once, or a pair that it didn't try: it samples the pairs unless there are few, and tries none on a slide of more than 200 channels.
 
-The liquid is modeled as water in steady laminar flow through rectangular channels. It mixes completely at each junction, and outlets are open to the air.
+The liquid is modeled as water in steady laminar flow through rectangular channels. Outlets are open to the air. Blends are worked out as if the liquid mixed completely at each junction.
+
+Real streams run side by side until diffusion evens them out. Give the sample's diffusivity with `d` to see each stream's spread, such as ±25.4, which is how uneven it is in percentage points. **Spread is an estimate:** it allows only for diffusion across a channel's width, at the slowest rate, and not for which side each stream is on. A red block marks a split or an outlet whose spread is over your limit. An outlet says UNMIXED if it's such a place or is fed through one, and then its blend can't be trusted.
+
+`f` adds the least length that brings one channel within the limit, which may move the blends. `z` can then bring them back, and leaves that zigzag alone. `s` keeps the blends, and lowers the pressures instead. It tries every step of 0.1 mbar unless the pressure is high or the slide is large. Then it samples them, most closely where the streams begin to mix, and may overlook one that would do.
 
 An arrival time is the mean time from the inlets, weighted by flow, and it counts flows that are too small to show. So a trickle through a long channel can make it much longer than most of the liquid takes.
 
@@ -34,25 +40,34 @@ The proofs about flow start from the network of channels that's traced from the 
 - Nothing flows in a dead end, even one that branches or has loops. A dead end is any group of channels that meets the other channels, inlets and outlets at one place at most.
 - Each inlet has the pressure that it was given, and each outlet has none.
 - The editor's flow is always the one that's worked out from its current slide.
+- A spread is given just where a blend is, and only if the sample has a diffusivity. Its value is only tested.
+- Given the spreads, the places that are flagged as unmixed are exactly the outlets and splits that are over the limit. An outlet is flagged if it's one of them, or if any route of flows that show leads to it from one. Any other flagged outlet is fed by a place that's flagged in turn. That the screen then says UNMIXED is only tested.
+- Setting the sample changes no channel or well, and a network has the same pressures, flows, blends and arrival times whatever the sample.
 
 These are about the slide itself:
 
 - After any edit, each zigzag keeps the gap from every inlet and outlet, and from everything etched but its own path and its leads. The leads are just the straight links that carry its two ends out of the gap. The path and the leads are always etched.
 - All that a fold etches is listed as a zigzag, so that the gap applies to it. Erasing a channel takes a zigzag off that list only if all of it is erased. That the path has the teeth that were planned, and that the other edits keep an etched zigzag on the list, is only tested.
 - Etching, and placing an inlet or outlet, are refused only in the gap around a zigzag or around the stretch that it replaced. Erasing links is refused only for a zigzag's path or leads. Such a refusal leaves the slide as it was.
-- A fold changes no inlet, no outlet and not the gap.
+- A fold, by `z` or `f`, changes no inlet, no outlet and not the gap.
+- `s` changes no channel, no zigzag, and neither the gap nor the sample. Scaling the pressures keeps each one's proportion, to the nearest 0.1 mbar with halves up, and changes nothing else about the wells. That `s` scales them from the highest one is only tested.
 
 ## What's checked as it runs
 No result gets past these checks, but that the code passes them is only tested.
 
 - Each channel's flow is the pressure across it over its resistance, to within 0.000003 nL/s for each junction, tip, inlet and outlet on the slide. Otherwise it stops with an internal error.
-- A fold changes no link outside the marked area. Otherwise it stops with an internal error, and the slide stays as it was.
-- A fold is dropped unless it lowers the sum of the squared errors of the blends on the screen. Pairing each target with its outlet's blend is only tested.
+- A fold, by `z` or `f`, changes no link outside the marked area. Otherwise it stops with an internal error, and the slide stays as it was.
+- A fold by `z` is dropped unless it lowers the sum of the squared errors of the blends on the screen. Pairing each target with its outlet's blend is only tested.
+- `z` changes no zigzag that's marked as `f`'s. Otherwise it stops with an internal error. That `f` marks them, and that the file keeps the mark, is only tested.
+- A spread never grows along a channel. Otherwise it stops with an internal error.
+- A fold by `f` is dropped unless it lowers the channel's spread, and stops or reverses no flow that shows. That each channel is compared with itself, before and after, is only tested.
+- `s` takes a step only if it leaves nothing unmixed, no outlet newly dry, and no outlet's blend moved by more than 0.1.
 
 ## What's only tested
 - Tracing the drawing into channels, their volumes, and their resistances (against published values).
-- The values of the pressures, flows, blends and times, and each row of the tables (against a cell-by-cell model).
+- The values of the pressures, flows, blends, times and spreads, and the tables' rows (against a cell-by-cell model, apart from the spread column, which has examples).
 - The screen, including that arrows point downstream and that dead ends show no flow.
 - Finding room for a zigzag, and choosing the best one (against trying every length) or the best two (against drawing every pair, on small slides).
-- How long a press of `z` takes.
+- That `f` adds the least (against drawing every change), and that `s` takes the highest step (against drawing every step, on small slides).
+- How long a press of `z`, `f` or `s` takes.
 - Undo, saving (with simulated crashes, power losses and failing disks) and the export.
