@@ -1,7 +1,7 @@
 # Notes
 
 ## Open questions
-None.
+- **Does a zigzag keep its gap from all of a large well?** The ticket for `p` doesn't mention zigzags. A cell that a well takes up isn't empty, so rule 4 is taken to count from those cells. That means `p` refuses a size that would bring a well into a zigzag's gap, until the zigzag is erased or the gap is lowered.
 
 ## Rules that must always hold
 1. What flows into a junction flows out of it. The figures on the screen add up, to within one in their last digit.
@@ -14,12 +14,14 @@ None.
 8. Spread never grows along a channel, and `d` changes no flow, time or blend.
 9. `f` keeps the gap, and changes nothing outside the marked area.
 10. `s` leaves nothing unmixed, or changes nothing.
+11. The export and the screen show every well at the size that I set.
+12. Setting the wells' size changes no flow, time, blend or spread.
 
 ## Other rules
 - The slide is 75 by 25 mm, with cells of 0.5 mm, and is etched 50 µm deep. A channel is 10 to 400 µm wide, and an inlet has 0 to 10,000 mbar.
 - Lines that share a cell are joined. Lines in neighboring cells aren't.
 - The gap counts empty cells, diagonally too, and starts at 1. A new zigzag's own turns keep it too, but a gap that's raised later doesn't apply between them, even if `z` shortens the zigzag.
-- A channel, an inlet or an outlet is refused inside a zigzag's gap, and so is a larger gap that a zigzag wouldn't keep.
+- A channel is refused inside a zigzag's gap, and so is an inlet or an outlet that would take up any cell there. So is a larger gap, or a larger size of well, that would leave a zigzag too close. `z` and `f` keep the gap from every cell that a well takes up, even on the well's own channel.
 - A zigzag stands on a straight stretch of one width inside the area, with a straight lead of the gap plus one link at each end. Erasing any of that unfolds it first.
 - Closer means a lower sum of the outlets' squared errors, so one outlet may get worse while the others gain more.
 - Each `z` makes the one change that helps most: a new zigzag, or a new length for one that's wholly in the area, or its removal. Length comes in steps of 1 mm, so a target may be missed slightly.
@@ -33,6 +35,13 @@ None.
 - The slide is saved within a second of showing a change, before `z`, `f`, `s` or Ctrl-Z, and on exit. A file that another program has changed isn't overwritten. A slide that can't be saved on exit is printed, and the exit code is 1.
 - If another program deletes or replaces the file, there's no warning until the next change, which can't be saved.
 - An export replaces the last one, but never the slide's own file. A slide that has no file yet is saved first.
+
+### The wells' size
+- `p` asks for the diameter of every inlet and outlet, including later ones (0.4 to 3.0 mm, in steps of 0.1). It's saved, and is one step for undo. New slides, the example and older files have 0.4.
+- The export has a whole circle of that diameter for each well, centered on its cell, even where that passes the slide's edge.
+- A well takes up every cell that its circle reaches into. Touching a cell's edge doesn't count.
+- From 0.6 mm, where a well outgrows its own cell, those cells are shaded and dotted. Channels, symbols, labels, the marked area's edge and the cursor show on the shading, and the cursor's panel doesn't call it bare plastic.
+- A well may reach over the slide's edge, into another well, or over any channel but a zigzag. It joins a channel only at its own cell, and lengths are measured from there.
 
 ### Spread
 - `d` asks for the sample's diffusivity D (1 to 10,000 µm²/s, whole, or `none`), and after a number, for the largest spread allowed (0.1 to 50, in steps of 0.1, at first 1.0). Both are saved, and undo as one step. `none` keeps the limit for next time.
