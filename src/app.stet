@@ -4,7 +4,7 @@ import ./folding
 import ./grid { Area, Cell, Direction, Link, links_along, path_through }
 import ./network { Network }
 import ./readout { millimeters, node_names, spread_text }
-import ./slide { Refusal, Sample, Slide, Well, Width }
+import ./slide { Diameter, Refusal, Sample, Slide, Well, Width }
 import ./slowing
 import ./zigzag { Gap }
 
@@ -145,6 +145,10 @@ pub fn App.apply_pen_width(edit self) {
 pub fn App.set_well(edit self, well: Well) {
   cell = @cursor
   @change((edit design) => design.set_well(cell, well))
+}
+
+pub fn App.set_well_diameter(edit self, diameter: Diameter) {
+  @change((edit design) => design.set_well_diameter(diameter))
 }
 
 pub fn App.set_gap(edit self, gap: Gap) {

@@ -87,6 +87,7 @@ type Step =
   | erase_channel
   | widen
   | well(Well)
+  | well_diameter(Diameter)
   | gap(Few)
   | sample(Sample)
   | fold
@@ -110,6 +111,7 @@ fn App.perform(edit self, cell: Cell, step: Step) {
       @apply_pen_width()
     }
     :well(well) => @set_well(well)
+    :well_diameter(diameter) => @set_well_diameter(diameter)
     :gap(gap) => @set_gap(gap)
     :sample(sample) => @set_sample(sample)
     :fold => {
@@ -141,6 +143,9 @@ test "any edits keep the gap and can be saved, and a refused one changes nothing
     design = app.current.design
     if app.message is some(:warning(_)) { expect design == before }
     expect slide_file.decode(slide_file.encode(design)) == design
+    if step is not :well_diameter(_) | :undo | :redo {
+      expect design.well_diameter == before.well_diameter
+    }
 
     // A bend that's still etched is still a zigzag's, unless an older slide was brought back.
     if step is not :undo | :redo {

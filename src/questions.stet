@@ -1,7 +1,7 @@
 // The numbers that the editor asks for, and what each answer does.
 import ./app { App }
 import ./slide {
-  Diffusivity, Inlet, Millibars, Outlet, Percent, Sample, SpreadLimit, Tenths, Width,
+  Diameter, Diffusivity, Inlet, Millibars, Outlet, Percent, Sample, SpreadLimit, Tenths, Width,
 }
 import ./zigzag { Gap }
 
@@ -10,6 +10,7 @@ pub type Question =
   | pressure
   | concentration(Millibars)
   | target
+  | well_diameter
   | width
   | gap
   | diffusivity
@@ -25,6 +26,7 @@ pub table wording(question: Question) -> (Str, Str) {
   :pressure         => ("Inlet pressure", "0 to 10000 mbar, in steps of 0.1")
   :concentration(_) => ("Inlet concentration", "0 to 100% of sample, in steps of 0.1")
   :target           => ("Outlet's target blend", "0 to 100%, in steps of 0.1, or none")
+  :well_diameter    => ("Diameter of the wells", "0.4 to 3.0 mm, in steps of 0.1")
   :width            => ("Width of the pen", "10 to 400 µm, as a whole number")
   :gap              => ("Gap around zigzags", "0 to 49 empty cells")
   :diffusivity      => ("Sample's diffusivity", "1 to 10000 µm²/s, as a whole number, or none")
@@ -44,6 +46,7 @@ pub fn Question.default_answer(self, app: App) -> Text {
       some(:outlet(Outlet { target: some(target) })) => "{target}"
       else => no_number
     }
+    :well_diameter => "{app.current.design.well_diameter}"
     :width => "{app.pen_width}"
     :gap => "{app.current.design.gap}"
     :diffusivity => match app.current.design.sample.diffusivity {
@@ -71,6 +74,7 @@ pub fn Question.answer(self, edit app: App, typed: Str) -> Question? {
       app.set_well(:inlet(Inlet { pressure, concentration: percent(answer) }))
     :target if answer == no_number => app.set_well(:outlet(Outlet { target: none }))
     :target => app.set_well(:outlet(Outlet { target: percent(answer) }))
+    :well_diameter => app.set_well_diameter(Diameter.of(tenths(answer)) else fail BadAnswer {})
     :width => app.pen_width = Width.of(whole(answer)) else fail BadAnswer {}
     :gap => app.set_gap(Gap.of(whole(answer)) else fail BadAnswer {})
     :diffusivity if answer == no_number =>

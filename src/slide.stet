@@ -19,6 +19,12 @@ pub data Outlet { target: Percent? }
 // A hole in the slide's lid.
 pub type Well = inlet(Inlet) | outlet(Outlet)
 
+// A well's, in mm.
+pub type Diameter = Tenths where 0.4 <= it <= 3
+
+// This is as wide as the widest channel, so it never touches one in the next cell.
+pub const default_diameter: Diameter = 0.4
+
 // Returns the well as it is when the highest pressure comes down from `highest` to `lowered`.
 pub fn Well.slowed(self, highest: Millibars, lowered: Millibars) -> Well {
   require 0 < highest and lowered <= highest
@@ -61,6 +67,7 @@ pub type Slide {
   pub readonly zigzags: List<Zigzag> = [],
   pub readonly gap: Gap,
   pub sample: Sample = Sample {},
+  pub readonly well_diameter: Diameter = default_diameter,
 }
   claim every zigzag in @zigzags {
     every link, _ in @links { is_own_or_clear(zigzag, link, @gap) }
@@ -165,6 +172,8 @@ pub fn Slide.set_well(edit self, cell: Cell, well: Well) {
 }
 
 pub fn Slide.remove_well(edit self, cell: Cell) { _ = @wells.swap_remove(cell) }
+
+pub fn Slide.set_well_diameter(edit self, diameter: Diameter) { @well_diameter = diameter }
 
 pub fn Slide.highest_pressure(self) -> Millibars? {
   @wells.filter_map((_, well) => if well is :inlet(inlet) { inlet.pressure } else { none }).max()

@@ -4,7 +4,7 @@ import json { Json }
 import ./grid { Cell, links_along, path_through }
 import ./network { Network }
 import ./room
-import ./slide { Sample, Slide, Well, Width }
+import ./slide { Diameter, Sample, Slide, Well, Width, default_diameter }
 import ./zigzag { Gap, Shape }
 
 // A line runs across or down, and never at a slant.
@@ -19,6 +19,7 @@ data Saved {
   wells: List<PlacedWell>,
   zigzags: List<Shape>,
   sample: Sample = Sample {},
+  well_diameter: Diameter = default_diameter,
 }
 
 Saved is Json { is_saved = true }
@@ -37,6 +38,7 @@ pub fn encode(design: Slide) -> Text {
     wells: design.wells.map((cell, well) => PlacedWell { cell, well }),
     zigzags: design.zigzags.map(zigzag => zigzag.shape),
     sample: design.sample,
+    well_diameter: design.well_diameter,
   }
 
   json.encode(saved) + "\n"
@@ -46,6 +48,7 @@ pub fn decode(bytes: [u8]) -> Slide {
   saved = json.decode_saved<Saved>(bytes)
   var design = Slide(saved.gap)
   design.sample = saved.sample
+  design.set_well_diameter(saved.well_diameter)
   for line in saved.lines {
     design.etch(links_along(path_through([line.from, line.to])), line.width)
   }

@@ -1,9 +1,15 @@
 import ./fixtures { Stroke, at, scribble, tee }
 import ./slide
 
-test "a slide reads back the same" (strokes: List<Stroke>, gap: Gap, sample: Sample) {
+test "a slide reads back the same" (
+  strokes: List<Stroke>,
+  gap: Gap,
+  sample: Sample,
+  diameter: Diameter,
+) {
   var design = scribble(strokes).with_gap(gap)
   design.sample = sample
+  design.set_well_diameter(diameter)
   expect decode(encode(design)) == design
 }
 
@@ -15,6 +21,10 @@ test "a file from before there was a diffusivity opens with none" {
   expect not design.zigzags[0].shape.is_for_mixing
 }
 
+test "a file from before the wells had a size opens at 0.4" {
+  expect decode(`{"gap":1,"lines":[],"wells":[],"zigzags":[]}`).well_diameter == 0.4
+}
+
 test "a file can't get around the rules" {
   design = tee().folded(Shape { start: at(10, 10), axis: :horizontal, pitch: 2, swings: [10] })
   saved = encode(design)
@@ -22,5 +32,6 @@ test "a file can't get around the rules" {
   expect decode(saved.replace("[10]", "[11]")) fails slide.Refusal.no_room
   expect decode(saved.replace(`"width":100`, `"width":0`)) fails json.Error { .. }
   expect decode(saved.replace(`"max_spread":1.0`, `"max_spread":0`)) fails json.Error { .. }
+  expect decode(saved.replace(`"well_diameter":0.4`, `"well_diameter":3.1`)) fails json.Error { .. }
   expect decode(saved.replace(`"x":40,"y":16`, `"x":40,"y":17`)) fails json.Error { .. }
 }

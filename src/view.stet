@@ -13,6 +13,7 @@ const cells_per_leap = 5
 const question_keys: List<(Char, Question)> = [
   ('i', :pressure),
   ('o', :target),
+  ('p', :well_diameter),
   ('w', :width),
   ('g', :gap),
   ('d', :diffusivity),
@@ -23,6 +24,7 @@ const help = """
   Space             Lower or lift the pen. Lines that cross are joined
   w, W              Set the pen's width. Give this channel that width
   i, o              Add or change an inlet, or an outlet and its target
+  p                 Set the diameter of every inlet and outlet
   x, X              Erase a well, a zigzag or a cell. Erase this channel
   m                 Mark a corner of an area. Esc clears the mark
   z                 Fold a zigzag in that area, to approach the targets

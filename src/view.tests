@@ -112,6 +112,25 @@ test "d refuses a bad number, and Esc at either question changes nothing" {
   expect not terminal.press("\x1b").contains("Esc cancels") and terminal.design() == tee()
 }
 
+test "p offers the wells' present size, and each new size is one step to undo" {
+  var terminal = open(each(Slide(), example.two_blends()))
+  expect terminal.press("p").contains("│ 0.4 ")
+  expect terminal.press("1.6\rp").contains("│ 1.6 ")
+  for (keys, tenths) in [("\r", 16), ("p2\r", 20), ("u", 16), ("u", 4), ("r", 16)] {
+    _ = terminal.press(keys)
+    expect terminal.design().well_diameter.units == tenths
+  }
+}
+
+test "p refuses a bad size, and Esc leaves the size as it was" {
+  var terminal = open(long_tee())
+  _ = terminal.press("p1.6\r")
+  before = terminal.design()
+  answer = each("0.3", "3.1", "1.25", "big")
+  expect terminal.press("p{answer}\r").contains("Type 0.4 to 3.0 mm")
+  expect not terminal.press("\x1b").contains("Esc cancels") and terminal.design() == before
+}
+
 test "the pen's width is used for new links, and W gives it to a whole channel" {
   var terminal = open(Slide())
   expect terminal.press(" llw250\rll ").contains("╶────━━━╸")
@@ -337,6 +356,19 @@ test "the cursor's panel and both tables give the spread, for a channel at its f
   expect table_lines(terminal.press("\x1b[C"))
       .map(line => line.words().list().last_items(2).join(" "))
     == ["Blend Spread", "100.0% ±0.0", "0.0% ±0.0", "50.0% ±50.0", "50.0% ±25.4", "– –"]
+}
+
+test "the wells' size changes no figure, and a well doesn't join a channel that it covers" {
+  var terminal = open(long_tee())
+  figures = ["43.642 nL/s", "Arrival 9.85 s", "50.0%, spread ±25.4"]
+  small = terminal.text_at(at(90, 25))
+  large = terminal.press("p3\r")
+  expect terminal.design().well_diameter == 3
+  expect terminal.press("lK JJ kk").contains("No flow")
+  expect terminal.design().links.size == long_tee().links.size + 10
+  for text in [small, large, terminal.text_at(at(90, 25))] {
+    expect figures.all(figure => text.contains(figure))
+  }
 }
 
 test "the longest times and the highest pressures are whole beside a spread, at 80 columns" {
@@ -566,13 +598,13 @@ test "? lists the keys" {
   var terminal = open(Slide())
   text = terminal.press("?")
   expect help.lines().all(line => text.contains(line))
-  expect ["d", "f", "s"].all(key => text.contains("│ {key}      "))
+  expect ["p", "d", "f", "s"].all(key => text.contains("│ {key}      "))
   expect text.contains("Undo and redo")
   expect not terminal.press("\x1b").contains("Undo and redo")
 }
 
 test "no keys cause a panic, at any size" (choices: List<u8>, columns: u8, rows: u8) {
-  keys = "hjklHJKLn wWioxXmzfsgdvtur?150.\r\r\t\x1b".char_list()
+  keys = "hjklHJKLn wWiopxXmzfsgdvtur?150.\r\r\t\x1b".char_list()
   var terminal = open(example.two_blends(), (Int(columns) % 100, Int(rows) % 30))
   for choice in choices.first_items(60) { _ = terminal.press("{keys[choice % keys.size]}") }
 }
