@@ -3,9 +3,7 @@ import markup
 import ./grid { cell_microns, columns, rows }
 import ./network { Channel, Network }
 import ./readout { node_names }
-
-// A well is as wide as the widest channel, so it never touches one in the next cell.
-const well_radius = 200
+import ./slide { Diameter, radius_of }
 
 fn center(index: Int) -> Int { index * cell_microns + cell_microns / 2 }
 
@@ -29,14 +27,14 @@ fn polylines(channel: Channel) -> List<Html> {
   lines
 }
 
-pub fn svg(network: Network) -> Text {
+pub fn svg(network: Network, well_diameter: Diameter) -> Text {
   channels = network.channels.flat_map(polylines)
   var wells = List<Html>()
   for index, name in node_names(network) {
     node = network.nodes[index]
     if node.well is none { continue }
     (x, y) = (center(node.cell.x), center(node.cell.y))
-    wells.push("<circle id='{name}' cx='{x}' cy='{y}' r='{well_radius}'/>\n")
+    wells.push("<circle id='{name}' cx='{x}' cy='{y}' r='{radius_of(well_diameter)}'/>\n")
   }
 
   (width, height) = (columns * cell_microns, rows * cell_microns)

@@ -96,7 +96,8 @@ fn export_paths(options: Options, edit state: State) -> Message {
     return :warning("Not exported, since that would overwrite the slide.")
   }
 
-  io.save(path, export.svg(state.screen.app.current.flow.network))
+  current = state.screen.app.current
+  io.save(path, export.svg(current.flow.network, current.design.well_diameter))
   :notice("Exported to {path.display()}.")
 }
 

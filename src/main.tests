@@ -74,6 +74,59 @@ test "the diffusivity and the limit are there in the next run" {
   expect main() == 0 and Stdout.out.contains("±25.4")
 }
 
+// Runs the program with these keys, and returns what it then exports.
+fn export_after(keys: Str) -> Text {
+  Stdin.after(1s, "{keys}eq")
+  expect main() == 0
+  Fs.files["channels.svg"].utf8_lossy()
+}
+
+test "every well is exported at the size that was set, even one that's added later" {
+  run_as_written()
+  Fs.files["chip.json"] = slide_file.encode(long_tee()).into_bytes()
+  (small, large) = (export_after(""), export_after("p1.6\r"))
+  expect large.count("r='800'") == 3 and large.contains("cx='45250' cy='12750' r='800'")
+  expect large == small.replace("r='200'", "r='800'")
+  added = export_after("L".repeat(23) + "lllJjjjo\r")
+  expect added.count("r='800'") == 4 and added.contains("cx='60250' cy='5250' r='800'")
+}
+
+test "the wells' size outlasts other edits, and is there in the next run" {
+  run_as_written()
+  Fs.files["chip.json"] = slide_file.encode(long_tee()).into_bytes()
+  Stdin.after(1s, "p1.6\rg2\rd400\r\rsq")
+  expect main() == 0
+  saved = parse(Fs.files["chip.json"])
+  expect saved.gap == 2 and saved.highest_pressure() == 3.5
+
+  // An empty answer takes the size that p offers.
+  expect export_after("p\r").count("r='800'") == 3
+}
+
+test "a well at the slide's corner is exported as a whole circle" {
+  run_as_written()
+  expect export_after("p3.0\rHKi\r\r").contains("<circle id='in1' cx='250' cy='250' r='1500'/>")
+}
+
+test "a file from before the wells had a size exports as it did" {
+  run_as_written()
+  line = `{"from":{"x":0,"y":5},"to":{"x":9,"y":5},"width":100}`
+  well = `{"cell":{"x":9,"y":5},"well":{"outlet":{"target":null}}}`
+  Fs.files["chip.json"] =
+    concat([`{"gap":1,"lines":[`, line, `],"wells":[`, well, `],"zigzags":[]}`])
+  expect export_after("").lines() == [
+    "<svg xmlns='http://www.w3.org/2000/svg' viewBox='0 0 75000 25000'",
+    "  width='75mm' height='25mm'>",
+    "<g id='channels' fill='none' stroke='black' stroke-linecap='square'>",
+    "<polyline stroke-width='100' points='250,2750 4750,2750'/>",
+    "</g>",
+    "<g id='wells'>",
+    "<circle id='out1' cx='4750' cy='2750' r='200'/>",
+    "</g>",
+    "</svg>",
+  ]
+}
+
 test "a slide that can't be saved is flagged, and printed at the end" {
   run_as_written()
   Fs.free_bytes = 0

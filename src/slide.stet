@@ -25,6 +25,9 @@ pub type Diameter = Tenths where 0.4 <= it <= 3
 // This is as wide as the widest channel, so it never touches one in the next cell.
 pub const default_diameter: Diameter = 0.4
 
+// In µm.
+pub fn radius_of(diameter: Diameter) -> Int { 50 * diameter.units }
+
 // Returns the well as it is when the highest pressure comes down from `highest` to `lowered`.
 pub fn Well.slowed(self, highest: Millibars, lowered: Millibars) -> Well {
   require 0 < highest and lowered <= highest
