@@ -14,6 +14,16 @@ pub fn draw(edit design: Slide, corners: [Cell], width: Width = 100) {
   design.etch(links_along(path_through(corners)), width)
 }
 
+// Returns the cells from a top left corner to a bottom right one.
+pub fn square(from: Cell, to: Cell) -> Set<Cell> {
+  var cells = Set<Cell>()
+  for x in from.x..=to.x {
+    for y in from.y..=to.y { cells.add(at(x, y)) }
+  }
+
+  cells
+}
+
 pub fn is_near(actual: F64, expected: F64, tolerance: F64) -> Bool {
   (actual - expected).abs() <= tolerance
 }

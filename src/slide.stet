@@ -1,5 +1,6 @@
 // The design: what's etched into the slide, and where liquid enters and leaves it.
 import ./grid { Cell, Link, links_along }
+import ./hole { Hole }
 import ./zigzag { Gap, Shape, Zigzag, has_true_leads, keeps_gap, lay_out, leaves_room }
 
 // In µm. The widest still leaves a wall between channels in neighboring cells.
@@ -26,7 +27,7 @@ pub type Diameter = Tenths where 0.4 <= it <= 3
 pub const default_diameter: Diameter = 0.4
 
 // In µm.
-pub fn radius_of(diameter: Diameter) -> Int { 50 * diameter.units }
+pub fn radius_of(diameter: Diameter) -> Size { 50 * diameter.units }
 
 // Returns the well as it is when the highest pressure comes down from `highest` to `lowered`.
 pub fn Well.slowed(self, highest: Millibars, lowered: Millibars) -> Well {
@@ -99,6 +100,18 @@ pub fn Slide.new(gap: Gap = 1) -> Slide { Slide { gap } }
 // Returns the neighbors that a channel leads to from this cell.
 pub fn Slide.joined_to(self, cell: Cell) -> List<Cell> {
   cell.neighbors().filter(neighbor => @links.has(Link(cell, neighbor)))
+}
+
+// Returns the hole that a well at this cell makes.
+pub fn Slide.hole_at(self, cell: Cell) -> Hole {
+  Hole { center: cell, radius: radius_of(@well_diameter) }
+}
+
+// Returns every cell that a well takes up.
+pub fn Slide.cells_in_wells(self) -> Set<Cell> {
+  var cells = Set<Cell>()
+  for center, _ in @wells { cells.extend(@hole_at(center).cells()) }
+  cells
 }
 
 spec fn Slide.is_free(self, cell: Cell) -> Bool {

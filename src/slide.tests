@@ -1,4 +1,4 @@
-import ./fixtures { at, draw, outlet, tee }
+import ./fixtures { at, draw, outlet, square, tee }
 import ./grid { path_through }
 import ./network { Network }
 
@@ -68,6 +68,14 @@ test "a zigzag needs a straight channel of one width, and has to stay on the sli
 test "a lead can't be cut, since its loose end would be another channel inside the gap" {
   var design = tee().folded(two_teeth)
   expect design.erase([Link(at(14, 10), at(15, 10))]) fails :part_of_zigzag
+}
+
+test "wells take up their own cells and those around them, even where they overlap" {
+  var design = Slide()
+  for x in [10, 11] { design.set_well(at(x, 5), outlet()) }
+  expect design.cells_in_wells() == Set.of([at(10, 5), at(11, 5)])
+  design.set_well_diameter(1)
+  expect design.cells_in_wells() == square(at(9, 4), at(12, 6))
 }
 
 test "the gap can grow only as far as the zigzags keep it" {
