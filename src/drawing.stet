@@ -2,16 +2,17 @@
 import extra/tui { Color, Frame, Style }
 import ./app { App }
 import ./flow { Flow }
-import ./grid { Area, Cell, Direction, Link, cell_at, columns, rows }
+import ./grid { Area, Cell, Direction, Link, cell_at, cell_microns, columns, rows }
 import ./mixing { Liquid, strength_of }
 import ./network { Network }
-import ./slide { Percent, Slide }
+import ./slide { Percent, Slide, radius_of }
 import ./unmixed
 
 // Channels at least this wide get heavy lines.
 const wide_microns = 200
 const cells_between_arrows = 6
 const scroll_margin = 2
+const well_shade = Color.numbered(238)  // dark gray
 
 pub const faint = Style { dim: true }
 pub const alarm = Style { color: :red, bold: true }
@@ -95,16 +96,26 @@ fn put(edit frame: Frame, place: (Int, Int), glyph: Char, style: Style) {
   frame.put(place.0, place.1, "{glyph}", style)
 }
 
-fn draw_ground(edit frame: Frame, scroll: Scroll, marked: Area?) {
+// A well that fits in its own cell has only its symbol.
+fn shaded_cells(design: Slide) -> Set<Cell> {
+  if 2 * radius_of(design.well_diameter) <= cell_microns { Set() } else { design.cells_in_wells() }
+}
+
+fn draw_ground(edit frame: Frame, scroll: Scroll, marked: Area?, shaded: Set<Cell>) {
   for y in scroll.y..scroll.y + frame.rows {
     for x in scroll.x..=scroll.x + frame.columns / 2 {
       cell = cell_at(x, y) else continue
+      (column, row) = scroll.place(cell)
+
+      // These dots show a well even on a terminal that has no colors.
+      if shaded.has(cell) { frame.put(column, row, "::", faint) }
       if marked is some(area) and area.has(cell) {
         is_edge = x == area.from.x or x == area.to.x or y == area.from.y or y == area.to.y
-        glyph = if is_edge { '░' } else { ' ' }
-        put(edit frame, scroll.place(cell), glyph, Style { color: :magenta, dim: true })
-      } else if x % 2 == 0 and y % 2 == 0 {
-        put(edit frame, scroll.place(cell), '·', faint)
+        if is_edge {
+          put(edit frame, (column, row), '░', Style { color: :magenta, dim: true })
+        }
+      } else if x % 2 == 0 and y % 2 == 0 and not shaded.has(cell) {
+        put(edit frame, (column, row), '·', faint)
       }
     }
   }
@@ -147,7 +158,7 @@ pub fn draw_slide(edit frame: Frame, scroll: Scroll, app: App) {
   design = app.current.design
   flow = app.current.flow
   strongest = strongest_inlet(flow.network)
-  draw_ground(edit frame, scroll, app.marked_area())
+  draw_ground(edit frame, scroll, app.marked_area(), shaded_cells(design))
 
   for index in 0..flow.streams.size {
     liquid = flow.liquid_in(index)
@@ -171,5 +182,22 @@ pub fn draw_slide(edit frame: Frame, scroll: Scroll, app: App) {
     }
 
     put(edit frame, scroll.place(node.cell), glyph, style)
+  }
+}
+
+// Puts a background behind what's been drawn in the wells. This comes last, so nothing hides it.
+pub fn shade_wells(edit frame: Frame, scroll: Scroll, design: Slide) {
+  shaded = shaded_cells(design)
+  if shaded.is_empty() { return }
+  for row, runs in frame.runs() {
+    glyphs = runs.flat_map(run => run.text.char_list().map(glyph => (glyph, run.style)))
+    for column, (glyph, style) in glyphs {
+      cell = cell_at(scroll.x + column / 2, scroll.y + row) else continue
+      if not shaded.has(cell) { continue }
+
+      // A light terminal's usual color would be lost on the shade.
+      color: Color = if style.color is :usual { :white } else { style.color }
+      put(edit frame, (column, row), glyph, Style { ..style, color, background: well_shade })
+    }
   }
 }

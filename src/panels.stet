@@ -4,12 +4,13 @@ import ./drawing { alarm, faint, liquid_style, strongest_inlet }
 import ./flow { Flow }
 import ./grid { Cell }
 import ./readout { node_names }
+import ./slide { Slide }
 import ./unmixed
 
 // Inside the border.
 const panel_rows = 5
 
-pub fn summary(flow: Flow, cursor: Cell) {
+pub fn summary(design: Slide, flow: Flow, cursor: Cell) {
   names = node_names(flow.network)
 
   // The panels grow if a long sum of flows has to wrap.
@@ -18,7 +19,13 @@ pub fn summary(flow: Flow, cursor: Cell) {
       lines = readout.describe(flow, names, cursor)
       for line in lines { ui.text(line) }
       if lines.is_empty() {
-        ui.text("Bare plastic. Press Space, then draw with the arrows.", style: faint)
+        hint = if design.cells_in_wells().has(cursor) {
+          "Inside a well. A channel joins it only at its middle."
+        } else {
+          "Bare plastic. Press Space, then draw with the arrows."
+        }
+
+        ui.text(hint, style: faint)
       }
     })
 

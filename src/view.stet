@@ -2,7 +2,7 @@
 import extra/term_ui as ui
 import extra/tui { Key, Style }
 import ./app { App }
-import ./drawing { Scroll, alarm, draw_slide, faint }
+import ./drawing { Scroll, alarm, draw_slide, faint, shade_wells }
 import ./grid { Direction }
 import ./labels { Figure, draw_labels }
 import ./panels { Tables }
@@ -40,6 +40,7 @@ const help = """
   ● is an inlet and ◎ an outlet. Arrows point downstream. Water is blue,
   the strongest inlet is orange, and a channel with no flow has no color.
   A red block marks where liquid is split or collected before it's mixed.
+  Dots and shading mark the cells that a large inlet or outlet takes up.
   """
 
 type Prompt { question: Question, typed: Text = "", was_refused: Bool = false }
@@ -73,7 +74,7 @@ pub fn show(edit screen: Screen) {
   })
 
   slide_panel(edit screen)
-  panels.summary(screen.app.current.flow, screen.app.cursor)
+  panels.summary(screen.app.current.design, screen.app.current.flow, screen.app.cursor)
   if screen.save_problem is some(problem) { ui.text("Not saved: {problem}", style: alarm) }
   status_line(screen.app)
   drawing_keys(edit screen.app)
@@ -167,6 +168,7 @@ fn slide_panel(edit screen: Screen) {
     draw_slide(edit frame, screen.scroll, screen.app)
     flow = screen.app.current.flow
     draw_labels(edit frame, screen.scroll, flow, screen.figure.shown_for(flow))
+    shade_wells(edit frame, screen.scroll, screen.app.current.design)
     frame.cursor = screen.scroll.place(screen.app.cursor)
   }))
 }
