@@ -13,7 +13,7 @@ from mixer import knot, line, outlet, press_f, press_s, press_z, serpentine
 from mixer import unmixed_knot, unmixed_serpentine
 
 
-def drawn(rng):
+def drawn(rng, has_large_wells=False):
     """Returns a knot whose box has any mix of zigzags, dry outlets and empty room."""
     gap = rng.choice([0, 0, 0, 1, 1, 2, 5, 10, 20])
     slide = knot(gap, rng.choice([2, 10, 20]))
@@ -28,9 +28,10 @@ def drawn(rng):
         for y in rows
         for x in range(gap + 9, 145 - 2 * gap, tooth_spacing)
     ]
-    below = range((rows[-1] if rows else 0) + gap + 1, 49)
+    overhang = 3 if has_large_wells else 0
+    below = range((rows[-1] if rows else 0) + gap + 1 + overhang, 49)
     slide["wells"] += [outlet(x, y, 30) for x in range(7, rng.choice([7, 7, 70])) for y in below]
-    return slide
+    return {**slide, "well_diameter": 3} if has_large_wells else slide
 
 
 # No zigzag changes these slides' blends, so each press tries all that it can.
@@ -45,3 +46,9 @@ for seed in range(60):
     slide = unmixed_knot(drawn(random.Random(seed)))
     press_f(slide, f"slide {seed}", 149, 0)
     press_s(slide, f"slide {seed}")
+
+# Each search for room has to keep clear of all the cells that the wells take up.
+for seed in range(60):
+    slide = drawn(random.Random(seed), has_large_wells=True)
+    press_z(slide, f"slide {seed} with large wells")
+    press_f(unmixed_knot(slide), f"slide {seed} with large wells", 149, 0)

@@ -165,6 +165,8 @@ test "any edits keep the gap and can be saved, and a refused one changes nothing
       })
 
       expect near == 1
+      expect design.cells_in_wells()
+        .all(cell => zigzag.path.all(bend => bend.distance(cell) > design.gap))
     }
   }
 }

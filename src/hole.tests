@@ -23,3 +23,19 @@ test "a hole may reach over the slide's edge" {
   expect cells_of(at(0, 0), 3000) == square(at(0, 0), at(3, 3)).difference(Set.of([at(3, 3)]))
   expect cells_of(at(149, 49), 600) == Set.of([at(149, 49), at(148, 49), at(149, 48)])
 }
+
+type Few = Int where 0 <= it <= 9
+type Tenths = Int where 4 <= it <= 30
+
+test "a hole comes within a distance just if one of its cells does" (
+  center: (Few, Few),
+  other: (Few, Few),
+  tenths: Tenths,
+) {
+  (hole, cell) =
+    (Hole { center: at(center.0, center.1), radius: 50 * tenths }, at(other.0, other.1))
+  for distance in 0..10 {
+    expect hole.comes_within(distance, cell)
+      == hole.cells().any(taken => taken.distance(cell) <= distance)
+  }
+}

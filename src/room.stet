@@ -1,5 +1,5 @@
 // Finds where zigzags would fit. This only proposes them, and `Slide.folded` has the last word.
-import ./grid { Area, Cell, Link, cell_at, links_along }
+import ./grid { Area, Cell, Link, cell_at, columns, links_along, rows }
 import ./network { Network }
 import ./slide { Slide, Width }
 import ./zigzag { Axis, Gap, Shape, Swing }
@@ -43,14 +43,28 @@ pub fn Stretch.passes_through(self, cell: Cell) -> Bool {
   }
 }
 
-// A zigzag's cells are in the way even of a stretch that they're on, so it's never folded again.
-type Surroundings { area: Area, gap: Gap, occupied: Set<Cell>, in_zigzags: Set<Cell> }
+// The cells of wells and zigzags are `blocked`: they're in the way even of a stretch that they're
+// on. So a zigzag is never folded again.
+type Ground = bare | etched | blocked
+
+// `ground` has every cell, by column and then row. Large wells would take too long to put in a Set.
+type Surroundings { area: Area, gap: Gap, ground: [[Ground; rows]; columns] }
 
 fn Surroundings.new(design: Slide, area: Area) -> Surroundings {
-  var occupied = Set.of(design.wells.keys())
-  for link, _ in design.links { occupied.extend([link.first, link.second]) }
-  in_zigzags = Set.of(design.zigzags.flat_map(zigzag => zigzag.path + zigzag.baseline))
-  Surroundings { area, gap: design.gap, occupied, in_zigzags }
+  var ground = [[Ground.bare; rows]; columns]
+  for link, _ in design.links {
+    for cell in [link.first, link.second] { ground[cell.x][cell.y] = :etched }
+  }
+
+  for center, _ in design.wells {
+    for cell in design.hole_at(center).cells() { ground[cell.x][cell.y] = :blocked }
+  }
+
+  for zigzag in design.zigzags {
+    for cell in zigzag.path + zigzag.baseline { ground[cell.x][cell.y] = :blocked }
+  }
+
+  Surroundings { area, gap: design.gap, ground }
 }
 
 fn Surroundings.is_free(self, cell: Cell, own: Stretch) -> Bool {
@@ -58,8 +72,8 @@ fn Surroundings.is_free(self, cell: Cell, own: Stretch) -> Bool {
   for x in cell.x - @gap..=cell.x + @gap {
     for y in cell.y - @gap..=cell.y + @gap {
       near = cell_at(x, y) else continue
-      if @in_zigzags.has(near) { return false }
-      if @occupied.has(near) and not own.passes_through(near) { return false }
+      ground = @ground[near.x][near.y]
+      if ground is :blocked or (ground is :etched and not own.passes_through(near)) { return false }
     }
   }
 

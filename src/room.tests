@@ -1,4 +1,5 @@
 import ./fixtures { Stroke, at, draw, scribble, tee }
+import ./slide { Diameter }
 
 fn sites_in(design: Slide, from: Cell, to: Cell) -> List<Site> {
   sites(design, Network(design), Area { from, to })
@@ -21,6 +22,14 @@ test "teeth stop short of another channel, and a tooth with no depth isn't the f
   expect late.shape(1) == Shape { ..site.largest, start: at(0, 6), swings: [1] }
 }
 
+test "teeth stop short of a large well, even on its own channel" {
+  // The inlet at 0,10 reaches to column 3.
+  var design = tee()
+  design.set_well_diameter(3)
+  [site] = sites_in(design, at(0, 7), at(9, 12)) else panic("only one arm is in the area")
+  expect site.largest == Shape { start: at(5, 10), axis: :horizontal, pitch: 2, swings: [-3, 2] }
+}
+
 test "there's no room in an area that's empty, or as thin as its channel" {
   expect sites_in(tee(), at(0, 0), at(40, 9)).is_empty()
   expect sites_in(tee(), at(0, 10), at(29, 10)).is_empty()
@@ -39,9 +48,12 @@ test "every proposal is accepted, stays in its area and can be unfolded" (
   gap: SmallGap,
   margin: Near,
   picks: [(u8, u16); 5],
+  diameter: Diameter,
 ) {
-  plain = scribble(strokes.first_items(8), scale: 9).with_gap(gap)
+  var plain = scribble(strokes.first_items(8), scale: 9).with_gap(gap)
+  plain.set_well_diameter(diameter)
   area = Area { from: at(margin / 4, margin / 3), to: at(49 - margin / 2, 49 - margin) }
+  in_wells = plain.cells_in_wells()
   var design = copy plain
   for (which, size) in picks {
     found = sites(design, Network(design), area)
@@ -59,6 +71,7 @@ test "every proposal is accepted, stays in its area and can be unfolded" (
       for cell in [link.first, link.second] {
         expect area.has(cell)
         expect others.all(other => cell.distance(other) > gap or site.stretch.passes_through(other))
+        expect in_wells.all(other => cell.distance(other) > gap)
       }
     }
 

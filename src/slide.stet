@@ -60,6 +60,7 @@ pub data Sample { diffusivity: Diffusivity? = none, max_spread: SpreadLimit = 1 
 pub table Refusal | message: Str {
   near_zigzag     | "That's too close to a zigzag."
   part_of_zigzag  | "That's part of a zigzag."
+  wells_too_large | "A well of that size would be too close to a zigzag."
   no_room         | "A zigzag would be too close to something else."
   not_straight    | "A zigzag would have too little straight channel to stand on."
 }
@@ -124,6 +125,10 @@ pub fn Slide.is_reserved(self, cell: Cell) -> Bool {
   @zigzags.any(zigzag => zigzag.reserves(cell, @gap))
 }
 
+fn Slide.crowds_a_zigzag(self, hole: Hole) -> Bool {
+  @zigzags.any(zigzag => zigzag.is_crowded_by(hole, @gap))
+}
+
 pub fn Slide.etch(edit self, links: [Link], width: Width) {
   claim succeeds == every link in links {
     (old self).is_free(link.first) and (old self).is_free(link.second)
@@ -183,13 +188,20 @@ pub fn Slide.set_well(edit self, cell: Cell, well: Well) {
   claim succeeds == (old self).is_free(cell)
   claim if fails { identical(self, old self) } else { @wells.get(cell) == well }
 
-  if @is_reserved(cell) { fail Refusal.near_zigzag }
+  if @crowds_a_zigzag(@hole_at(cell)) { fail Refusal.near_zigzag }
   @wells[cell] = well
 }
 
 pub fn Slide.remove_well(edit self, cell: Cell) { _ = @wells.swap_remove(cell) }
 
-pub fn Slide.set_well_diameter(edit self, diameter: Diameter) { @well_diameter = diameter }
+pub fn Slide.set_well_diameter(edit self, diameter: Diameter) {
+  radius = radius_of(diameter)
+  if @wells.any((center, _) => @crowds_a_zigzag(Hole { center, radius })) {
+    fail Refusal.wells_too_large
+  }
+
+  @well_diameter = diameter
+}
 
 pub fn Slide.highest_pressure(self) -> Millibars? {
   @wells.filter_map((_, well) => if well is :inlet(inlet) { inlet.pressure } else { none }).max()
@@ -216,7 +228,7 @@ pub fn Slide.zigzag_at(self, cell: Cell) -> Size? {
 
 // Whether nothing is in the zigzag's way, apart from the straight channel that it's folded from.
 fn Slide.has_room_for(self, zigzag: Zigzag, straight: [Link]) -> Bool {
-  @wells.all((cell, _) => not zigzag.reserves(cell, @gap))
+  @wells.all((cell, _) => not zigzag.is_crowded_by(@hole_at(cell), @gap))
     and @links.all(
       (link, _) => straight.has(link)
         or not (zigzag.reserves(link.first, @gap) or zigzag.reserves(link.second, @gap))

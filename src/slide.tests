@@ -78,6 +78,33 @@ test "wells take up their own cells and those around them, even where they overl
   expect design.cells_in_wells() == square(at(9, 4), at(12, 6))
 }
 
+test "all of a well keeps the gap, whether it's placed, enlarged or folded toward" {
+  // A well of 1.6 mm reaches two cells, but not diagonally. The third is on the zigzag's channel.
+  (cell, is_clear) = each(
+    (at(11, 3), true),
+    (at(11, 4), false),
+    (at(18, 10), true),
+    (at(17, 10), false),
+    (at(7, 4), true),
+    (at(8, 4), false),
+  )
+  var to_place = tee().folded(two_teeth), to_enlarge = tee().folded(two_teeth), to_fold = tee()
+  to_place.set_well_diameter(1.6)
+  to_enlarge.set_well(cell, outlet())
+  to_fold.set_well_diameter(1.6)
+  to_fold.set_well(cell, outlet())
+  if is_clear {
+    to_place.set_well(cell, outlet())
+    to_enlarge.set_well_diameter(1.6)
+    expect to_place == to_enlarge and to_fold.folded(two_teeth) == to_place
+    expect to_place.with_gap(2) fails :no_room
+  } else {
+    expect to_place.set_well(cell, outlet()) fails :near_zigzag
+    expect to_enlarge.set_well_diameter(1.6) fails :wells_too_large
+    expect to_fold.folded(two_teeth) fails :no_room
+  }
+}
+
 test "the gap can grow only as far as the zigzags keep it" {
   var design = tee().folded(two_teeth)
   draw(edit design, [at(0, 4), at(20, 4)])

@@ -25,6 +25,13 @@ test "a file from before the wells had a size opens at 0.4" {
   expect decode(`{"gap":1,"lines":[],"wells":[],"zigzags":[]}`).well_diameter == 0.4
 }
 
+test "a file can't have wells so large that they're in a zigzag's gap" {
+  design = tee().folded(Shape { start: at(3, 10), axis: :horizontal, pitch: 2, swings: [3] })
+  saved = encode(design)
+  expect decode(saved.replace(":0.4", ":1.5")).well_diameter == 1.5
+  expect decode(saved.replace(":0.4", ":1.6")) fails slide.Refusal.no_room
+}
+
 test "a file can't get around the rules" {
   design = tee().folded(Shape { start: at(10, 10), axis: :horizontal, pitch: 2, swings: [10] })
   saved = encode(design)

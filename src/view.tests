@@ -302,6 +302,21 @@ test "z folds the marked area to meet a target, and u takes it back" {
   expect terminal.press("u\x1bz").contains("Mark an area first") and terminal.design() == tee(25)
 }
 
+test "p refuses a size that would crowd a zigzag, and z then folds clear of that size" {
+  var terminal = open(tee(25))
+  _ = terminal.press("mLLLLJJmz")
+  folded = terminal.design()
+  expect terminal.press("p3\r").contains("A well of that size would be too close to a zigzag.")
+  expect terminal.design() == folded
+  expect terminal.press("up3\rz").contains("Folded in 36.0 mm. Every target is met.")
+  expect terminal.design().zigzags[0].path.all(cell => cell.distance(at(0, 10)) > 4)
+}
+
+test "the example meets both of its targets with wells for tubing" {
+  var terminal = open(example.two_blends())
+  expect terminal.press("p1.6\rKmLLLLLLJJjjzz").count("on target") == 2
+}
+
 test "z says what it changed, and whether that was enough" {
   var terminal = open(tee(25))
   expect terminal.press("mLLLLJJmzz").contains("Every outlet is already on target.")
@@ -503,6 +518,17 @@ test "f may move a blend, and z mends that without f's zigzag, even after reopen
   terminal.screen.app.jump_to(folded.zigzags[0].shape.start)
   expect terminal.press("x").contains("Unfolded the zigzag.")
   expect not terminal.design().zigzags.has(folded.zigzags[0])
+}
+
+test "f folds clear of a large outlet" {
+  var terminal = open(long_tee())
+  _ = terminal.press("p3\r")
+  terminal.screen.app.jump_to(at(79, 20))
+  _ = terminal.press("mLLJJmKH")
+  expect terminal.press("f").contains("Folded in 15.0 mm.")
+
+  // The outlet reaches to column 87.
+  expect terminal.design().zigzags[0].path.map(cell => cell.x).max() == 85
 }
 
 test "f stops short of pushing an inlet back" {

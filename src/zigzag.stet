@@ -4,6 +4,7 @@
 //     ─────┘ · │ · │ · └─────     The dots are the baseline, which it replaces. The straight
 //     lead     └───┘     lead     leads carry the channel out of the gap around it.
 import ./grid { Area, Cell, Link, cell_at, columns, links_along, path_through, rows, run_along }
+import ./hole { Hole }
 
 // A number of empty cells.
 pub type Gap = Int where 0 <= it < rows
@@ -161,4 +162,10 @@ pub fn Zigzag.reserves(self, other: Cell, gap: Gap) -> Bool {
 
   @path.any(cell => cell.distance(other) <= gap)
     or @baseline.any(cell => cell.distance(other) <= gap)
+}
+
+// Whether a hole takes up any cell that the zigzag reserves.
+pub fn Zigzag.is_crowded_by(self, hole: Hole, gap: Gap) -> Bool {
+  @path.any(cell => hole.comes_within(gap, cell))
+    or @baseline.any(cell => hole.comes_within(gap, cell))
 }
