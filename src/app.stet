@@ -148,6 +148,8 @@ pub fn App.set_well(edit self, well: Well) {
 }
 
 pub fn App.set_well_diameter(edit self, diameter: Diameter) {
+  claim identical(@current.flow, (old @current).flow)
+
   @change((edit design) => design.set_well_diameter(diameter))
 }
 

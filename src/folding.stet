@@ -209,7 +209,9 @@ pub fn improve(design: Slide, area: Area) -> Slide {
   }
 
   claim if succeeds {
-    identical(result.wells, design.wells) and result.gap == design.gap
+    identical(result.wells, design.wells)
+      and result.well_diameter == design.well_diameter
+      and result.gap == design.gap
   }
 
   claim if succeeds {

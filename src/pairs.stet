@@ -85,7 +85,9 @@ fn changes_to_try(levers: [Lever], budget: Budget) -> List<Change> {
 }
 
 spec fn has_same_wells_and_gap(design: Slide, other: Slide) -> Bool {
-  identical(design.wells, other.wells) and design.gap == other.gap
+  identical(design.wells, other.wells)
+    and design.well_diameter == other.well_diameter
+    and design.gap == other.gap
 }
 
 // Returns none if something is in the way, such as a well inside a tooth that's let out.

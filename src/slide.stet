@@ -1,7 +1,9 @@
 // The design: what's etched into the slide, and where liquid enters and leaves it.
 import ./grid { Cell, Link, links_along }
 import ./hole { Hole }
-import ./zigzag { Gap, Shape, Zigzag, has_true_leads, keeps_gap, lay_out, leaves_room }
+import ./zigzag {
+  Gap, Shape, Zigzag, has_true_leads, keeps_gap, lay_out, leaves_room, leaves_room_for_hole,
+}
 
 // In µm. The widest still leaves a wall between channels in neighboring cells.
 pub type Width = Int where 10 <= it <= 400
@@ -80,6 +82,12 @@ pub type Slide {
   claim every zigzag in @zigzags {
     every cell, _ in @wells { keeps_gap(zigzag, cell, @gap) }
   }
+  // So does every other cell that a well takes up.
+  claim every zigzag in @zigzags {
+    every center, _ in @wells {
+      leaves_room_for_hole(zigzag, Hole { center, radius: radius_of(@well_diameter) }, @gap)
+    }
+  }
   // What the gap lets off is really the zigzag's own channel, and it's all etched.
   claim every zigzag in @zigzags { has_true_leads(zigzag, @gap) }
   claim every zigzag in @zigzags {
@@ -110,8 +118,20 @@ pub fn Slide.hole_at(self, cell: Cell) -> Hole {
 
 // Returns every cell that a well takes up.
 pub fn Slide.cells_in_wells(self) -> Set<Cell> {
+  claim every cell: Cell {
+    result.has(cell) == any center, _ in @wells { @hole_at(center).takes_up(cell) }
+  }
+
   var cells = Set<Cell>()
-  for center, _ in @wells { cells.extend(@hole_at(center).cells()) }
+  for center, _ in @wells {
+    invariant every cell: Cell {
+      cells.has(cell)
+        == any done, _ in @wells { not _rest.has(done) and @hole_at(done).takes_up(cell) }
+    }
+
+    cells.extend(@hole_at(center).cells())
+  }
+
   cells
 }
 
@@ -125,7 +145,13 @@ pub fn Slide.is_reserved(self, cell: Cell) -> Bool {
   @zigzags.any(zigzag => zigzag.reserves(cell, @gap))
 }
 
+spec fn Slide.is_free_for(self, hole: Hole) -> Bool {
+  every zigzag in @zigzags { leaves_room_for_hole(zigzag, hole, @gap) }
+}
+
 fn Slide.crowds_a_zigzag(self, hole: Hole) -> Bool {
+  claim result == not @is_free_for(hole)
+
   @zigzags.any(zigzag => zigzag.is_crowded_by(hole, @gap))
 }
 
@@ -185,7 +211,7 @@ pub fn Slide.erase_channel(edit self, links: [Link]) {
 }
 
 pub fn Slide.set_well(edit self, cell: Cell, well: Well) {
-  claim succeeds == (old self).is_free(cell)
+  claim succeeds == (old self).is_free_for((old self).hole_at(cell))
   claim if fails { identical(self, old self) } else { @wells.get(cell) == well }
 
   if @crowds_a_zigzag(@hole_at(cell)) { fail Refusal.near_zigzag }
@@ -195,6 +221,12 @@ pub fn Slide.set_well(edit self, cell: Cell, well: Well) {
 pub fn Slide.remove_well(edit self, cell: Cell) { _ = @wells.swap_remove(cell) }
 
 pub fn Slide.set_well_diameter(edit self, diameter: Diameter) {
+  claim succeeds == every center, _ in old @wells {
+    (old self).is_free_for(Hole { center, radius: radius_of(diameter) })
+  }
+
+  claim if fails { identical(self, old self) } else { @well_diameter == diameter }
+
   radius = radius_of(diameter)
   if @wells.any((center, _) => @crowds_a_zigzag(Hole { center, radius })) {
     fail Refusal.wells_too_large
@@ -291,7 +323,9 @@ pub fn Slide.unfolded(self) -> Slide {
 // Fails unless each zigzag could have been folded with the new gap.
 pub fn Slide.with_gap(take self, gap: Gap) -> Slide {
   claim if succeeds {
-    result.gap == gap and result.zigzags.size == old @zigzags.size
+    result.gap == gap
+      and result.zigzags.size == old @zigzags.size
+      and result.well_diameter == old @well_diameter
   }
 
   shapes = @zigzags.map(zigzag => zigzag.shape)

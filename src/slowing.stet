@@ -93,6 +93,7 @@ pub fn slow_to_mix(design: Slide) -> Slide {
     identical(result.links, design.links)
       and result.zigzags == design.zigzags
       and result.gap == design.gap
+      and result.well_diameter == design.well_diameter
       and result.sample == design.sample
   }
 

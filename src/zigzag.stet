@@ -164,8 +164,14 @@ pub fn Zigzag.reserves(self, other: Cell, gap: Gap) -> Bool {
     or @baseline.any(cell => cell.distance(other) <= gap)
 }
 
+pub spec fn leaves_room_for_hole(zigzag: Zigzag, hole: Hole, gap: Int) -> Bool {
+  every cell: Cell { not hole.takes_up(cell) or leaves_room(zigzag, cell, gap) }
+}
+
 // Whether a hole takes up any cell that the zigzag reserves.
 pub fn Zigzag.is_crowded_by(self, hole: Hole, gap: Gap) -> Bool {
+  claim result == not leaves_room_for_hole(self, hole, gap)
+
   @path.any(cell => hole.comes_within(gap, cell))
     or @baseline.any(cell => hole.comes_within(gap, cell))
 }
