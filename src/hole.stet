@@ -12,9 +12,6 @@ spec fn is_inside(radius: Int, across: Int, down: Int) -> Bool {
 proof fn nearer_is_inside(radius: Int, across: Int, down: Int, far_across: Int, far_down: Int) {
   require across.abs() <= far_across.abs() and down.abs() <= far_down.abs()
   claim if is_inside(radius, far_across, far_down) { is_inside(radius, across, down) }
-
-  prove across * across <= far_across * far_across
-  prove down * down <= far_down * far_down
 }
 
 // How far it is, in µm, from the middle of a column or a row to the nearest point of another.
@@ -67,7 +64,6 @@ pub fn Hole.comes_within(self, distance: Size, cell: Cell) -> Bool {
   prove closest.distance(cell) <= distance
   prove nearest(@center.x, closest.x).abs() == across
     and nearest(@center.y, closest.y).abs() == down
-  prove @takes_up(closest) == is_inside(@radius, across, down)
   prove every taken: Cell {
     if taken.distance(cell) <= distance and @takes_up(taken) { is_inside(@radius, across, down) }
   } by {
@@ -106,8 +102,6 @@ pub fn Hole.cells(self) -> List<Cell> {
   var cells = List<Cell>()
   cells.reserve((2 * overhang + 1).pow(2))
   for x in @center.x - overhang..@center.x + overhang + 1 {
-    invariant every cell: Cell { cells.has(cell) == (@takes_up(cell) and cell.x < x) }
-
     for y in @center.y - overhang..@center.y + overhang + 1 {
       invariant every cell: Cell {
         cells.has(cell) == (@takes_up(cell) and (cell.x < x or (cell.x == x and cell.y < y)))
