@@ -1,5 +1,5 @@
 #!/usr/bin/env python3
-"""Opens, folds, slows, edits, exports and saves slides that are covered in channels."""
+"""Opens, folds, slows, edits, exports and saves slides that are covered in channels or wells."""
 import json
 import time
 
@@ -60,3 +60,16 @@ for last_column, zigzags in [(75, 1), (145, 0)]:
     print(f"mixing {last_column} columns of mesh took {time.monotonic() - started:.1f} s")
     with open("chip.json") as file:
         assert len(json.load(file)["zigzags"]) == zigzags
+
+# Every cell has a well of the largest size.
+slide = mesh(1)
+slide["wells"] = [inlet(0, y, 2 * y) for y in range(50)]
+slide["wells"] += [outlet(x, y, 30) for x in range(1, 150) for y in range(50)]
+with open("chip.json", "w") as file:
+    json.dump(slide, file)
+started = time.monotonic()
+run(b"p3\r" + MARK_ALL + b"zeq")
+print(f"a slide full of large wells took {time.monotonic() - started:.1f} s")
+with open("chip.json") as file, open("channels.svg") as drawing:
+    assert json.load(file)["well_diameter"] == 3
+    assert drawing.read().count("r='1500'") == 150 * 50
