@@ -14,6 +14,7 @@ In the example, both outlets get 50%, and want 40% and 68%. Type `Km` to mark a 
 | Space | Lower or lift the pen |
 | `w`, `W` | Set the pen's width, and give it to the channel at the cursor |
 | `i`, `o` | Add or change an inlet, or an outlet and its target |
+| `p` | Set the diameter of every inlet and outlet, from 0.4 to 3.0 mm |
 | `m`, `z`, `g` | Mark a corner, fold a zigzag, and set the gap that zigzags keep |
 | `d` | Set the sample's diffusivity, and the largest spread allowed |
 | `f`, `s` | Fold the channel at the cursor in the marked area, or slow the inlets, until the streams mix |
@@ -22,6 +23,8 @@ In the example, both outlets get 50%, and want 40% and 68%. Type `Km` to mark a 
 | `?`, `q` | List every key, and quit |
 
 Each `z` makes the one change that helps most, or if none does, two that help together. It can still stop short where it would take three at once, or a pair that it didn't try: it samples the pairs unless there are few, and tries none on a slide of more than 200 channels.
+
+Inlets and outlets are wells, which start 0.4 mm across. Make them fit your tubing with `p`. The export has them at that size, and from 0.6 mm the cells that they take up are shaded. **A well joins a channel only at its own cell,** and lengths are measured from there. A real hole opens any channel that it covers, and the figures don't allow for that. Zigzags keep their gap from all of a well's cells, so set the size before you fold: `p` refuses one that would come too close to a zigzag.
 
 The liquid is modeled as water in steady laminar flow through rectangular channels. Outlets are open to the air. Blends are worked out as if the liquid mixed completely at each junction.
 
@@ -43,14 +46,16 @@ The proofs about flow start from the network of channels that's traced from the 
 - A spread is given just where a blend is, and only if the sample has a diffusivity. Its value is only tested.
 - Given the spreads, the places that are flagged as unmixed are exactly the outlets and splits that are over the limit. An outlet is flagged if it's one of them, or if any route of flows that show leads to it from one. Any other flagged outlet is fed by a place that's flagged in turn. That the screen then says UNMIXED is only tested.
 - Setting the sample changes no channel or well, and a network has the same pressures, flows, blends and arrival times whatever the sample.
+- Setting the wells' size changes no flow, time, blend or spread.
 
 These are about the slide itself:
 
-- After any edit, each zigzag keeps the gap from every inlet and outlet, and from everything etched but its own path and its leads. The leads are just the straight links that carry its two ends out of the gap. The path and the leads are always etched.
+- Given its radius, a well takes up exactly the cells of the slide that have a point strictly inside its circle. That the radius is half of the size that was set, and that the screen and the export show it, is only tested.
+- After any edit, each zigzag keeps the gap from every cell that an inlet or outlet takes up, and from everything etched but its own path and its leads. The leads are just the straight links that carry its two ends out of the gap. The path and the leads are always etched.
 - All that a fold etches is listed as a zigzag, so that the gap applies to it. Erasing a channel takes a zigzag off that list only if all of it is erased. That the path has the teeth that were planned, and that the other edits keep an etched zigzag on the list, is only tested.
-- Etching, and placing an inlet or outlet, are refused only in the gap around a zigzag or around the stretch that it replaced. Erasing links is refused only for a zigzag's path or leads. Such a refusal leaves the slide as it was.
-- A fold, by `z` or `f`, changes no inlet, no outlet and not the gap.
-- `s` changes no channel, no zigzag, and neither the gap nor the sample. Scaling the pressures keeps each one's proportion, to the nearest 0.1 mbar with halves up, and changes nothing else about the wells. That `s` scales them from the highest one is only tested.
+- Etching, placing an inlet or outlet, and setting the wells' size are refused only if they'd reach into the gap around a zigzag or around the stretch that it replaced. Erasing links is refused only for a zigzag's path or leads. Such a refusal leaves the slide as it was.
+- A fold, by `z` or `f`, changes no inlet, no outlet, and neither their size nor the gap.
+- `s` changes no channel, no zigzag, and not the gap, the sample or the wells' size. Scaling the pressures keeps each one's proportion, to the nearest 0.1 mbar with halves up, and changes nothing else about the wells. That `s` scales them from the highest one is only tested.
 
 ## What's checked as it runs
 No result gets past these checks, but that the code passes them is only tested.
