@@ -35,32 +35,35 @@ Real streams run side by side until diffusion evens them out. Give the sample's 
 An arrival time is the mean time from the inlets, weighted by flow, and it counts flows that are too small to show. So a trickle through a long channel can make it much longer than most of the liquid takes.
 
 ## What's proved
-The proofs about flow start from the network of channels that's traced from the drawing, and end at the numbers that are handed to the screen. The tracing and the screen are only tested.
+The proofs cover rules that the figures and the slide obey. They don't show that a figure has the right value, that the drawing is traced into the right channels, that a key makes the edit it should, or that the screen and the export show the result. Those are only tested.
 
-- The flow into each junction equals the flow out. The table's In and Out are the totals of that junction's channels, and are the same figure.
-- Each flow and blend is rounded to the nearest digit. Up to four flows that balance then still add up to within one in the last digit. That the cursor's panel lists a junction's own flows is only tested.
+These are about the flow:
+
+- The flow into each junction equals the flow out. The table has the same figure under In and Out. That this figure is the junction's total is only tested.
+- Each flow and blend is rounded to the nearest last digit. A junction's flows, up to four, then still add up to within one in that digit. That the cursor's panel lists a junction's own flows is only tested.
 - No blend is stronger than the strongest inlet or weaker than the weakest, even after rounding. Merging two streams keeps the amount of sample, but for rounding. That the right streams are merged is only tested.
 - Nothing flows in a dead end, even one that branches or has loops. A dead end is any group of channels that meets the other channels, inlets and outlets at one place at most.
 - Each inlet has the pressure that it was given, and each outlet has none.
 - The editor's flow is always the one that's worked out from its current slide.
-- A spread is given just where a blend is, and only if the sample has a diffusivity. Its value is only tested.
-- Given the spreads, the places that are flagged as unmixed are exactly the outlets and splits that are over the limit. An outlet is flagged if it's one of them, or if any route of flows that show leads to it from one. Any other flagged outlet is fed by a place that's flagged in turn. That the screen then says UNMIXED is only tested.
-- Setting the sample changes no channel or well, and a network has the same pressures, flows, blends and arrival times whatever the sample.
+- A spread is given just where a blend is, and only if the sample has a diffusivity.
+- The places that count as unmixed are exactly the outlets and splits whose spread is over the limit. A split is where liquid leaves by two or more channels, with flows large enough to show. The hole of an inlet that liquid is pushed back into doesn't count as a channel.
+- An outlet is flagged UNMIXED if it's such a place, or if flows large enough to show lead to it from one. That no other outlet is flagged is only tested.
+- Setting the sample with `d` changes no channel, inlet or outlet, and no pressure, flow, blend or arrival time. That it keeps the wells' size is only tested.
 - Setting the wells' size changes no flow, time, blend or spread.
 
 These are about the slide itself:
 
-- Given its radius, a well takes up exactly the cells of the slide that have a point strictly inside its circle. That the radius is half of the size that was set, and that the screen and the export show it, is only tested.
-- After any edit, each zigzag keeps the gap from every cell that an inlet or outlet takes up, and from everything etched but its own path and its leads. The leads are just the straight links that carry its two ends out of the gap. The path and the leads are always etched.
-- All that a fold etches is listed as a zigzag, so that the gap applies to it. Erasing a channel takes a zigzag off that list only if all of it is erased. That the path has the teeth that were planned, and that the other edits keep an etched zigzag on the list, is only tested.
+- A well takes up exactly the cells that its circle reaches into, and touching an edge doesn't count. That the circle has the size that you set is only tested.
+- After any edit, each zigzag keeps the gap from every cell that an inlet or outlet takes up, and from everything etched but its own path and its leads. The leads are just the straight links that carry its two ends out of the gap. The path and the leads are always etched. The spacing of a zigzag's own turns is only tested.
+- All that a fold etches counts as a zigzag, so the gap applies to it. When you erase a channel, a zigzag loses its gap only if all of it is erased. That it still counts as a zigzag after other edits, and has the teeth that were planned, is only tested.
 - Etching, placing an inlet or outlet, and setting the wells' size are refused only if they'd reach into the gap around a zigzag or around the stretch that it replaced. Erasing links is refused only for a zigzag's path or leads. Such a refusal leaves the slide as it was.
 - A fold, by `z` or `f`, changes no inlet, no outlet, and neither their size nor the gap.
-- `s` changes no channel, no zigzag, and not the gap, the sample or the wells' size. Scaling the pressures keeps each one's proportion, to the nearest 0.1 mbar with halves up, and changes nothing else about the wells. That `s` scales them from the highest one is only tested.
+- `s` changes no channel, no zigzag, and not the gap, the sample or the wells' size. Scaling the pressures keeps their proportions, to the nearest 0.1 mbar with halves up. That `s` scales them from the highest one, and does nothing else to the inlets and outlets, is only tested.
 
 ## What's checked as it runs
 No result gets past these checks, but that the code passes them is only tested.
 
-- Each channel's flow is the pressure across it over its resistance, to within 0.000003 nL/s for each junction, tip, inlet and outlet on the slide. Otherwise it stops with an internal error.
+- Flows are worked out from the pressures, and then nudged so that the junctions balance exactly. No flow is nudged by more than 0.000003 nL/s times the number of junctions, tips, inlets and outlets. Otherwise it stops with an internal error.
 - A fold, by `z` or `f`, changes no link outside the marked area. Otherwise it stops with an internal error, and the slide stays as it was.
 - A fold by `z` is dropped unless it lowers the sum of the squared errors of the blends on the screen. Pairing each target with its outlet's blend is only tested.
 - `z` changes no zigzag that's marked as `f`'s. Otherwise it stops with an internal error. That `f` marks them, and that the file keeps the mark, is only tested.
