@@ -22,3 +22,39 @@ README.md or NOTES.md allows each of these, but each could hurt a user. The wors
 6. **A well at the edge runs off the exported page.** An inlet of 3.0 mm at 0,0 is a whole circle in the file, but it passes the page's top and left by 1.25 mm, so a viewer or a cutter may crop it. Should the page grow?
 7. **A trickle can swamp an arrival time.** Draw 2,2 → 6,2 at 400 µm, from an inlet of 1 mbar to an outlet. Add a bypass 3,2 → 3,40 → 5,40 → 5,2, at 400 µm but for 10 µm on its first, last and bottom two links. The outlet shows 3.97 s, though 99.97% of its liquid arrives in 0.21 s. Is the mean still the figure that's wanted?
 8. **Folding first can lock the wells' size.** After README.md's walk through the example, `p` refuses 1.6, and even 0.9, without saying which zigzag is in the way. Setting 1.6 first works, and meets both targets. This is the open question in NOTES.md.
+
+## 2027-01-09, at 65939b1
+**Three bugs found,** by looking where the review above didn't. Each was seen in the built program. The tee is the one above.
+
+### Bugs, worst first
+1. **The export shortens a narrow part of a channel, so the etched slide gives another blend.**
+   - Input: draw the tee at 400 µm. With the pen at 10 µm, draw over 20,12 → 21,12 and 20,38 → 23,38, to make two necks. Press `e`.
+   - Right answer: necks of 500 and 1,500 µm in the drawing. README.md says that the export is at true size, and the outlet's 74.2% is worked out from those lengths. Nothing there or in NOTES.md says that they differ.
+   - What it did: the black shape has necks of 100 and 1,100 µm, since each wide part's square end covers 200 µm of the neck. By the same physics, that shape gives 89.5%. There's no warning. Milder necks are off too: with 200 µm channels and necks of 20 µm, two and six cells long, the screen says 69.9% and the shape gives 71.6%. (The shape was measured from the SVG's points, widths and line caps, as no viewer was at hand.)
+2. **`z` panics on a slide with two closed loops that have no well.**
+   - Input: start with `--example`, and type these in turn, where ␣ is Space and ⏎ is Enter.
+     - `JJJjjjLlll␣JJjjLLKKkkHH␣` draws a loop from 10,20 to 20,32.
+     - `i⏎100⏎JJjjLLi⏎⏎HHo35⏎` gives it two inlets and an outlet.
+     - `mHKKkkz` folds a zigzag on its left side.
+     - `LxJJjjxLLx` erases those three wells.
+     - `HHKKKk␣ljhk␣` draws a small loop from 10,16 to 11,17.
+     - `z`
+   - Right answer: "No zigzag in the marked area would bring the blends closer." It says that without the small loop, and neither loop carries any flow.
+   - What it did: "A bug stopped the last change", and on quitting, `Panic at src/rates.stet:189 "pressures and widths are bounded"`. The slide is unchanged. Few slides will hit this: a second loop of six links panicked too, but those of eight, ten and twelve didn't.
+3. **After that panic, the slide can stop being saved for the rest of the session.**
+   - Input: as in 2, but for the last `z`, wait two seconds and type `p1.6⏎zu` in one burst. Then draw a line, and quit. It takes an edit just before the panic and another just after, with no timed save between them. That burst failed 10 times in 10, and never with a wait of 1.2 s before the `u`.
+   - Right answer: the edits are saved (NOTES.md, rule 6), since no other program touched the file.
+   - What it did: it says `Not saved: "chip.json": it has changed since it was read` from then on. The file gets no later edit, and `q` prints the slide and exits with 1.
+
+### What else was tried
+- 400 sessions of random keys on overlapping loops, with function keys, pasted text, the tables, the questions and resizing mixed in. None panicked, and each exported the same drawing after reopening.
+- 32 odd answers to `i`, `o`, `g` and `d`.
+- SIGKILL a second after an edit, with a question, the keys or the tables open, or a key held down. Four other signals, and a closed terminal with SIGHUP ignored. No edit was lost.
+- File names that are very long, not UTF-8 or have control characters, a private file, and a folder that's renamed in use. Exports to a folder, a pipe and a hard link to the slide. `TERM` unset or dumb.
+- `z` on meshes of far more than 200 channels that have room for zigzags. The slowest, with half of the slide solid mesh, took 10.5 s.
+
+### For the owner to decide
+These come on top of the eight above.
+
+9. **An export replaces another slide's file without a word.** Run with `chip.json --export other.json`, where other.json holds a slide, and press `e`. That slide is gone. Should `e` refuse to replace a file that isn't an SVG?
+10. **A channel of one link between two junctions can't be picked.** Draw 2,4 → 20,4 and 2,5 → 20,5, and join them by 10,4 → 10,5. The cursor's panel never describes that link, and it has no arrow, so its direction is named only in the table. `X` refuses it, and `x` cuts the long channel too. Should there be a way to pick it?
