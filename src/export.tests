@@ -1,6 +1,6 @@
-import ./fixtures { Stroke, at, draw, long_tee, scribble, tee }
-import ./grid { Link, links_along, path_through }
-import ./slide { Slide }
+import ./fixtures { Stroke, at, draw, long_tee, outlet, scribble, tee }
+import ./grid { Cell, Link, links_along, path_through }
+import ./slide { Slide, Width }
 
 test "a channel is one line through its corners, at true size" {
   drawing = svg(Network(tee()), 0.4)
@@ -145,4 +145,57 @@ test "a slide of one width has square corners and tips" {
     Patch { x: (30_200.0, 30_300.0), y: (6200.0, 19_300.0) },
     Patch { x: (30_200.0, 45_300.0), y: (12_700.0, 12_800.0) },
   ])
+}
+
+// How far a link's black passes the middle of one of its cells.
+fn past_middle(design: Slide, link: Link, cell: Cell) -> F64 {
+  here = design.links.filter_map((other, width) => {
+    if other.touches(cell) { (other.first.x == other.second.x, F64(width)) } else { none }
+  })
+
+  if here.size == 1 { return F64(design.links[link]) / 2.0 }
+  is_upright = link.first.x == link.second.x
+  here.filter(other => other.0 != is_upright).map(other => other.1 / 2.0).max() else 0.0
+}
+
+// A plain model of the black, with a rectangle for each link.
+fn modeled_black(design: Slide) -> List<Patch> {
+  design.links.map((link, width) => {
+    (x, y) = (F64(500 * link.first.x + 250), F64(500 * link.first.y + 250))
+    (back, on) = (past_middle(design, link, link.first), past_middle(design, link, link.second))
+    half = F64(width) / 2.0
+    if link.first.y == link.second.y {
+      Patch { x: (x - back, x + 500.0 + on), y: (y - half, y + half) }
+    } else {
+      Patch { x: (x - half, x + half), y: (y - back, y + 500.0 + on) }
+    }
+  })
+}
+
+test "the black is each link's own rectangle, and nothing else" (strokes: List<Stroke>) {
+  design = scribble(strokes)
+  expect_same_shape(black_of(design), modeled_black(design))
+}
+
+test "so it is for every way that narrow, odd and wide links can meet in a cell" {
+  var design = Slide()
+  for neighbor in at(1, 1).neighbors() {
+    width = each(0, 10, 55, 400)
+    if width > 0 { draw(edit design, [at(1, 1), neighbor], width) }
+  }
+
+  if each(false, true) { design.set_well(at(1, 1), outlet()) }
+  expect_same_shape(black_of(design), modeled_black(design))
+}
+
+test "a straight channel has the width that was drawn, from middle to middle" (widths: [Width; 6]) {
+  var design = Slide()
+  for x, width in widths { draw(edit design, [at(x, 0), at(x + 1, 0)], width) }
+  black = black_of(design)
+  for x, width in widths {
+    for along in [250.1, 749.9] {
+      half = F64(width) / 2.0
+      expect cut_at(black, F64(500 * x) + along) == [(250.0 - half, 250.0 + half)]
+    }
+  }
 }
