@@ -16,6 +16,7 @@
 10. `s` leaves nothing unmixed, or changes nothing.
 11. The export and the screen show every well at the size that I set.
 12. Setting the wells' size changes no flow, time, blend or spread.
+13. A change of width is exported where I drew it.
 
 ## Other rules
 - The slide is 75 by 25 mm, with cells of 0.5 mm, and is etched 50 µm deep. A channel is 10 to 400 µm wide, and an inlet has 0 to 10,000 mbar.
@@ -34,6 +35,7 @@
 - The panel of wells has five rows. It lists such inlets first, then outlets, then other inlets, and always has the well at the cursor. If some outlets don't fit, those that say UNMIXED get the rows.
 - The slide is saved within a second of showing a change, before `z`, `f`, `s` or Ctrl-Z, and on exit. A file that another program has changed isn't overwritten. A slide that can't be saved on exit is printed, and the exit code is 1.
 - If another program deletes or replaces the file, there's no warning until the next change, which can't be saved.
+- In the export, each link is black at its own width, from the middle of one cell to the middle of the next. It passes the middle only at a tip, by half its width, and at a bend or a junction, as far as the far wall of the widest link at right angles to it.
 - An export replaces the last one, but never the slide's own file. A slide that has no file yet is saved first.
 
 ### The wells' size

@@ -26,6 +26,8 @@ Each `z` makes the one change that helps most, or if none does, two that help to
 
 Inlets and outlets are wells, which start 0.4 mm across. Make them fit your tubing with `p`. The export has them at that size, and from 0.6 mm the cells that they take up are shaded. **A well joins a channel only at its own cell,** and lengths are measured from there. A real hole opens any channel that it covers, and the figures don't allow for that. Zigzags keep their gap from all of a well's cells, so set the size before you fold: `p` refuses one that would come too close to a zigzag.
 
+In the export, black is what's etched, and a channel changes its width at the middle of the cell where you drew the change. The figures measure every length between the cells' middles. **A narrow channel that leaves a wide one's side really starts at that one's wall,** so it's shorter than the figures take it to be, by up to 200 µm at each such end.
+
 The liquid is modeled as water in steady laminar flow through rectangular channels. Outlets are open to the air. Blends are worked out as if the liquid mixed completely at each junction.
 
 Real streams run side by side until diffusion evens them out. Give the sample's diffusivity with `d` to see each stream's spread, such as ±25.4, which is how uneven it is in percentage points. **Spread is an estimate:** it allows only for diffusion across a channel's width, at the slowest rate, and not for which side each stream is on. A red block marks a split or an outlet whose spread is over your limit. An outlet says UNMIXED if it's such a place or is fed through one, and then its blend can't be trusted.
@@ -78,4 +80,4 @@ No result gets past these checks, but that the code passes them is only tested.
 - Finding room for a zigzag, and choosing the best one (against trying every length) or the best two (against drawing every pair, on small slides).
 - That `f` adds the least (against drawing every change), and that `s` takes the highest step (against drawing every step, on small slides).
 - How long a press of `z`, `f` or `s` takes.
-- Undo, saving (with simulated crashes, power losses and failing disks) and the export.
+- Undo, saving (with simulated crashes, power losses and failing disks) and the export (its black against a rectangle for each link).

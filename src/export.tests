@@ -1,31 +1,37 @@
 import ./fixtures { Stroke, at, draw, long_tee, outlet, scribble, tee }
-import ./grid { Cell, Link, links_along, path_through }
-import ./slide { Slide, Width }
+import ./grid { links_along, path_through }
+import ./slide { Diameter }
+
+fn exported(design: Slide) -> Text { svg(design, Network(design)) }
 
 test "a channel is one line through its corners, at true size" {
-  drawing = svg(Network(tee()), 0.4)
+  drawing = exported(tee())
   expect drawing.contains("width='75mm' height='25mm'")
   expect drawing.contains("stroke-width='100' points='250,5250 15250,5250 15250,8250'")
   expect drawing.contains("id='out1' cx='20250' cy='8250'")
 }
 
-fn number(text: Str?) -> Int {
-  (text else panic("it's missing")).to_int() else panic("not a number")
+fn microns(text: Str?) -> F64 {
+  (text else panic("it's missing")).to_float() else panic("not a number")
+}
+
+fn cell_of(text: Str?) -> Int {
+  (microns(text) / 500.0).floor().to_int() else panic("not finite")
 }
 
 test "the drawing has each link once, at its width" (strokes: List<Stroke>) {
   design = scribble(strokes)
   var drawn = Set<Link>()
-  for line in svg(Network(design), 0.4).lines() {
+  for line in exported(design).lines() {
     if not line.starts_with("<polyline") { continue }
     parts = line.split('\'').list()
     corners = parts[3].words().map(point => {
       (x, y) = point.cut(',')
-      at(number(x) / 500, number(y) / 500)
+      at(cell_of(x), cell_of(y))
     })
 
     for link in links_along(path_through(corners)) {
-      expect not drawn.has(link) and design.links[link] == number(parts[1][..])
+      expect not drawn.has(link) and F64(design.links[link]) == microns(parts[1][..])
       drawn.add(link)
     }
   }
@@ -35,7 +41,7 @@ test "the drawing has each link once, at its width" (strokes: List<Stroke>) {
 
 test "the drawing has each well once, in the middle of its cell" (strokes: List<Stroke>) {
   design = scribble(strokes)
-  drawing = svg(Network(design), 0.4)
+  drawing = exported(design)
   expect drawing.count("<circle") == design.wells.size
   for cell, _ in design.wells {
     expect drawing.contains("cx='{cell.x * 500 + 250}' cy='{cell.y * 500 + 250}' r='200'")
@@ -46,22 +52,19 @@ test "the wells' diameter changes each circle's radius, and nothing else" (
   strokes: List<Stroke>,
   diameter: Diameter,
 ) {
-  network = Network(scribble(strokes))
-  microns = 100 * diameter.units
-  expect svg(network, diameter) == svg(network, 0.4).replace("r='200'", "r='{microns / 2}'")
+  var design = scribble(strokes)
+  small = exported(design)
+  design.set_well_diameter(diameter)
+  expect exported(design) == small.replace("r='200'", "r='{100 * diameter.units / 2}'")
 }
 
 // A black rectangle, from its least to its greatest x and y, in µm.
 data Patch { x: (F64, F64), y: (F64, F64) }
 
-fn microns(text: Str?) -> F64 {
-  (text else panic("it's missing")).to_float() else panic("not a number")
-}
-
 // Reads the channels as a viewer would. A square cap carries a line half its width past its end,
 // and so does a square corner.
 fn black_of(design: Slide) -> List<Patch> {
-  drawing = svg(Network(design), design.well_diameter)
+  drawing = exported(design)
   expect drawing.contains("<g id='channels' fill='none' stroke='black' stroke-linecap='square'>")
   var patches = List<Patch>()
   for line in drawing.lines() {

@@ -97,7 +97,7 @@ fn export_paths(options: Options, edit state: State) -> Message {
   }
 
   current = state.screen.app.current
-  io.save(path, export.svg(current.flow.network, current.design.well_diameter))
+  io.save(path, export.svg(current.design, current.flow.network))
   :notice("Exported to {path.display()}.")
 }
 
