@@ -1,10 +1,12 @@
 // These tests run the real main on a fake terminal. Time is simulated, so waiting takes no time.
 import file_details
+import sim
 import sockets { FakeSignals }
 import system { FakeDisk, FakeEnv, FakeLog, FakeStdin, FakeStdout }
 import tasks
 import unix { FakeTerminal }
-import ./fixtures { at, long_tee, pushed_back, tee }
+import ./fixtures { at, keys_for_two_loops, long_tee, pushed_back, tee }
+import ./grid { Link }
 import ./zigzag { Shape }
 
 with Env = FakeEnv { vars: Map(), arguments: ["chip.json"] },
@@ -145,6 +147,20 @@ test "a save that fails at any step is made good, whether the edit is kept or un
   Stdin.after(1500ms, keys)
   Stdin.after(3500ms, "q")
   expect main() == 0 and saved_links() == links
+}
+
+test "saving carries on after z between two quick edits, on a slide with two bare loops" {
+  run_as_written()
+  sim.allow_panics(1)
+  Env.arguments = ["chip.json", "--example"]
+  Stdin.after(100ms, keys_for_two_loops)
+  Stdin.after(2500ms, "p1.6\rzu")
+  Stdin.after(4s, "LLLLLL ll ")
+  Stdin.after(6s, "q")
+  expect main() == 0 and not Stdout.out.contains("Not saved")
+  saved = parse(Fs.files["chip.json"])
+  expect saved.well_diameter == 0.4
+  expect [40, 41].all(x => saved.links.has(Link(at(x, 16), at(x + 1, 16))))
 }
 
 test "a file that isn't a slide is left alone" {
