@@ -163,6 +163,47 @@ test "saving carries on after z between two quick edits, on a slide with two bar
   expect [40, 41].all(x => saved.links.has(Link(at(x, 16), at(x + 1, 16))))
 }
 
+table Step | keys: Str {
+  draw     | " ll "
+  erase    | "x"
+  undo     | "u"
+  fold     | "z"
+  mix      | "f"
+  slow     | "s"
+  export   | "e"
+  rest     | ""
+}
+
+type Steps = List<Step> where it.size <= 8
+
+// This shows the editor as `run` does, but with a bug in every key that has something to say.
+test "saving carries on, whichever changes a bug stops" (steps: Steps, is_new: Bool) {
+  run_as_written()
+  sim.allow_panics(steps.size)
+  if not is_new {
+    Fs.files["chip.json"] = slide_file.encode(tee()).into_bytes()
+  }
+
+  var time = 100ms
+  for step in steps + [:draw, :rest, :rest] {
+    Stdin.after(time, step.keys)
+    time += if step is :rest { 900ms } else { 10ms }
+  }
+
+  Stdin.after(time, "q")
+  options = cli.read<Options>("mixer")
+  var state = load(options)
+  _ = terminal.full_screen(time_to_stop, screen => with ScreenIo = screen.io() {
+    ui.run(edit state, screen_options, (edit draft, edit provider) => with ui.View = edit provider {
+      show(options, edit draft)
+      if draft.screen.app.message is not none { panic("a planted bug") }
+    })
+  })
+
+  expect parse(Fs.files["chip.json"]) == state.screen.app.current.design
+  expect not Stdout.out.contains("Not saved")
+}
+
 test "a file that isn't a slide is left alone" {
   run_as_written()
   Fs.files["chip.json"] = copy "shopping list".bytes

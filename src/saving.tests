@@ -116,6 +116,22 @@ test "the warning about a full disk goes away once the slide is saved" with scen
   })
 }
 
+test "saving carries on after a save is stopped at any step, and so is the next look at the file"
+    with scenarios {
+  scenarios.run(mixer.main, autostart: false, () => {
+    write_file("chip.json", slide_file.encode(Slide()))
+    program = start_command("chip.json", has_terminal: true)
+    program.type_text(" l")
+    wait(100ms)
+    failing: List<Int> = [each(0..48), 0]
+    main_host().edit_disk((edit disk) => disk.failing_calls = failing)
+    wait(1s)
+    main_host().edit_disk((edit disk) => disk.failing_calls = [])
+    program.type_text("lq")
+    expect program.wait_for_exit(5s) == 0 and saved_slide().links.size == 2
+  })
+}
+
 test "e exports the paths, but never over the slide" with scenarios {
   scenarios.run(mixer.main, autostart: false, () => {
     write_file("chip.json", slide_file.encode(tee()))
