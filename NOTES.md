@@ -9,7 +9,7 @@
 3. Nothing flows in a dead end.
 4. A zigzag always keeps the required number of empty cells from other channels, inlets and outlets, even from one that was folded in the same press.
 5. A press of `z` either brings the blends closer to their targets or changes nothing, and it changes nothing outside the marked area.
-6. My design isn't lost: a refused edit changes nothing, and a saved slide opens as I left it.
+6. My design isn't lost, whatever stops a change: saving carries on, a refused edit changes nothing, and a saved slide opens as I left it.
 7. An outlet says UNMIXED whenever it, or any split that feeds it, is over the limit.
 8. Spread never grows along a channel, and `d` changes no flow, time or blend.
 9. `f` keeps the gap, and changes nothing outside the marked area.

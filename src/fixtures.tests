@@ -96,8 +96,8 @@ pub fn pushed_back(water: Millibars) -> Slide {
 
 // On the example, these keys draw a loop, fold a zigzag in it, erase its wells, and draw a small
 // loop beside it. The area stays marked.
-pub const keys_for_two_loops = "JJJjjjLlll JJjjLLKKkkHH i\r100\rJJjjLLi\r\rHHo35\rmHKKkkz"
-  + "LxJJjjxLLxHHKKKk ljhk "
+pub const keys_for_two_loops =
+  "JJJjjjLlll JJjjLLKKkkHH i\r100\rJJjjLLi\r\rHHo35\rmHKKkkz" + "LxJJjjxLLxHHKKKk ljhk "
 
 // Generated strokes have few places to start and end, so that they cross and form loops.
 pub type Place = Int where 0 <= it <= 5

@@ -33,11 +33,29 @@ const screen_options = ui.Options { uses_mouse: false, uses_alt: false }
 
 type Failure { message: LogLine }
 
-// The file held `on_disk` when it was last read or written, and that's the slide `saved`. After a
-// failed save, no slide counts as saved.
-type State { screen: Screen, on_disk: Snapshot, saved: Slide? }
+// Unless another program has touched the file, it has one of these contents, where none stands for
+// no file. There are two after a save that was stopped, and then no slide counts as saved.
+type SaveRecord { contents: List<List<u8>?>, saved: Slide? }
 
-fn load(options: Options) -> State {
+// A panic puts the screen's state back, but not the file, so this has to be kept apart from it.
+shared port Saves = SaveRecord { is_saved, expects, forget_saved, begin, finish }
+
+fn SaveRecord.is_saved(self, design: Slide) -> Bool { @saved == design }
+
+fn SaveRecord.expects(self, found: Snapshot) -> Bool { @contents.has(found.bytes) }
+
+fn SaveRecord.forget_saved(edit self) { @saved = none }
+
+fn SaveRecord.begin(edit self, found: Snapshot, bytes: [u8]) {
+  @contents = [found.bytes, copy bytes]
+}
+
+fn SaveRecord.finish(edit self, design: Slide, bytes: [u8]) {
+  @contents = [copy bytes]
+  @saved = design
+}
+
+fn load(options: Options) -> (Screen, SaveRecord) {
   on_disk = file_changes.snapshot(options.file.path()) catch e {
     fail Failure { message: "can't read the slide: {e}" }
   }
@@ -48,7 +66,7 @@ fn load(options: Options) -> State {
   }
 
   design = if options.example { example.two_blends() } else { saved }
-  State { screen: Screen(App(design)), on_disk, saved }
+  (Screen(App(design)), SaveRecord { contents: [on_disk.bytes], saved })
 }
 
 fn parse(bytes: [u8]) -> Slide {
@@ -63,32 +81,27 @@ fn parse(bytes: [u8]) -> Slide {
 }
 
 // Fails rather than overwrite what another program has put in the file.
-fn save_changes(path: Path, edit state: State) {
-  design = state.screen.app.current.design
-  if state.saved == design { return }
+fn save_changes(path: Path, design: Slide) {
+  if Saves.is_saved(design) { return }
+  Saves.forget_saved()
+  found = file_changes.snapshot(path)
+  if not Saves.expects(found) { fail io.error(path, :changed) }
   bytes = slide_file.encode(design).into_bytes()
-  state.saved = none
-  state.on_disk.replace_if_unchanged(path, bytes) catch e {
-    // A save can fail after it has replaced the file. The next mustn't take that for another's
-    // work.
-    if io.exists(path) and io.read(path) == bytes { state.on_disk.bytes = bytes }
-    fail e
-  }
-
-  state.on_disk.bytes = bytes
-  state.saved = design
+  Saves.begin(found, bytes)
+  found.replace_if_unchanged(path, bytes)
+  Saves.finish(design, bytes)
 }
 
-fn save_or_warn(path: Path, edit state: State) {
-  state.screen.save_problem = none
-  save_changes(path, edit state) catch e { state.screen.save_problem = "{e}" }
+fn save_or_warn(path: Path, edit screen: Screen) {
+  screen.save_problem = none
+  save_changes(path, screen.app.current.design) catch e { screen.save_problem = "{e}" }
 }
 
-fn export_paths(options: Options, edit state: State) -> Message {
+fn export_paths(options: Options, edit screen: Screen) -> Message {
   // Only a file that exists can be recognized under another name, such as a link's.
-  if state.on_disk.bytes is none {
-    state.saved = none
-    save_or_warn(options.file.path(), edit state)
+  if Saves.expects(Snapshot { bytes: none }) {
+    Saves.forget_saved()
+    save_or_warn(options.file.path(), edit screen)
   }
 
   path: Path = if options.export is some(file) { file.path() } else { "channels.svg" }
@@ -96,35 +109,36 @@ fn export_paths(options: Options, edit state: State) -> Message {
     return :warning("Not exported, since that would overwrite the slide.")
   }
 
-  current = state.screen.app.current
+  current = screen.app.current
   io.save(path, export.svg(current.design, current.flow.network))
   :notice("Exported to {path.display()}.")
 }
 
-fn show(options: Options, edit state: State) {
+fn show(options: Options, edit screen: Screen) {
   path = options.file.path()
 
   // The timer can't save while Ctrl-Z has suspended the program, or while z, f or s is searching.
   ui.intercept_keys(event => {
-    if event is :key(:char('z' | 'f' | 's'), _) { save_or_warn(path, edit state) }
+    if event is :key(:char('z' | 'f' | 's'), _) { save_or_warn(path, edit screen) }
     false
   })
 
-  view.show(edit state.screen)
+  view.show(edit screen)
   if ui.is_pressed(:char('e')) {
-    outcome = export_paths(options, edit state) catch e { Message.warning("Not exported: {e}") }
-    state.screen.app.message = outcome
+    outcome = export_paths(options, edit screen) catch e { Message.warning("Not exported: {e}") }
+    screen.app.message = outcome
   }
 
-  if ui.every("save", save_interval) { save_or_warn(path, edit state) }
+  if ui.every("save", save_interval) { save_or_warn(path, edit screen) }
 }
 
-fn run(options: Options) -> ui.Ending {
-  var state = load(options)
-  (ending, received) = terminal.full_screen(time_to_stop, screen => with ScreenIo = screen.io() {
-    ui.run(edit state, screen_options, (edit draft, edit provider) => with ui.View = edit provider {
-      show(options, edit draft)
-    })
+fn edit_slide(options: Options, take screen: Screen) -> ui.Ending {
+  (ending, received) = terminal.full_screen(time_to_stop, full => with ScreenIo = full.io() {
+    ui.run(
+      edit screen,
+      screen_options,
+      (edit draft, edit provider) => with ui.View = edit provider { show(options, edit draft) },
+    )
   }) catch e {
     fail Failure { message: "can't use the terminal: {e}" }
   }
@@ -132,12 +146,18 @@ fn run(options: Options) -> ui.Ending {
   // If a signal stopped the program, it exits by that signal once main has returned.
   if received is some(signal) { Signals.exit_with_signal(signal) }
 
-  save_changes(options.file.path(), edit state) catch e {
-    Console.print(slide_file.encode(state.screen.app.current.design).trim_end())
+  design = screen.app.current.design
+  save_changes(options.file.path(), design) catch e {
+    Console.print(slide_file.encode(design).trim_end())
     fail Failure { message: "can't save the slide, so it's printed above: {e}" }
   }
 
   ending
+}
+
+fn run(options: Options) -> ui.Ending {
+  (screen, record) = load(options)
+  with Saves = take record { edit_slide(options, screen) }
 }
 
 pub fn main() -> u8 {

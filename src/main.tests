@@ -176,7 +176,8 @@ table Step | keys: Str {
 
 type Steps = List<Step> where it.size <= 8
 
-// This shows the editor as `run` does, but with a bug in every key that has something to say.
+// This shows the editor as `edit_slide` does, but with a bug in every key that has something to
+// say.
 test "saving carries on, whichever changes a bug stops" (steps: Steps, is_new: Bool) {
   run_as_written()
   sim.allow_panics(steps.size)
@@ -192,15 +193,18 @@ test "saving carries on, whichever changes a bug stops" (steps: Steps, is_new: B
 
   Stdin.after(time, "q")
   options = cli.read<Options>("mixer")
-  var state = load(options)
-  _ = terminal.full_screen(time_to_stop, screen => with ScreenIo = screen.io() {
-    ui.run(edit state, screen_options, (edit draft, edit provider) => with ui.View = edit provider {
-      show(options, edit draft)
-      if draft.screen.app.message is not none { panic("a planted bug") }
+  (first, record) = load(options)
+  var screen = first
+  with Saves = take record {
+    _ = terminal.full_screen(time_to_stop, full => with ScreenIo = full.io() {
+      ui.run(edit screen, (edit draft, edit provider) => with ui.View = edit provider {
+        show(options, edit draft)
+        if draft.app.message is not none { panic("a planted bug") }
+      })
     })
-  })
+  }
 
-  expect parse(Fs.files["chip.json"]) == state.screen.app.current.design
+  expect parse(Fs.files["chip.json"]) == screen.app.current.design
   expect not Stdout.out.contains("Not saved")
 }
 
