@@ -1,13 +1,15 @@
 // These tests run the whole program on a simulated machine.
 import extra/tui
-import server/scenarios { main_host, power_loss, read_file, start_command, wait, write_file }
-import ./fixtures { at, draw, tee }
+import server/scenarios {
+  main_host, power_loss, read_file, remove_file, start_command, wait, write_file,
+}
+import ./fixtures { at, draw, long_tee, tee }
 import ./main as mixer
 import ./slide { Slide }
 import ./slide_file
 
-fn saved_slide() -> Slide {
-  slide_file.decode(read_file("chip.json") else panic("the file is gone"))
+fn saved_slide(name: Str = "chip.json") -> Slide {
+  slide_file.decode(read_file(name) else panic("the file is gone"))
 }
 
 test "a second copy doesn't overwrite what the first has saved" with scenarios {
@@ -155,5 +157,46 @@ test "an export doesn't take the place of a slide that has no file yet" with sce
     program.type_text("e lq")
     expect program.wait_for_exit(5s) == 0
     expect read_file(name) is some(saved) and slide_file.decode(saved).links.size == 1
+  })
+}
+
+test "a slide is rescued if its file is replaced and the terminal closes" with scenarios {
+  scenarios.run(mixer.main, autostart: false, () => {
+    write_file("chip.json", slide_file.encode(long_tee()))
+    program = start_command("chip.json", has_terminal: true)
+    wait(100ms)
+    write_file("chip.json", slide_file.encode(tee()))
+    program.type_text(" lll")
+    wait(100ms)
+    program.signal(:hup)
+    expect program.wait_for_exit(5s) == 129
+
+    var edited = long_tee()
+    draw(edit edited, [at(2, 2), at(5, 2)])
+    expect saved_slide() == tee() and saved_slide("rescued-1.json") == edited
+  })
+}
+
+test "so it is if its file is deleted, even with no edit, and the copy can be carried on"
+    with scenarios {
+  scenarios.run(mixer.main, autostart: false, () => {
+    write_file("rescued-1.json", "an earlier copy")
+    write_file("chip.json", slide_file.encode(long_tee()))
+    first = start_command("chip.json", has_terminal: true)
+    wait(100ms)
+    remove_file("chip.json")
+    first.type_text("q")
+    expect first.wait_for_exit(5s) == 1 and first.stderr().contains("rescued-2.json")
+    expect read_file("rescued-1.json") == "an earlier copy" and read_file("chip.json") is none
+    expect saved_slide("rescued-2.json") == long_tee()
+
+    for (name, keys) in [("rescued-2.json", " lq"), ("new.json", "q")] {
+      program = start_command(name, has_terminal: true)
+      program.type_text(keys)
+      expect program.wait_for_exit(5s) == 0
+    }
+
+    expect saved_slide("rescued-2.json").links.size == long_tee().links.size + 1
+    expect read_file("rescued-3.json") is none and read_file("new.json") is none
   })
 }
