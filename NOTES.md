@@ -9,7 +9,7 @@
 3. Nothing flows in a dead end.
 4. A zigzag always keeps the required number of empty cells from other channels, inlets and outlets, even from one that was folded in the same press.
 5. A press of `z` either brings the blends closer to their targets or changes nothing, and it changes nothing outside the marked area.
-6. My design isn't lost, whatever stops a change: saving carries on, a refused edit changes nothing, and a saved slide opens as I left it.
+6. My design isn't lost, whatever stops a change or touches its file: saving carries on, a refused edit changes nothing, and a saved slide opens as I left it.
 7. An outlet says UNMIXED whenever it, or any split that feeds it, is over the limit.
 8. Spread never grows along a channel, and `d` changes no flow, time or blend.
 9. `f` keeps the gap, and changes nothing outside the marked area.
@@ -33,8 +33,10 @@
 - Only a flow under 0.0000005 nL/s is left out of an arrival time.
 - An inlet that liquid is pushed back into is flagged, and adds no sample.
 - The panel of wells has five rows. It lists such inlets first, then outlets, then other inlets, and always has the well at the cursor. If some outlets don't fit, those that say UNMIXED get the rows.
-- The slide is saved within a second of showing a change, before `z`, `f`, `s` or Ctrl-Z, and on exit. A file that another program has changed isn't overwritten. A slide that can't be saved on exit is printed, and the exit code is 1.
-- If another program deletes or replaces the file, there's no warning until the next change, which can't be saved.
+- The slide is saved within a second of showing a change, before `z`, `f`, `s` or Ctrl-Z, and on exit. A file that another program has changed isn't overwritten.
+- If another program deletes or replaces the file, there's no warning until the next change, which can't be saved, or the exit.
+- On any exit, with or without an edit, a slide that can't be saved, or whose file another program has changed or deleted, is copied to rescued-1.json in the current folder, or the first higher number that's free. Standard error names the copy, and the exit code is 1 unless a signal ended the program. The slide is printed only if the copy fails too. In no other case is there a copy.
+- The copy replaces no file, and never takes the slide's own name, even if that file was deleted. A file counts as changed if its contents differ, if it can't be read any more, or if another program made it after this one started without it.
 - In the export, each link is black at its own width, from the middle of one cell to the middle of the next. It passes the middle only at a tip, by half its width, and at a bend or a junction, as far as the far wall of the widest link at right angles to it.
 - An export replaces the last one, but never the slide's own file. A slide that has no file yet is saved first.
 

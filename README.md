@@ -6,7 +6,7 @@ Draw hair-thin channels on a plastic slide, in a terminal, and see the direction
     tmp/main chip.json --example    # start a new file from an example
     tmp/main chip.json              # carry on, or start from a bare slide
 
-In the example, both outlets get 50%, and want 40% and 68%. Type `Km` to mark a corner, `LLLLLLJJjj` to reach the opposite one, and `z` twice. Then `e` exports the paths at true size to channels.svg, or to the file that `--export` names. The slide is saved as you work.
+In the example, both outlets get 50%, and want 40% and 68%. Type `Km` to mark a corner, `LLLLLLJJjj` to reach the opposite one, and `z` twice. Then `e` exports the paths at true size to channels.svg, or to the file that `--export` names. The slide is saved as you work. If that fails when the program ends, or another program has changed or deleted its file, the slide goes to rescued-1.json in the current folder, or the next number that's free.
 
 | Key | What it does |
 |-|-|
@@ -80,4 +80,4 @@ No result gets past these checks, but that the code passes them is only tested.
 - Finding room for a zigzag, and choosing the best one (against trying every length) or the best two (against drawing every pair, on small slides).
 - That `f` adds the least (against drawing every change), and that `s` takes the highest step (against drawing every step, on small slides).
 - How long a press of `z`, `f` or `s` takes.
-- Undo, saving (with simulated crashes, power losses and failing disks) and the export (its black against a rectangle for each link).
+- Undo, saving and the rescued copy (with simulated bugs, signals, crashes, power losses and failing disks), and the export (its black against a rectangle for each link).

@@ -80,12 +80,20 @@ fn parse(bytes: [u8]) -> Slide {
   }
 }
 
+// Fails if another program has changed, made or deleted the file.
+fn read_untouched(path: Path) -> Snapshot {
+  // Reading a pipe or a device might never end.
+  if io.stat(path) is some(stat) and stat.kind is not :file { fail io.error(path, :changed) }
+  found = file_changes.snapshot(path)
+  if not Saves.expects(found) { fail io.error(path, :changed) }
+  found
+}
+
 // Fails rather than overwrite what another program has put in the file.
 fn save_changes(path: Path, design: Slide) {
   if Saves.is_saved(design) { return }
   Saves.forget_saved()
-  found = file_changes.snapshot(path)
-  if not Saves.expects(found) { fail io.error(path, :changed) }
+  found = read_untouched(path)
   bytes = slide_file.encode(design).into_bytes()
   Saves.begin(found, bytes)
   found.replace_if_unchanged(path, bytes)
@@ -95,6 +103,39 @@ fn save_changes(path: Path, design: Slide) {
 fn save_or_warn(path: Path, edit screen: Screen) {
   screen.save_problem = none
   save_changes(path, screen.app.current.design) catch e { screen.save_problem = "{e}" }
+}
+
+// Writes a copy under the first name that's free, and returns that. The slide's own name isn't
+// free, even if its file has been deleted.
+fn rescue(own: Path, text: Str) -> Path {
+  var number = 0
+  loop {
+    number += 1
+    path: Path = "rescued-{number}.json"
+
+    // The slide's own path may lead nowhere by now, which mustn't cost it the copy.
+    is_own = io.is_within(own, path) catch _ { false }
+    if is_own { continue }
+    io.save_new(path, text) catch io.Error { reason: :exists, .. } { continue }
+    return path
+  }
+}
+
+// Fails unless the slide ends up in its own file, and then says where it is instead.
+fn save_or_rescue(path: Path, design: Slide) {
+  {
+    if Saves.is_saved(design) { _ = read_untouched(path) } else { save_changes(path, design) }
+  } catch problem {
+    text = slide_file.encode(design)
+    rescued = rescue(path, text) catch e {
+      Console.print(text.trim_end())
+      fail Failure {
+        message: "can't save the slide or a copy, so it's printed above: {problem}; {e}",
+      }
+    }
+
+    fail Failure { message: "can't save the slide, so it's in {rescued.display()}: {problem}" }
+  }
 }
 
 fn export_paths(options: Options, edit screen: Screen) -> Message {
@@ -146,12 +187,7 @@ fn edit_slide(options: Options, take screen: Screen) -> ui.Ending {
   // If a signal stopped the program, it exits by that signal once main has returned.
   if received is some(signal) { Signals.exit_with_signal(signal) }
 
-  design = screen.app.current.design
-  save_changes(options.file.path(), design) catch e {
-    Console.print(slide_file.encode(design).trim_end())
-    fail Failure { message: "can't save the slide, so it's printed above: {e}" }
-  }
-
+  save_or_rescue(options.file.path(), screen.app.current.design)
   ending
 }
 

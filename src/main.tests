@@ -129,7 +129,7 @@ test "a file from before the wells had a size exports as it did" {
   ]
 }
 
-test "a slide that can't be saved is flagged, and printed at the end" {
+test "a slide that can't be saved is flagged, and printed at the end if a copy fails too" {
   run_as_written()
   Fs.free_bytes = 0
   Stdin.after(1s, " l")

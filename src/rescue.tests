@@ -149,9 +149,9 @@ test "programs that end together each get a copy of their own" with scenarios {
     })
 
     for index, program in programs {
-      name = program.stderr().words().first_where(word => word.starts_with("rescued-"))
+      name = program.stderr().words().first_where(word => word.starts_with("./rescued-"))
         else panic("no copy was named")
-      text = read_file(name.trim_suffix(":")) else panic("the copy is missing")
+      text = read_file(name.trim_prefix("./").trim_suffix(":")) else panic("the copy is missing")
       expect slide_file.decode(text).links.size == index + 1
     }
   })

@@ -22,7 +22,8 @@ test "a second copy doesn't overwrite what the first has saved" with scenarios {
     second.type_text(" jq")
     first.type_text("q")
     expect first.wait_for_exit(5s) == 0 and second.wait_for_exit(5s) == 1
-    expect saved_slide().links.size == 3 and second.stdout().contains(`"to":{"x":2,"y":3}`)
+    expect saved_slide().links.size == 3
+    expect read_file("rescued-1.json") is some(text) and text.contains(`"to":{"x":2,"y":3}`)
   })
 }
 
