@@ -23,10 +23,22 @@ def slide_of(lines, wells, gap=1, zigzags=()):
     return {"gap": gap, "lines": lines, "wells": wells, "zigzags": list(zigzags)}
 
 
-def run(keys):
+def start():
     child, terminal = pty.fork()
     if child == 0:
         os.execve(os.environ["PROGRAM"], ["mixer", "chip.json"], {"TERM": "xterm"})
+    return child, terminal
+
+
+def wait_for(terminal, text):
+    shown = b""
+    while text not in shown:
+        assert select.select([terminal], [], [], 120)[0], f"it didn't show {text}"
+        shown += os.read(terminal, 65536)
+
+
+def run(keys):
+    child, terminal = start()
     while True:
         assert select.select([terminal], [], [], 120)[0], "it stopped responding"
         try:

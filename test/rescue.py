@@ -2,19 +2,9 @@
 """Closes a real terminal on a slide whose file has become a pipe, where some copies' names are taken."""
 import json
 import os
-import pty
-import select
 import signal
 
-from mixer import line, slide_of
-
-
-def wait_for(terminal, text):
-    shown = b""
-    while text not in shown:
-        assert select.select([terminal], [], [], 60)[0], f"it didn't show {text}"
-        shown += os.read(terminal, 65536)
-
+from mixer import line, slide_of, start, wait_for
 
 with open("chip.json", "w") as file:
     json.dump(slide_of([line((0, 9), (9, 9), 100)], []), file)
@@ -23,9 +13,7 @@ os.symlink("nowhere.json", "rescued-2.json")
 os.symlink("rescued-3.json", "rescued-3.json")
 os.mkfifo("rescued-4.json")
 
-child, terminal = pty.fork()
-if child == 0:
-    os.execve(os.environ["PROGRAM"], ["mixer", "chip.json"], {"TERM": "xterm"})
+child, terminal = start()
 wait_for(terminal, b"pen up")
 os.remove("chip.json")
 os.mkfifo("chip.json")
