@@ -36,6 +36,7 @@
 - The slide is saved within a second of showing a change, before `z`, `f`, `s` or Ctrl-Z, and on exit. A file that another program has changed isn't overwritten.
 - If another program deletes or replaces the file, there's no warning until the next change, which can't be saved, or the exit.
 - On any exit, with or without an edit, a slide that can't be saved, or whose file another program has changed or deleted, is copied to rescued-1.json in the current folder, or the first higher number that's free. Standard error names the copy, and the exit code is 1 unless a signal ended the program. The slide is printed only if the copy fails too. In no other case is there a copy.
+- After a signal, a press of `z`, `f` or `s` that's under way finishes first. The program has five minutes for that and the last save.
 - The copy replaces no file, and never takes the slide's own name, even if that file was deleted. A file counts as changed if its contents differ, if it can't be read any more, or if another program made it after this one started without it.
 - In the export, each link is black at its own width, from the middle of one cell to the middle of the next. It passes the middle only at a tip, by half its width, and at a bend or a junction, as far as the far wall of the widest link at right angles to it.
 - An export replaces the last one, but never the slide's own file. A slide that has no file yet is saved first.

@@ -25,8 +25,9 @@ data Options {
 
 Options is cli.Cli { file as "FILE" }
 
-// How long the program has to finish after a signal such as SIGTERM.
-const time_to_stop = 5s
+// How long the program has to finish after a signal such as SIGTERM. The slide can't be rescued
+// until a search has ended, so this is far longer than the slowest.
+const time_to_stop = 5m
 const save_interval = 1s
 
 const screen_options = ui.Options { uses_mouse: false, uses_alt: false }
