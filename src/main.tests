@@ -5,8 +5,10 @@ import sockets { FakeSignals }
 import system { FakeDisk, FakeEnv, FakeLog, FakeStdin, FakeStdout }
 import tasks
 import unix { FakeTerminal }
-import ./fixtures { at, keys_for_two_loops, long_tee, pushed_back, tee }
-import ./grid { Link }
+import ./fixtures { at, draw, inlet, keys_for_two_loops, long_tee, outlet, pushed_back, tee }
+import ./grid { Cell, Link }
+import ./network { Network }
+import ./slide { Diameter, Tenths }
 import ./zigzag { Shape }
 
 with Env = FakeEnv { vars: Map(), arguments: ["chip.json"] },
@@ -103,6 +105,58 @@ test "the wells' size outlasts other edits, and is there in the next run" {
 
   // An empty answer takes the size that p offers.
   expect export_after("p\r").count("r='800'") == 3
+}
+
+// Presses e with wells of this size, and returns what it says. It has to write the file regardless.
+fn message_of_export(take design: Slide, diameter: Diameter) -> Text {
+  design.set_well_diameter(diameter)
+  Fs.files["chip.json"] = slide_file.encode(design).into_bytes()
+  Stdin.after(1s, "e")
+  Stdin.after(2s, "q")
+  expect main() == 0
+  expect Fs.files["channels.svg"].utf8_lossy() == export.svg(design, Network(design))
+  before_quitting = Stdout.out.utf8_lossy().cut_text("Exported").1 else panic("it said nothing")
+  "Exported{before_quitting.cut('\x1b').0.trim_end()}"
+}
+
+fn warning_about(well: Str) -> Text {
+  "Exported, but the well at {well} reaches another channel or well."
+}
+
+const no_warning = "Exported to channels.svg."
+
+test "e doesn't warn of the largest wells on the tee or the example" {
+  run_as_written()
+  expect message_of_export(each(long_tee(), example.two_blends()), 3) == no_warning
+}
+
+test "e warns of a well that covers another channel, or overlaps another well" {
+  run_as_written()
+  var design = long_tee()
+  draw(edit design, [at(91, 20), at(91, 30)])
+  design.set_well(at(91, 20), inlet(50, 100))
+  design.set_well(at(91, 30), outlet())
+  tenths = each(5..=30)
+  expect message_of_export(design, Tenths.units(tenths)) == match tenths {
+    5 => no_warning
+    6..=25 => warning_about("90,25")
+    else => warning_about("91,20")
+  }
+
+  expect Stdout.out.contains("50.0%")
+}
+
+test "wells may touch, and a well may come right up to its own channel's way back" {
+  run_as_written()
+  straight: List<Cell> = [at(10, 10), at(14, 10)]
+  hairpin: List<Cell> = [at(10, 10), at(20, 10), at(20, 12), at(2, 12)]
+  (corners, largest_safe) = each((straight, 20), (hairpin, 15))
+  var design = Slide()
+  draw(edit design, corners)
+  design.set_well(corners[0], inlet(20, 100))
+  design.set_well(corners[corners.size - 1], outlet())
+  (tenths, message) = each((largest_safe, no_warning), (largest_safe + 1, warning_about("10,10")))
+  expect message_of_export(design, Tenths.units(tenths)) == message
 }
 
 test "a well at the slide's corner is exported as a whole circle" {
