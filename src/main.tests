@@ -5,7 +5,9 @@ import sockets { FakeSignals }
 import system { FakeDisk, FakeEnv, FakeLog, FakeStdin, FakeStdout }
 import tasks
 import unix { FakeTerminal }
-import ./fixtures { at, draw, inlet, keys_for_two_loops, long_tee, outlet, pushed_back, tee }
+import ./fixtures {
+  Stroke, at, draw, inlet, keys_for_two_loops, long_tee, outlet, pushed_back, scribble, tee,
+}
 import ./grid { Cell, Link }
 import ./network { Network }
 import ./slide { Diameter, Tenths }
@@ -157,6 +159,48 @@ test "wells may touch, and a well may come right up to its own channel's way bac
   design.set_well(corners[corners.size - 1], outlet())
   (tenths, message) = each((largest_safe, no_warning), (largest_safe + 1, warning_about("10,10")))
   expect message_of_export(design, Tenths.units(tenths)) == message
+}
+
+// A plain model, which looks at every link and every other well. Lengths are in µm.
+fn reaches_something_else(design: Slide, well: Cell, diameter: Diameter) -> Bool {
+  across = 100 * diameter.units
+  taken = Set.of(design.links.keys().flat_map(link => [link.first, link.second]).filter(cell => {
+    x = (500 * well.x + 250).clamp(500 * cell.x, 500 * cell.x + 500) - (500 * well.x + 250)
+    y = (500 * well.y + 250).clamp(500 * cell.y, 500 * cell.y + 500) - (500 * well.y + 250)
+    4 * (x * x + y * y) < across * across
+  }))
+
+  inside = design.links.keys().filter(link => taken.has(link.first) and taken.has(link.second))
+  var joined = Set.of([well])
+  for _ in inside {
+    for link in inside {
+      if joined.has(link.first) or joined.has(link.second) {
+        joined.extend([link.first, link.second])
+      }
+    }
+  }
+
+  not joined.has_all(taken) or design.wells.any((other, _) => {
+    (x, y) = (500 * (other.x - well.x), 500 * (other.y - well.y))
+    other != well and x * x + y * y < across * across
+  })
+}
+
+type Scale = Int where 1 <= it <= 3
+type DiameterTenths = Int where 4 <= it <= 30
+
+test "e names the topmost and then leftmost well that reaches something else, if any does" (
+  strokes: List<Stroke>,
+  scale: Scale,
+  tenths: DiameterTenths,
+) {
+  run_as_written()
+  (design, diameter) = (scribble(strokes.first_items(8), scale), Tenths.units(tenths))
+  first = design.wells.keys()
+    .sorted_by(well => (well.y, well.x))
+    .first_where(well => reaches_something_else(design, well, diameter))
+  expect message_of_export(design, diameter)
+    == if first is some(well) { warning_about("{well.x},{well.y}") } else { no_warning }
 }
 
 test "a well at the slide's corner is exported as a whole circle" {
