@@ -17,6 +17,7 @@
 11. The export and the screen show every well at the size that I set.
 12. Setting the wells' size changes no flow, time, blend or spread.
 13. A change of width is exported where I drew it.
+14. `e` warns exactly when a well reaches another channel or well.
 
 ## Other rules
 - The slide is 75 by 25 mm, with cells of 0.5 mm, and is etched 50 µm deep. A channel is 10 to 400 µm wide, and an inlet has 0 to 10,000 mbar.
@@ -47,6 +48,7 @@
 - A well takes up every cell that its circle reaches into. Touching a cell's edge doesn't count.
 - From 0.6 mm, where a well outgrows its own cell, those cells are shaded and dotted. Channels, symbols, labels, the marked area's edge and the cursor show on the shading, and the cursor's panel doesn't call it bare plastic.
 - A well may reach over the slide's edge, into another well, or over any channel but a zigzag. It joins a channel only at its own cell, and lengths are measured from there.
+- A well reaches another channel if it takes up a cell of one that isn't joined to its own cell by links with both ends in cells that it takes up. It reaches another well if their circles overlap, and touching doesn't count. `e` then writes the same file, but warns, and names the topmost such well, and of those the leftmost. No edit is refused for it, and no figure changes.
 
 ### Spread
 - `d` asks for the sample's diffusivity D (1 to 10,000 µm²/s, whole, or `none`), and after a number, for the largest spread allowed (0.1 to 50, in steps of 0.1, at first 1.0). Both are saved, and undo as one step. `none` keeps the limit for next time.

@@ -24,7 +24,9 @@ In the example, both outlets get 50%, and want 40% and 68%. Type `Km` to mark a 
 
 Each `z` makes the one change that helps most, or if none does, two that help together. It can still stop short where it would take three at once, or a pair that it didn't try: it samples the pairs unless there are few, and tries none on a slide of more than 200 channels.
 
-Inlets and outlets are wells, which start 0.4 mm across. Make them fit your tubing with `p`. The export has them at that size, and from 0.6 mm the cells that they take up are shaded. **A well joins a channel only at its own cell,** and lengths are measured from there. A real hole opens any channel that it covers, and the figures don't allow for that. Zigzags keep their gap from all of a well's cells, so set the size before you fold: `p` refuses one that would come too close to a zigzag.
+Inlets and outlets are wells, which start 0.4 mm across. Make them fit your tubing with `p`. The export has them at that size, and from 0.6 mm the cells that they take up are shaded. **A well joins a channel only at its own cell,** and lengths are measured from there. A real hole opens any channel that it covers, and the figures don't allow for that. So `e` warns if a well's circle overlaps another's, or if the well takes up a cell of a channel that isn't joined to its own cell under the hole, even its own channel on the way back. **A junction under a well's hole isn't checked:** channels that meet there count as joined to the well, though the real hole takes the junction's place.
+
+Zigzags keep their gap from all of a well's cells, so set the size before you fold: `p` refuses one that would come too close to a zigzag.
 
 In the export, black is what's etched, and a channel changes its width at the middle of the cell where you drew the change. The figures measure every length between the cells' middles. **A narrow channel that leaves a wide one's side really starts at that one's wall,** so it's shorter than the figures take it to be, by up to 200 µm at each such end.
 
@@ -79,5 +81,6 @@ No result gets past these checks, but that the code passes them is only tested.
 - The screen, including that arrows point downstream and that dead ends show no flow.
 - Finding room for a zigzag, and choosing the best one (against trying every length) or the best two (against drawing every pair, on small slides).
 - That `f` adds the least (against drawing every change), and that `s` takes the highest step (against drawing every step, on small slides).
+- The warning that `e` gives for a well (against looking at every link and every other well).
 - How long a press of `z`, `f` or `s` takes.
 - Undo, saving and the rescued copy (with simulated bugs, signals, crashes, power losses and failing disks), and the export (its black against a rectangle for each link).

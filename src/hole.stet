@@ -81,6 +81,14 @@ pub fn Hole.comes_within(self, distance: Size, cell: Cell) -> Bool {
   across * across + down * down < @radius * @radius
 }
 
+// Touching doesn't count.
+pub fn Hole.overlaps(self, other: Hole) -> Bool {
+  across = (other.center.x - @center.x) * cell_microns
+  down = (other.center.y - @center.y) * cell_microns
+  radii = @radius + other.radius
+  across * across + down * down < radii * radii
+}
+
 // How many cells it reaches beyond its own, in each direction.
 fn Hole.overhang(self) -> Int {
   claim result >= 0

@@ -12,6 +12,7 @@ import extra/term_ui as ui
 import ./app { App, Message }
 import ./example
 import ./export
+import ./reach
 import ./slide { Refusal, Slide }
 import ./slide_file
 import ./view { Screen }
@@ -26,7 +27,7 @@ data Options {
 Options is cli.Cli { file as "FILE" }
 
 // How long the program has to finish after a signal such as SIGTERM. The slide can't be rescued
-// until a search has ended, so this is far longer than the slowest.
+// until a search has ended, and on a very large slide one can take most of a minute.
 const time_to_stop = 5m
 const save_interval = 1s
 
@@ -153,6 +154,10 @@ fn export_paths(options: Options, edit screen: Screen) -> Message {
 
   current = screen.app.current
   io.save(path, export.svg(current.design, current.flow.network))
+  if reach.first_overreaching_well(current.design) is some(well) {
+    return :warning("Exported, but the well at {well.x},{well.y} reaches another channel or well.")
+  }
+
   :notice("Exported to {path.display()}.")
 }
 
