@@ -247,6 +247,17 @@ test "a save that fails at any step is made good, whether the edit is kept or un
   expect main() == 0 and saved_links() == links
 }
 
+test "z says that nothing would help, on a slide with two loops that have no well" {
+  run_as_written()
+  Env.arguments = ["chip.json", "--example"]
+  Stdin.after(1s, keys_for_two_loops)
+  Stdin.after(2s, "z")
+  Stdin.after(3s, "q")
+  expect main() == 0 and Log.lines.is_empty()
+  expect Stdout.out.contains("No zigzag in the marked area would bring the blends closer.")
+  expect parse(Fs.files["chip.json"]).zigzags.size == 1
+}
+
 test "saving carries on after z between two quick edits, on a slide with two bare loops" {
   run_as_written()
   sim.allow_panics(1)
