@@ -4,6 +4,7 @@ import ./fixtures { Stroke, at, draw, inlet, long_tee, outlet, pushed_back, scri
 import ./grid { links_along, path_through }
 import ./slide_file
 import ./slide { Sample, Tenths }
+import ./slowing
 
 const sample_arm = Area { from: at(0, 0), to: at(29, 15) }
 const everywhere = Area { from: at(0, 0), to: at(149, 49) }
@@ -618,4 +619,60 @@ test "f adds what drawing every change finds best, and only inside the area" (se
     expect mixed.unfolded() == design.unfolded()
     design = mixed
   }
+}
+
+// This is clear of a long tee.
+const spare_area = Area { from: at(94, 0), to: at(110, 30) }
+
+// Adds loops and lines that have no well, one below the other, and folds zigzags in some of them.
+fn with_bare_channels(take design: Slide, edit rng: random.Rng) -> Slide {
+  var y = 1
+  for _ in 0..2 + rng.below(2) {
+    from = at(98 + rng.below(3), y)
+    to = at(from.x + 1 + rng.below(7), y + rng.below(8))
+    draw(edit design, [from, to, from], [100, 100, 10, 400][rng.below(4)])
+    y = to.y + 2
+  }
+
+  for _ in 0..1 + rng.below(3) {
+    sites = room.sites(design, Network(design), spare_area)
+    site = rng.choice(sites) else break
+    design = design.folded(site.shape(1 + rng.below(site.max_steps())))
+  }
+
+  design
+}
+
+test "a change is tried on the channel that it would be drawn on, even a bare loop" (seed: u64) {
+  var rng = random.new(seed)
+  design = with_bare_channels(long_tee(), edit rng)
+  network = Network(design)
+  var levers = levers_in(design, network, spare_area, Budget(design, network, spare_area))
+  for channel in 0..network.channels.size {
+    levers += levers_on(design, network, spare_area, channel)
+  }
+
+  for lever in levers {
+    expect network.channels[lever.site.stretch.channel].path.has(lever.site.stretch.start)
+  }
+}
+
+test "channels that have no well never stop z, f or s, or change what they do" (seed: u64) {
+  set_time_limit(120s)
+  var rng = random.new(seed)
+  plain = long_tee(target: 45)
+  design = with_bare_channels(plain, edit rng)
+  expect improve(design, spare_area) fails :no_gain | :no_room
+
+  area = Area { from: at(50, 9), to: spare_area.to }
+  expect blends(improve(design, area)) == blends(improve(plain, area))
+  added = with_outlet_mixed(design, area).links.size - design.links.size
+  expect added == with_outlet_mixed(plain, area).links.size - plain.links.size
+  for index, channel in Network(design).channels {
+    if spare_area.has(channel.path[0]) {
+      expect mix_channel(design, spare_area, index) fails :still
+    }
+  }
+
+  expect slowing.slow_to_mix(design).wells == slowing.slow_to_mix(plain).wells
 }
