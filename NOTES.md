@@ -18,6 +18,7 @@
 12. Setting the wells' size changes no flow, time, blend or spread.
 13. A change of width is exported where I drew it.
 14. `e` warns exactly when a well reaches another channel or well.
+15. Channels that no well is joined to never stop `z`, `f` or `s`.
 
 ## Other rules
 - The slide is 75 by 25 mm, with cells of 0.5 mm, and is etched 50 µm deep. A channel is 10 to 400 µm wide, and an inlet has 0 to 10,000 mbar.

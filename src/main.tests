@@ -260,7 +260,6 @@ test "z says that nothing would help, on a slide with two loops that have no wel
 
 test "saving carries on after z between two quick edits, on a slide with two bare loops" {
   run_as_written()
-  sim.allow_panics(1)
   Env.arguments = ["chip.json", "--example"]
   Stdin.after(100ms, keys_for_two_loops)
   Stdin.after(2500ms, "p1.6\rzu")

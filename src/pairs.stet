@@ -38,7 +38,14 @@ fn Lever.place(self) -> Place {
   if @unfolds is some(index) { :folded(index) } else { :bare(@site.largest.start) }
 }
 
-fn levers_to_change(design: Slide, area: Area, index: Size) -> List<Lever> {
+// Unfolding a zigzag can renumber the loops that have no node. So a site that was found with one
+// unfolded has to be given the channel's index in the network that it's tried on.
+fn on_channel(site: Site, channel: Size) -> Site {
+  Site { ..site, stretch: Stretch { ..site.stretch, channel } }
+}
+
+// `network` has to be the design's own.
+fn levers_to_change(design: Slide, network: Network, area: Area, index: Size) -> List<Lever> {
   shape = design.zigzags[index].shape
   var base = copy design
   base.unfold(index)
@@ -49,13 +56,15 @@ fn levers_to_change(design: Slide, area: Area, index: Size) -> List<Lever> {
   is_same =
     afresh.any(site => 1 <= steps_now <= site.max_steps() and site.shape(steps_now) == shape)
   sites = if is_same { afresh } else { afresh + in_place }
-  sites.map(site => Lever { site, unfolds: index, steps_now })
+  channel = network.channel_at(shape.start) else panic("a zigzag is on one channel")
+  sites.map(site => Lever { site: on_channel(site, channel), unfolds: index, steps_now })
 }
 
 // `network` has to be the design's own. If there are too many zigzags, the newest are taken.
 fn levers_in(design: Slide, network: Network, area: Area, budget: Budget) -> List<Lever> {
   inside = changeable_zigzags(design, area)
-  inside.last_items(budget.zigzags).flat_map(index => levers_to_change(design, area, index))
+  inside.last_items(budget.zigzags)
+      .flat_map(index => levers_to_change(design, network, area, index))
     + room.sites(design, network, area).map(site => Lever { site })
 }
 
@@ -99,8 +108,7 @@ fn Change.drawn_on(self, take design: Slide) -> Slide? {
   design.folded(@lever.site.shape(@steps)) catch _ { none }
 }
 
-// Returns the miss on the screen after these changes, and the steps that they add. A channel that
-// carries any flow has the same index whether its zigzags are folded or not.
+// Returns the miss on the screen after these changes, and the steps that they add.
 fn outcome_of(changes: [Change], network: Network) -> (i128, Int) {
   var changed = network
   for change in changes {

@@ -61,12 +61,16 @@ fn for_mixing(site: Site) -> Site {
   Site { ..site, largest: Shape { ..site.largest, is_for_mixing: true } }
 }
 
-fn levers_to_refold(design: Slide, area: Area, index: Size) -> List<Lever> {
+fn levers_to_refold(design: Slide, area: Area, channel: Size, index: Size) -> List<Lever> {
   var base = copy design
   base.unfold(index)
   steps_now = (design.links.size - base.links.size) / 2
   (afresh, _) = sites_to_refold(base, Network(base), area, design.zigzags[index].shape)
-  afresh.map(site => Lever { site: for_mixing(site), unfolds: index, steps_now })
+  afresh.map(site => Lever {
+    site: for_mixing(on_channel(site, channel)),
+    unfolds: index,
+    steps_now,
+  })
 }
 
 // Returns the sites for new zigzags on a channel, and then those of the zigzags that it has.
@@ -75,7 +79,7 @@ fn levers_on(design: Slide, network: Network, area: Area, channel: Size) -> List
   cells = Set.of(network.channels[channel].path)
   own = zigzags_inside(design, area).filter(index => cells.has(design.zigzags[index].shape.start))
   fresh = room.sites(design, network, area).filter(site => site.stretch.channel == channel)
-  refolded = cores.map(own, index => levers_to_refold(design, area, index))
+  refolded = cores.map(own, index => levers_to_refold(design, area, channel, index))
   fresh.map(site => Lever { site: for_mixing(site) }) + refolded.flat_map(levers => levers)
 }
 
