@@ -1,13 +1,10 @@
 # Notes
 
-## Open questions
-- **Does a zigzag keep its gap from all of a large well?** The ticket for `p` doesn't mention zigzags. A cell that a well takes up isn't empty, so rule 4 is taken to count from those cells. That means `p` refuses a size that would bring a well into a zigzag's gap, until the zigzag is erased or the gap is lowered.
-
 ## Rules that must always hold
 1. What flows into a junction flows out of it. The figures on the screen add up, to within one in their last digit.
 2. No blend is stronger than the strongest inlet, or weaker than the weakest.
 3. Nothing flows in a dead end.
-4. A zigzag always keeps the required number of empty cells from other channels, inlets and outlets, even from one that was folded in the same press.
+4. A zigzag always keeps the required number of empty cells from other channels, even one that was folded in the same press, and from every cell that an inlet or outlet takes up. So `p` refuses a size that would bring a well into that gap.
 5. A press of `z` either brings the blends closer to their targets or changes nothing, and it changes nothing outside the marked area.
 6. My design isn't lost, whatever stops a change or touches its file: saving carries on, a refused edit changes nothing, and a saved slide opens as I left it.
 7. An outlet says UNMIXED whenever it, or any split that feeds it, is over the limit.
