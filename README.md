@@ -58,6 +58,7 @@ These are about the flow:
 These are about the slide itself:
 
 - A well takes up exactly the cells that its circle reaches into, and touching an edge doesn't count. That the circle has the size that you set is only tested.
+- The search for a well that reaches another channel or well finds one exactly when there is one, and takes the topmost, and of those the leftmost. That `e` then warns of it, and that the circles have the size that you set, is only tested.
 - After any edit, each zigzag keeps the gap from every cell that an inlet or outlet takes up, and from everything etched but its own path and its leads. The leads are just the straight links that carry its two ends out of the gap. The path and the leads are always etched. The spacing of a zigzag's own turns is only tested.
 - All that a fold etches counts as a zigzag, so the gap applies to it. When you erase a channel, a zigzag loses its gap only if all of it is erased. That it still counts as a zigzag after other edits, and has the teeth that were planned, is only tested.
 - Etching, placing an inlet or outlet, and setting the wells' size are refused only if they'd reach into the gap around a zigzag or around the stretch that it replaced. Erasing links is refused only for a zigzag's path or leads. Such a refusal leaves the slide as it was.
@@ -81,6 +82,6 @@ No result gets past these checks, but that the code passes them is only tested.
 - The screen, including that arrows point downstream and that dead ends show no flow.
 - Finding room for a zigzag, and choosing the best one (against trying every length) or the best two (against drawing every pair, on small slides).
 - That `f` adds the least (against drawing every change), and that `s` takes the highest step (against drawing every step, on small slides).
-- The warning that `e` gives for a well (against looking at every link and every other well).
+- That channels with no well never stop `z`, `f` or `s`.
 - How long a press of `z`, `f` or `s` takes.
 - Undo, saving and the rescued copy (with simulated bugs, signals, crashes, power losses and failing disks), and the export (its black against a rectangle for each link).

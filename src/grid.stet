@@ -46,7 +46,11 @@ pub fn Cell.neighbors(self) -> List<Cell> {
 }
 
 // Returns the links that could be etched from this cell.
-pub fn Cell.links(self) -> List<Link> { @neighbors().map(neighbor => Link(self, neighbor)) }
+pub fn Cell.links(self) -> List<Link> {
+  claim every link: Link { result.has(link) == link.touches(self) }
+
+  @neighbors().map(neighbor => Link(self, neighbor))
+}
 
 // There's a link for each step of the path, in order, and no other.
 pub spec fn run_along(links: [Link], path: [Cell]) -> Bool {
