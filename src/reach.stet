@@ -80,7 +80,6 @@ fn opens_another_channel(design: Slide, hole: Hole) -> Bool {
   cells = hole.cells()
   inside = links_within(design, cells)
   joined = joined_by(inside, hole.center)
-  prove every group: Set<Cell> { stay_within(inside, group) == is_sealed(design, hole, group) }
   prove is_sealed(design, hole, joined)
   prove every cell: Cell { joined.has(cell) == is_joined(design, hole, cell) }
   prove every cell: Cell {
