@@ -1,9 +1,10 @@
 #!/usr/bin/env python3
 """Opens, folds, slows, edits, exports and saves slides that are covered in channels or wells."""
 import json
+import os
 import time
 
-from mixer import MARK_ALL, barely_diffusing, inlet, line, outlet, run, slide_of
+from mixer import MARK_ALL, barely_diffusing, inlet, line, outlet, run, slide_of, start, wait_for
 
 
 def mesh(spacing):
@@ -73,3 +74,18 @@ print(f"a slide full of large wells took {time.monotonic() - started:.1f} s")
 with open("chip.json") as file, open("channels.svg") as drawing:
     assert json.load(file)["well_diameter"] == 3
     assert drawing.read().count("r='1500'") == 150 * 50
+
+# No well reaches anything, so e has to look at every one.
+for diameter, spacing in [(0.5, 1), (3, 6)]:
+    slide = {**mesh(1), "well_diameter": diameter}
+    slide["wells"] = [outlet(x, y, 30) for x in range(0, 150, spacing) for y in range(0, 50, spacing)]
+    with open("chip.json", "w") as file:
+        json.dump(slide, file)
+    started = time.monotonic()
+    child, terminal = start()
+    wait_for(terminal, b"pen up")
+    os.write(terminal, b"e")
+    wait_for(terminal, b"Exported to channels.svg.")
+    os.close(terminal)
+    os.waitpid(child, 0)
+    print(f"exporting {len(slide['wells'])} wells took {time.monotonic() - started:.1f} s")
