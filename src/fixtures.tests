@@ -41,15 +41,22 @@ pub fn tee(target: Percent? = none) -> Slide {
 
 const usual_sample = Sample { diffusivity: 400, max_spread: 1 }
 
-// Sample and water meet at (60, 25), and leave 30 links further on, long before they've mixed.
-pub fn long_tee(water: Millibars = 20, target: Percent? = none) -> Slide {
+// Sample and water meet at (60, 25), and leave 30 links further on.
+pub fn plain_tee(target: Percent? = none) -> Slide {
   var design = Slide()
-  design.sample = usual_sample
   draw(edit design, [at(2, 12), at(60, 12), at(60, 38), at(2, 38)])
   draw(edit design, [at(60, 25), at(90, 25)])
   design.set_well(at(2, 12), inlet(20, 100))
-  design.set_well(at(2, 38), inlet(water, 0))
+  design.set_well(at(2, 38), inlet(20, 0))
   design.set_well(at(90, 25), outlet(target))
+  design
+}
+
+// That tee with a diffusivity, which shows that its streams leave long before they've mixed.
+pub fn long_tee(water: Millibars = 20, target: Percent? = none) -> Slide {
+  var design = plain_tee(target)
+  design.sample = usual_sample
+  design.set_well(at(2, 38), inlet(water, 0))
   design
 }
 

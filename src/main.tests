@@ -6,7 +6,8 @@ import system { FakeDisk, FakeEnv, FakeLog, FakeStdin, FakeStdout }
 import tasks
 import unix { FakeTerminal }
 import ./fixtures {
-  Stroke, at, draw, inlet, keys_for_two_loops, long_tee, outlet, pushed_back, scribble, tee,
+  Stroke, at, draw, inlet, keys_for_two_loops, long_tee, outlet, plain_tee, pushed_back, scribble,
+  tee,
 }
 import ./grid { Cell, Link }
 import ./network { Network }
@@ -69,9 +70,7 @@ test "two zigzags from one press of z are both in the file" {
 
 test "the diffusivity and the limit are there in the next run" {
   run_as_written()
-  var design = long_tee()
-  design.sample.diffusivity = none
-  Fs.files["chip.json"] = slide_file.encode(design).into_bytes()
+  Fs.files["chip.json"] = slide_file.encode(plain_tee()).into_bytes()
   Stdin.after(1s, "d400\r2\rq")
   expect main() == 0 and parse(Fs.files["chip.json"]).sample.max_spread == 2
   expect not Stdout.out.contains("±25.4")
@@ -225,6 +224,46 @@ test "a file from before the wells had a size exports as it did" {
     "</g>",
     "</svg>",
   ]
+}
+
+test "a zigzag that z folds is exported as part of its channel's one line" {
+  run_as_written()
+  Fs.files["chip.json"] = slide_file.encode(plain_tee(40)).into_bytes()
+  Stdin.after(1s, "Llll" + "jjjm" + "LLLLJjjmz")
+  Stdin.after(2s, "eq")
+  expect main() == 0 and Stdout.out.contains("39.9%")
+  expect Stdout.out.contains("Folded in 18.0 mm. Press z again to try to get closer.")
+  corners = [
+    (2, 12),
+    (10, 12),
+    (10, 5),
+    (12, 5),
+    (12, 12),
+    (14, 12),
+    (14, 5),
+    (16, 5),
+    (16, 12),
+    (18, 12),
+    (18, 8),
+    (20, 8),
+    (20, 12),
+    (60, 12),
+    (60, 25),
+  ]
+  points = corners.map(((x, y)) => "{500 * x + 250},{500 * y + 250}").join(" ")
+  expect Fs.files["channels.svg"].contains("points='{points}'")
+}
+
+test "--export replaces a file that isn't a drawing, and writes no other" {
+  run_as_written()
+  Env.arguments = ["chip.json", "--export", "notes.txt"]
+  Fs.files["chip.json"] = slide_file.encode(plain_tee()).into_bytes()
+  Fs.files["notes.txt"] = copy "some notes".bytes
+  Stdin.after(1s, "e")
+  Stdin.after(2s, "q")
+  expect main() == 0 and Stdout.out.contains("Exported to notes.txt.")
+  expect Fs.files["notes.txt"].utf8_lossy() == export.svg(plain_tee(), Network(plain_tee()))
+  expect not Fs.files.has("channels.svg")
 }
 
 test "a slide that can't be saved is flagged, and printed at the end if a copy fails too" {

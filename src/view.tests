@@ -1,8 +1,8 @@
 // A Session runs the view with no terminal.
 import ./example
 import ./fixtures {
-  Place, Stroke, at, crossing, draw, gradient_tree, inlet, long_tee, outlet, pushed_back, scribble,
-  square, tee,
+  Place, Stroke, at, crossing, draw, gradient_tree, inlet, long_tee, outlet, plain_tee, pushed_back,
+  scribble, square, tee,
 }
 import ./grid { Cell }
 import ./readout
@@ -50,6 +50,52 @@ test "the picture scrolls to keep the cursor in view, and no further" {
   expect terminal.render().cursor is some((77, _))
   _ = terminal.press("H")
   expect terminal.render().cursor is some((67, _))
+}
+
+test "n goes through the wells from left to right, and then starts again" {
+  var terminal = open(plain_tee())
+  for well in [at(2, 12), at(2, 38), at(90, 25), at(2, 12)] {
+    _ = terminal.press("n")
+    expect terminal.screen.app.cursor == well
+  }
+}
+
+test "on a bare slide n stays put, and Shift with an arrow leaps as far as the edge" {
+  var terminal = open(Slide())
+  (right, down, up) = ("\x1b[1;2C", "\x1b[1;2B", "\x1b[1;2A")
+  for (key, cell) in [
+    ("n", at(2, 2)),
+    (right, at(7, 2)),
+    (down, at(7, 7)),
+    (up, at(7, 2)),
+    (up, at(7, 0)),
+  ] {
+    _ = terminal.press(key)
+    expect terminal.screen.app.cursor == cell
+  }
+}
+
+test "x at a junction erases all of its links, and one u brings them back" {
+  var terminal = open(plain_tee())
+  terminal.screen.app.jump_to(at(60, 25))
+  expect terminal.press("x").contains("out1      –  – ") and terminal.design().links.size == 169
+  expect terminal.press("u").contains("out1  50.0%  9.85 s") and terminal.design().links.size == 172
+}
+
+test "a channel of one link between two junctions can't be picked, but it's in the table" {
+  var design = Slide()
+  for y in [4, 5] {
+    draw(edit design, [at(2, y), at(20, y)])
+    design.set_well(at(20, y), outlet())
+  }
+
+  draw(edit design, [at(10, 4), at(10, 5)])
+  design.set_well(at(2, 4), inlet(20, 100))
+  design.set_well(at(2, 5), inlet(10, 0))
+  var terminal = open(design)
+  terminal.screen.app.jump_to(at(10, 4))
+  expect terminal.press("X").contains("Put the cursor on one channel first.")
+  expect table_lines(terminal.press("t")).has("J1 J2 0.5 100 80.296 31.1 ms 100.0%")
 }
 
 test "an inlet takes two numbers, and an empty answer keeps the old one" {
@@ -153,6 +199,22 @@ test "the panels follow the cursor and each edit" {
   expect terminal.press("").contains("in1  100.0%  20.0 mbar")
   expect terminal.press("nnl").contains("Channel in1 → J1")
   expect terminal.press("hi\r50\r").contains("out1  25.0%  2.01 s  on target")
+}
+
+test "on a bare slide, the panel of wells says how to add them" {
+  var terminal = open(Slide())
+  text = terminal.press("")
+  expect text.contains("Press i to add an inlet.") and text.contains("Press o to add an outlet.")
+}
+
+test "a ring that meets nothing is one still channel, from a node of its own" {
+  var terminal = open(Slide())
+  at_node = terminal.press(" lljjhhkk ")
+  expect at_node.contains("ring1 at 0.0 mbar") and at_node.contains("No flow")
+  beside = terminal.press("l")
+  expect ["Channel ring1 – ring1", "4.0 mm long, 100 µm wide", "No flow"].all(
+    line => beside.contains(line)
+  )
 }
 
 test "an inlet that's pushed back is flagged, even with six outlets" {
@@ -555,6 +617,23 @@ test "f says what it lacks, and changes nothing" {
   ] {
     terminal.screen.app.jump_to(cell)
     expect terminal.press("f").contains(words) and terminal.design() == design
+  }
+}
+
+test "having nothing to do is said in green, and being unable to help in bold red" {
+  var terminal = open(plain_tee(50))
+  _ = terminal.press("d400\r\rmLm")
+  (green, red) = (Style { color: :green }, Style { color: :red, bold: true })
+  no_room = "This channel can't be improved: the marked area has no room to lengthen it."
+  for (cell, key, message, style) in [
+    (at(7, 2), "z", "Every outlet is already on target.", green),
+    (at(3, 12), "f", "This channel's spread is already within the limit.", green),
+    (at(75, 25), "f", no_room, red),
+  ] {
+    terminal.screen.app.jump_to(cell)
+    _ = terminal.press(key)
+    status = terminal.render().runs()[23][0]
+    expect status.text.trim_end() == message and status.style == style
   }
 }
 
