@@ -1,11 +1,10 @@
 // The editor: a slide, a cursor and a pen. This module knows nothing about keys or the screen.
-import ./flow { Flow }
 import ./folding
 import ./grid { Area, Cell, Direction, Link, links_along, path_through }
-import ./network { Network }
 import ./readout { millimeters, node_names, spread_text }
 import ./slide { Diameter, Refusal, Sample, Slide, Well, Width }
 import ./slowing
+import ./version { Version, version_of }
 import ./zigzag { Gap }
 
 pub type Message = notice(Text) | warning(Text)
@@ -15,14 +14,6 @@ pub type Pen = up | down | in_stroke
 
 // While an area is being marked, the cursor is its other corner.
 pub type Mark = unmarked | from_corner(Cell) | marked(Area)
-
-// A slide, with the flow that was worked out for it.
-pub type Version { pub readonly design: Slide, pub readonly flow: Flow }
-  claim identical(@flow, Flow(Network(@design), @design.sample))
-
-fn version_of(take design: Slide) -> Frozen<Version> {
-  Frozen.of(Version { flow: Flow(Network(design), design.sample), design })
-}
 
 pub type App {
   pub readonly current: Frozen<Version>,

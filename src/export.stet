@@ -1,9 +1,10 @@
 // The channel paths as an SVG drawing at true size, whose unit is 1 µm. Black is what's etched.
 import markup
 import ./grid { Cell, Link, cell_microns, columns, rows }
-import ./network { Channel, Network }
+import ./network { Channel }
 import ./readout { node_names }
 import ./slide { Slide, Tenths, Width, radius_of }
+import ./version { Version }
 
 fn center(index: Int) -> Int { index * cell_microns + cell_microns / 2 }
 
@@ -58,8 +59,8 @@ fn polylines(design: Slide, channel: Channel) -> List<Html> {
   lines
 }
 
-// `network` has to be the design's own.
-pub fn svg(design: Slide, network: Network) -> Text {
+pub fn svg(version: Version) -> Text {
+  (design, network) = (version.design, version.flow.network)
   channels = network.channels.flat_map(channel => polylines(design, channel))
   radius = radius_of(design.well_diameter)
   var wells = List<Html>()

@@ -1,8 +1,9 @@
 import ./fixtures { Stroke, at, draw, long_tee, outlet, scribble, tee }
 import ./grid { links_along, path_through }
 import ./slide { Diameter }
+import ./version { version_of }
 
-fn exported(design: Slide) -> Text { svg(design, Network(design)) }
+fn exported(design: Slide) -> Text { svg(version_of(design)) }
 
 test "a channel is one line through its corners, at true size" {
   drawing = exported(tee())

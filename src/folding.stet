@@ -5,7 +5,7 @@ import cores
 import ./flow { Flow, is_visible, work_to_solve }
 import ./grid { Area, Cell, Link }
 import ./mixing { Strength, strength_of }
-import ./network { Network, link_mixing_length, link_resistance }
+import ./network { Network, Traced, link_mixing_length, link_resistance }
 import ./room { Site, Stretch }
 import ./slide { Percent, Slide, Width }
 import ./zigzag { Shape }
@@ -119,16 +119,14 @@ fn best_length(network: Network, site: Site) -> (Cost, Int) {
 // A change to a slide: a zigzag is unfolded, or one is folded, or both.
 data Plan { unfolds: Size? = none, folds: Shape?, shown_miss: i128, total_links: Int }
 
-// `network` has to be the design's own.
-fn best_plan(design: Slide, network: Network, site: Site) -> Plan {
-  ((shown_miss, _), steps) = best_length(network, site)
+fn best_plan(traced: Traced, site: Site) -> Plan {
+  ((shown_miss, _), steps) = best_length(traced.network, site)
   folds = if steps == 0 { none } else { site.shape(steps) }
-  Plan { folds, shown_miss, total_links: design.links.size + 2 * steps }
+  Plan { folds, shown_miss, total_links: traced.design.links.size + 2 * steps }
 }
 
-fn plans_to_add(design: Slide, area: Area) -> List<Plan> {
-  network = Network(design)
-  cores.map(room.sites(design, network, area), site => best_plan(design, network, site))
+fn plans_to_add(traced: Traced, area: Area) -> List<Plan> {
+  cores.map(room.sites(traced, area), site => best_plan(traced, site))
 }
 
 // Returns the indexes of the zigzags that are wholly inside the area.
@@ -148,14 +146,9 @@ fn changeable_zigzags(design: Slide, area: Area) -> List<Size> {
 
 // For a zigzag that was unfolded from `base`, returns the sites to fold it afresh, and those to let
 // it out where it stood. Once the gap has changed, there may be no room to fold it afresh.
-fn sites_to_refold(
-  base: Slide,
-  network: Network,
-  area: Area,
-  shape: Shape,
-) -> (List<Site>, List<Site>) {
-  afresh = room.sites(base, network, area).filter(site => site.stretch.passes_through(shape.start))
-  in_place = room.stretches(base, network)
+fn sites_to_refold(base: Traced, area: Area, shape: Shape) -> (List<Site>, List<Site>) {
+  afresh = room.sites(base, area).filter(site => site.stretch.passes_through(shape.start))
+  in_place = room.stretches(base)
     .filter(stretch => stretch.passes_through(shape.start))
     .map(stretch => Site { stretch, largest: copy shape })
   (afresh, in_place)
@@ -163,15 +156,15 @@ fn sites_to_refold(
 
 // Returns plans to take a zigzag away, to fold it afresh, and to let it out where it stands.
 fn plans_to_change(design: Slide, area: Area, index: Size) -> List<Plan> {
-  var base = copy design
-  base.unfold(index)
-  network = Network(base)
-  (shown_miss, _) = cost_of(goals(Flow(network)))
-  removal = Plan { folds: none, shown_miss, total_links: base.links.size }
-  (afresh, in_place) = sites_to_refold(base, network, area, design.zigzags[index].shape)
-  refolded = afresh.map(site => best_plan(base, network, site))
+  var straight = copy design
+  straight.unfold(index)
+  base = Traced(straight)
+  (shown_miss, _) = cost_of(goals(Flow(base.network)))
+  removal = Plan { folds: none, shown_miss, total_links: base.design.links.size }
+  (afresh, in_place) = sites_to_refold(base, area, design.zigzags[index].shape)
+  refolded = afresh.map(site => best_plan(base, site))
   let_out =
-    in_place.map(site => best_plan(base, network, site)).filter(plan => plan.can_be_drawn_on(base))
+    in_place.map(site => best_plan(base, site)).filter(plan => plan.can_be_drawn_on(base.design))
   ([removal] + refolded + let_out).map(plan => Plan { ..plan, unfolds: index })
 }
 
@@ -226,11 +219,12 @@ pub fn improve(design: Slide, area: Area) -> Slide {
   // A `parallel` loop would keep to one core, since this runs inside the screen's event.
   changes =
     cores.map(changeable_zigzags(design, area), index => plans_to_change(design, area, index))
-  options = changes.flat_map(plans => plans) + plans_to_add(design, area)
+  traced = Traced(design)
+  options = changes.flat_map(plans => plans) + plans_to_add(traced, area)
   best = options.min_by(plan => (plan.shown_miss, plan.total_links)) else fail NoFold.no_room
   var improved = best.applied_to(design)
   if miss(shown_goals(improved)) >= miss(before) {
-    improved = with_best_pair(design, area) else fail NoFold.no_gain
+    improved = with_best_pair(traced, area) else fail NoFold.no_gain
   }
 
   if miss(shown_goals(improved)) >= miss(before) { fail NoFold.no_gain }

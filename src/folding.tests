@@ -32,7 +32,7 @@ test "a zigzag is tried at the width of its own stretch, and does what the trial
   var design = tee(25)
   design.set_width(links_along(path_through([at(0, 10), at(15, 10)])), each(30, 300))
   network = Network(design)
-  sites = room.sites(design, network, everywhere)
+  sites = room.sites(Traced(design), everywhere)
   expect sites.count(site => site.stretch.start.y == 10 and site.stretch.axis is :horizontal) == 2
   for site in sites {
     for steps in [1, site.max_steps()] {
@@ -71,7 +71,7 @@ test "with two outlets, no other zigzag in the area would come closer" {
   design.set_well(at(35, 6), outlet(targets[1]))
   area = Area { from: at(8, 0), to: at(30, 13) }
   var least = squared_errors(design, targets)
-  for site in room.sites(design, Network(design), area) {
+  for site in room.sites(Traced(design), area) {
     for steps in 1..=site.max_steps() {
       least = min(least, squared_errors(design.folded(site.shape(steps)), targets))
     }
@@ -83,7 +83,7 @@ test "with two outlets, no other zigzag in the area would come closer" {
 // This draws every zigzag that there's room for.
 fn least_miss_with_one_more(design: Slide, area: Area) -> i128 {
   var least = miss(shown_goals(design))
-  for site in room.sites(design, Network(design), area) {
+  for site in room.sites(Traced(design), area) {
     for steps in 1..=site.max_steps() {
       least = min(least, miss(shown_goals(design.folded(site.shape(steps)))))
     }
@@ -369,7 +369,7 @@ test "so does a ladder of six" {
 
 // Draws each new zigzag that there's room for.
 fn with_one_added(design: Slide, area: Area) -> List<Slide> {
-  room.sites(design, Network(design), area).flat_map(site => {
+  room.sites(Traced(design), area).flat_map(site => {
     List.filled_by(site.max_steps(), steps => design.folded(site.shape(steps + 1)))
   })
 }
@@ -380,7 +380,7 @@ fn with_one_changed(design: Slide, area: Area, index: Size) -> List<Slide> {
   var straight = copy design
   straight.unfold(index)
   var slides: List<Slide> = [straight]
-  for site in room.sites(straight, Network(straight), area) {
+  for site in room.sites(Traced(straight), area) {
     if not site.stretch.passes_through(shape.start) { continue }
     for steps in 1..=site.max_steps() { slides.push(straight.folded(site.shape(steps))) }
   }
@@ -635,7 +635,7 @@ fn with_bare_channels(take design: Slide, edit rng: random.Rng) -> Slide {
   }
 
   for _ in 0..1 + rng.below(3) {
-    sites = room.sites(design, Network(design), spare_area)
+    sites = room.sites(Traced(design), spare_area)
     site = rng.choice(sites) else break
     design = design.folded(site.shape(1 + rng.below(site.max_steps())))
   }
@@ -647,9 +647,9 @@ test "a change is tried on the channel that it would be drawn on, even a bare lo
   var rng = random.new(seed)
   design = with_bare_channels(long_tee(), edit rng)
   network = Network(design)
-  var levers = levers_in(design, network, spare_area, Budget(design, network, spare_area))
+  var levers = levers_in(Traced(design), spare_area, Budget(Traced(design), spare_area))
   for channel in 0..network.channels.size {
-    levers += levers_on(design, network, spare_area, channel)
+    levers += levers_on(Traced(design), spare_area, channel)
   }
 
   for lever in levers {

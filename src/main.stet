@@ -153,7 +153,7 @@ fn export_paths(options: Options, edit screen: Screen) -> Message {
   }
 
   current = screen.app.current
-  io.save(path, export.svg(current.design, current.flow.network))
+  io.save(path, export.svg(current))
   if reach.first_overreaching_well(current.design) is some(well) {
     return :warning("Exported, but the well at {well.x},{well.y} reaches another channel or well.")
   }

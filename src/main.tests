@@ -10,8 +10,8 @@ import ./fixtures {
   tee,
 }
 import ./grid { Cell, Link }
-import ./network { Network }
 import ./slide { Diameter, Tenths }
+import ./version { version_of }
 import ./zigzag { Shape }
 
 with Env = FakeEnv { vars: Map(), arguments: ["chip.json"] },
@@ -115,7 +115,7 @@ fn message_of_export(take design: Slide, diameter: Diameter) -> Text {
   Stdin.after(1s, "e")
   Stdin.after(2s, "q")
   expect main() == 0
-  expect Fs.files["channels.svg"].utf8_lossy() == export.svg(design, Network(design))
+  expect Fs.files["channels.svg"].utf8_lossy() == export.svg(version_of(design))
   before_quitting = Stdout.out.utf8_lossy().cut_text("Exported").1 else panic("it said nothing")
   "Exported{before_quitting.cut('\x1b').0.trim_end()}"
 }
@@ -262,7 +262,7 @@ test "--export replaces a file that isn't a drawing, and writes no other" {
   Stdin.after(1s, "e")
   Stdin.after(2s, "q")
   expect main() == 0 and Stdout.out.contains("Exported to notes.txt.")
-  expect Fs.files["notes.txt"].utf8_lossy() == export.svg(plain_tee(), Network(plain_tee()))
+  expect Fs.files["notes.txt"].utf8_lossy() == export.svg(version_of(plain_tee()))
   expect not Fs.files.has("channels.svg")
 }
 

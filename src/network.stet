@@ -111,3 +111,13 @@ pub fn Network.channel_at(self, cell: Cell) -> Size? {
   index = try @channels.find_where(channel => channel.path.has(cell))
   if @channels[index + 1..].any(channel => channel.path.has(cell)) { none } else { index }
 }
+
+// A slide with its own network, for code that needs both.
+pub type Traced { pub readonly design: Slide, pub readonly network: Network }
+  claim identical(@network, Network(@design))
+
+pub fn Traced.new(take design: Slide) -> Traced {
+  claim identical(result.design, old design)
+
+  Traced { network: Network(design), design }
+}

@@ -15,8 +15,9 @@ const work_limit = 150_000_000
 // changes are drawn. On a small slide, that's all of them.
 data Budget { zigzags: Size, changes: Size, drawings: Size }
 
-fn Budget.new(design: Slide, network: Network, area: Area) -> Budget {
-  changes = (2 * work_limit / work_to_solve(network)).isqrt()
+fn Budget.new(traced: Traced, area: Area) -> Budget {
+  design = traced.design
+  changes = (2 * work_limit / work_to_solve(traced.network)).isqrt()
 
   // Each drawing seeks room once for new zigzags, and once for each zigzag that may be changed.
   // The estimate is far too high for a wide gap, which leaves few cells free.
@@ -44,28 +45,27 @@ fn on_channel(site: Site, channel: Size) -> Site {
   Site { ..site, stretch: Stretch { ..site.stretch, channel } }
 }
 
-// `network` has to be the design's own.
-fn levers_to_change(design: Slide, network: Network, area: Area, index: Size) -> List<Lever> {
+fn levers_to_change(traced: Traced, area: Area, index: Size) -> List<Lever> {
+  design = traced.design
   shape = design.zigzags[index].shape
   var base = copy design
   base.unfold(index)
   steps_now = (design.links.size - base.links.size) / 2
-  (afresh, in_place) = sites_to_refold(base, Network(base), area, shape)
+  (afresh, in_place) = sites_to_refold(Traced(base), area, shape)
 
   // Usually it would be folded afresh just where it stands, and then one lever is enough.
   is_same =
     afresh.any(site => 1 <= steps_now <= site.max_steps() and site.shape(steps_now) == shape)
   sites = if is_same { afresh } else { afresh + in_place }
-  channel = network.channel_at(shape.start) else panic("a zigzag is on one channel")
+  channel = traced.network.channel_at(shape.start) else panic("a zigzag is on one channel")
   sites.map(site => Lever { site: on_channel(site, channel), unfolds: index, steps_now })
 }
 
-// `network` has to be the design's own. If there are too many zigzags, the newest are taken.
-fn levers_in(design: Slide, network: Network, area: Area, budget: Budget) -> List<Lever> {
-  inside = changeable_zigzags(design, area)
-  inside.last_items(budget.zigzags)
-      .flat_map(index => levers_to_change(design, network, area, index))
-    + room.sites(design, network, area).map(site => Lever { site })
+// If there are too many zigzags, the newest are taken.
+fn levers_in(traced: Traced, area: Area, budget: Budget) -> List<Lever> {
+  inside = changeable_zigzags(traced.design, area)
+  inside.last_items(budget.zigzags).flat_map(index => levers_to_change(traced, area, index))
+    + room.sites(traced, area).map(site => Lever { site })
 }
 
 data Change { lever: read Lever, steps: Int }
@@ -141,28 +141,28 @@ fn most_promising_first(changes: [Change], network: Network) -> List<Size> {
   order
 }
 
-fn with_best_change(design: Slide, area: Area, budget: Budget) -> Slide? {
-  claim if result is some(changed) { has_same_wells_and_gap(changed, design) }
+fn with_best_change(traced: Traced, area: Area, budget: Budget) -> Slide? {
+  claim if result is some(changed) { has_same_wells_and_gap(changed, traced.design) }
 
-  network = Network(design)
-  levers = levers_in(design, network, area, budget)
+  network = traced.network
+  levers = levers_in(traced, area, budget)
   changes = changes_to_try(levers, budget)
   best = try changes.min_by(change => outcome_of([change], network))
-  best.drawn_on(design)
+  best.drawn_on(traced.design)
 }
 
 // Returns the slide with the best two changes that it finds, which may be no closer than it is now.
-fn with_best_pair(design: Slide, area: Area) -> Slide? {
-  claim if result is some(changed) { has_same_wells_and_gap(changed, design) }
+fn with_best_pair(traced: Traced, area: Area) -> Slide? {
+  claim if result is some(changed) { has_same_wells_and_gap(changed, traced.design) }
 
-  network = Network(design)
+  network = traced.network
   if network.channels.size > max_channels_to_try_pairs { return none }
-  budget = Budget(design, network, area)
-  levers = levers_in(design, network, area, budget)
+  budget = Budget(traced, area)
+  levers = levers_in(traced, area, budget)
   changes = changes_to_try(levers, budget)
   order = most_promising_first(changes, network)
   slides = order.first_items(budget.drawings).filter_map(index => {
-    with_best_change(try changes[index].drawn_on(copy design), area, budget)
+    with_best_change(Traced(try changes[index].drawn_on(copy traced.design)), area, budget)
   })
 
   try slides.min_by(slide => (miss(shown_goals(slide)), slide.links.size))

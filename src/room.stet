@@ -1,6 +1,6 @@
 // Finds where zigzags would fit. This only proposes them, and `Slide.folded` has the last word.
 import ./grid { Area, Cell, Link, cell_at, columns, links_along, rows }
-import ./network { Network }
+import ./network { Traced }
 import ./slide { Slide, Width }
 import ./zigzag { Axis, Gap, Shape, Swing }
 
@@ -14,16 +14,17 @@ fn axis_of(link: Link) -> Axis {
   if link.first.y == link.second.y { :horizontal } else { :vertical }
 }
 
-pub fn stretches(design: Slide, network: Network) -> List<Stretch> {
+pub fn stretches(traced: Traced) -> List<Stretch> {
+  links = traced.design.links
   var found = List<Stretch>()
-  for index, channel in network.channels {
-    for run in links_along(channel.path).chunks_by(link => (axis_of(link), design.links[link])) {
+  for index, channel in traced.network.channels {
+    for run in links_along(channel.path).chunks_by(link => (axis_of(link), links[link])) {
       found.push(Stretch {
         channel: index,
         start: min(run[0].first, run[run.size - 1].first),
         axis: axis_of(run[0]),
         length: run.size,
-        width: design.links[run[0]],
+        width: links[run[0]],
       })
     }
   }
@@ -128,10 +129,9 @@ fn Surroundings.largest_zigzag(self, stretch: Stretch) -> Shape? {
   largest
 }
 
-// `network` has to be the design's own.
-pub fn sites(design: Slide, network: Network, area: Area) -> List<Site> {
-  surroundings = Surroundings(design, area)
-  stretches(design, network).filter_map(stretch => {
+pub fn sites(traced: Traced, area: Area) -> List<Site> {
+  surroundings = Surroundings(traced.design, area)
+  stretches(traced).filter_map(stretch => {
     Site { stretch, largest: try surroundings.largest_zigzag(stretch) }
   })
 }

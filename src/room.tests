@@ -1,8 +1,9 @@
 import ./fixtures { Stroke, at, draw, scribble, tee }
+import ./network { Network }
 import ./slide { Diameter }
 
 fn sites_in(design: Slide, from: Cell, to: Cell) -> List<Site> {
-  sites(design, Network(design), Area { from, to })
+  sites(Traced(design), Area { from, to })
 }
 
 test "teeth fill the marked area on both sides" {
@@ -56,7 +57,7 @@ test "every proposal is accepted, stays in its area and can be unfolded" (
   in_wells = plain.cells_in_wells()
   var design = copy plain
   for (which, size) in picks {
-    found = sites(design, Network(design), area)
+    found = sites(Traced(design), area)
     if found.is_empty() { break }
     site = found[which % found.size]
     steps = site.max_steps() - size % site.max_steps()

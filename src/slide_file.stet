@@ -2,7 +2,7 @@
 // Reading it repeats those edits, so a file that was changed by hand is held to the same rules.
 import json { Json }
 import ./grid { Cell, links_along, path_through }
-import ./network { Network }
+import ./network { Traced }
 import ./room
 import ./slide { Diameter, Sample, Slide, Well, Width, default_diameter }
 import ./zigzag { Gap, Shape }
@@ -25,8 +25,7 @@ data Saved {
 Saved is Json { is_saved = true }
 
 pub fn encode(design: Slide) -> Text {
-  plain = design.unfolded()
-  lines = room.stretches(plain, Network(plain)).map(stretch => Line {
+  lines = room.stretches(Traced(design.unfolded())).map(stretch => Line {
     from: stretch.start,
     to: stretch.cell(stretch.length),
     width: stretch.width,

@@ -65,7 +65,7 @@ fn levers_to_refold(design: Slide, area: Area, channel: Size, index: Size) -> Li
   var base = copy design
   base.unfold(index)
   steps_now = (design.links.size - base.links.size) / 2
-  (afresh, _) = sites_to_refold(base, Network(base), area, design.zigzags[index].shape)
+  (afresh, _) = sites_to_refold(Traced(base), area, design.zigzags[index].shape)
   afresh.map(site => Lever {
     site: for_mixing(on_channel(site, channel)),
     unfolds: index,
@@ -74,11 +74,11 @@ fn levers_to_refold(design: Slide, area: Area, channel: Size, index: Size) -> Li
 }
 
 // Returns the sites for new zigzags on a channel, and then those of the zigzags that it has.
-// `network` has to be the design's own.
-fn levers_on(design: Slide, network: Network, area: Area, channel: Size) -> List<Lever> {
-  cells = Set.of(network.channels[channel].path)
+fn levers_on(traced: Traced, area: Area, channel: Size) -> List<Lever> {
+  design = traced.design
+  cells = Set.of(traced.network.channels[channel].path)
   own = zigzags_inside(design, area).filter(index => cells.has(design.zigzags[index].shape.start))
-  fresh = room.sites(design, network, area).filter(site => site.stretch.channel == channel)
+  fresh = room.sites(traced, area).filter(site => site.stretch.channel == channel)
   refolded = cores.map(own, index => levers_to_refold(design, area, channel, index))
   fresh.map(site => Lever { site: for_mixing(site) }) + refolded.flat_map(levers => levers)
 }
@@ -120,12 +120,13 @@ pub fn mix_channel(design: Slide, area: Area, channel: Size) -> Slide {
       and now < was
   }
 
-  (network, sample) = (Network(design), design.sample)
+  traced = Traced(design)
+  (network, sample) = (traced.network, design.sample)
   before = Flow(network, sample)
   spread_now = before.spread_after(channel) else fail NoMix.still
   if spread_now <= sample.max_spread { fail NoMix.within_limit }
 
-  levers = levers_on(design, network, area, channel)
+  levers = levers_on(traced, area, channel)
   changes = lengthenings(levers)
   if changes.is_empty() { fail NoMix.no_room }
   spreads = cores.map(changes, change => {
