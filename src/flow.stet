@@ -5,7 +5,7 @@ import ./mixing { Liquid, Strength, is_within_inlets }
 import ./network { Network }
 import ./pressure { match_wells }
 import ./rates { Stream, Traffic, follow_pressures, is_balanced, is_traffic_of }
-import ./slide { Percent, Sample }
+import ./slide { Percent, Sample, Slide }
 import ./spread
 
 // `streams` has an item for each channel, and the other lists have one for each node.
@@ -30,8 +30,7 @@ pub type Flow {
     if mixed is some(liquid) { is_within_inlets(@network.nodes, liquid.strength) }
   }
 
-// The sample bears only on the spreads, so leave it out where they aren't needed.
-pub fn Flow.new(take network: Network, sample: Sample = Sample {}) -> Flow {
+pub fn Flow.new(take network: Network, sample: Sample) -> Flow {
   pressures = pressure.solve(network)
   streams = rates.from_pressures(network, pressures)
   liquids = mixing.mix(network, pressures, streams)
@@ -43,6 +42,15 @@ pub fn Flow.new(take network: Network, sample: Sample = Sample {}) -> Flow {
 
   Flow { network, streams, pressures, traffic, liquids, sample, spreads }
 }
+
+pub fn Flow.of(design: Slide) -> Flow {
+  claim identical(result, Flow(Network(design), design.sample))
+
+  Flow(Network(design), design.sample)
+}
+
+// This is quicker, and has the same flows, times and blends.
+pub fn Flow.without_spreads(take network: Network) -> Flow { Flow(network, Sample {}) }
 
 pub proof fn sample_changes_no_flow(network: Network, sample: Sample, other: Sample) {
   claim if Flow(network, sample) returns one and Flow(network, other) returns two {

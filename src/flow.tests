@@ -6,7 +6,7 @@ import ./model { Model }
 import ./slide { Diffusivity, Slide, Tenths }
 
 fn blends(design: Slide) -> List<Percent?> {
-  flow = Flow(Network(design))
+  flow = Flow.of(design)
   List.filled_by(
     flow.traffic.size,
     node => flow.liquid_at(node).map(found => mixing.shown(found.strength)),
@@ -26,7 +26,7 @@ test "a weak inlet is pushed back, and adds nothing to the blend" {
   var design = tee()
   design.set_well(at(0, 10), inlet(1, 100))
   expect blends(design) == [0, 0, 0, 0]
-  flow = Flow(Network(design))
+  flow = Flow.of(design)
   expect flow.has_backflow(0) and not flow.has_backflow(each(1, 2, 3))
 }
 
@@ -37,7 +37,7 @@ test "a flow that's too small to show has no blend or time, and isn't flagged" {
   draw(edit design, [at(0, 0), at(end, 0)], 10)
   design.set_well(at(0, 0), inlet(0.2, 100))
   design.set_well(at(end, 0), inlet(0.1, 0))
-  flow = Flow(Network(design))
+  flow = Flow.of(design)
   expect flow.streams[0].rate > 0 and flow.has_backflow(1) == is_shown
   expect (flow.liquid_in(0) is not none) == is_shown and (flow.liquid_at(1) is not none) == is_shown
   expect (flow.travel_seconds(0) is not none) == is_shown
@@ -56,18 +56,18 @@ test "with no outlet, equal pressures move nothing" {
   var design = tee()
   design.remove_well(at(40, 16))
   expect blends(design) == [none, none, none, none]
-  expect Flow(Network(design)).travel_seconds(each(0..3)) is none
+  expect Flow.of(design).travel_seconds(each(0..3)) is none
   expect blends(Slide()).is_empty()
 }
 
 test "travel time is volume over flow, and adds up along the way" {
-  flow = Flow(Network(tee()))
+  flow = Flow.of(tee())
   expect flow.travel_seconds(0) is some(seconds) and is_near(seconds, 90.0 / 51.045, 0.001)
   expect flow.liquid_at(3) is some(last) and is_near(last.age, 90.0 / 51.045 + 25.0 / 102.09, 0.001)
 }
 
 fn arrival_at(design: Slide, cell: Cell) -> F64 {
-  flow = Flow(Network(design))
+  flow = Flow.of(design)
   index = flow.network.nodes.find_where(node => node.cell == cell) else panic("it's a node")
   flow.liquid_at(index)?.age else panic("liquid arrives")
 }
@@ -113,7 +113,7 @@ test "an arrival time is the mean of the streams' times, weighted by flow" {
   // Each arm holds 90 nL, and the sample's carries 2.6 times as much as the water's.
   var design = tee()
   design.set_well(at(0, 10), inlet(36, 100))
-  flow = Flow(Network(design))
+  flow = Flow.of(design)
   expect flow.travel_seconds(0) is some(fast) and is_near(fast, 0.872, 0.001)
   expect flow.travel_seconds(1) is some(slow) and is_near(slow, 2.267, 0.001)
   expect flow.liquid_at(2) is some(mixed) and is_near(mixed.age, (2.6 * 0.872 + 2.267) / 3.6, 0.001)
@@ -124,7 +124,7 @@ test "blends and times match a model that knows nothing of channels" (
   feed: Feed,
 ) {
   design = fed_scribble(strokes, feed)
-  flow = Flow(Network(design))
+  flow = Flow.of(design)
   model = Model(design)
   mixtures = model.mixtures()
   for index, node in flow.network.nodes {
@@ -143,7 +143,7 @@ test "blends and times match a model that knows nothing of channels" (
 }
 
 test "the sample that's fed in is the sample that comes out" (strokes: List<Stroke>) {
-  flow = Flow(Network(scribble(strokes)))
+  flow = Flow.of(scribble(strokes))
   var fed = 0.0, drained = 0.0, total = 0.0
   for index, node in flow.network.nodes {
     rate = F64(flow.drained_at(index)) / 1e6
@@ -160,14 +160,14 @@ test "the sample that's fed in is the sample that comes out" (strokes: List<Stro
 }
 
 test "a channel has a blend exactly when it shows a flow" (strokes: List<Stroke>) {
-  flow = Flow(Network(scribble(strokes)))
+  flow = Flow.of(scribble(strokes))
   for index, stream in flow.streams {
     expect (flow.liquid_in(index) is none) == (rates.shown(stream.rate) == 0)
   }
 }
 
 fn spreads(design: Slide) -> List<Percent?> {
-  flow = Flow(Network(design), design.sample)
+  flow = Flow.of(design)
   List.filled_by(flow.traffic.size, node => flow.spread_at(node))
 }
 
@@ -213,7 +213,7 @@ test "spreads match the model's, and show just where blends do" (
 ) {
   var design = fed_scribble(strokes, feed)
   design.sample.diffusivity = diffusivity
-  (flow, model) = (Flow(Network(design), design.sample), Model(design))
+  (flow, model) = (Flow.of(design), Model(design))
   expected = model.spreads()
   for index, node in flow.network.nodes {
     expect (flow.spread_at(index) is none) == (flow.liquid_at(index) is none)
@@ -236,7 +236,7 @@ test "the sample changes no flow, time or blend" (
   sample: Sample,
 ) {
   var design = fed_scribble(strokes, feed)
-  plain = Flow(Network(design))
+  plain = Flow.without_spreads(Network(design))
   design.sample = sample
-  expect Flow { ..Flow(Network(design), sample), sample: Sample {}, spreads: [] } == plain
+  expect Flow { ..Flow.of(design), sample: Sample {}, spreads: [] } == plain
 }

@@ -38,7 +38,7 @@ fn Goal.rounded(self) -> Goal {
 }
 
 fn shown_goals(design: Slide) -> List<Goal> {
-  goals(Flow(Network(design))).map(goal => goal.rounded())
+  goals(Flow.without_spreads(Network(design))).map(goal => goal.rounded())
 }
 
 // A dry outlet counts as the largest error that there can be.
@@ -69,7 +69,7 @@ fn lengthen(edit network: Network, stretch: Stretch, steps: Int) {
 fn goals_with(network: Network, site: Site, steps: Int) -> List<Goal> {
   var longer = network
   lengthen(edit longer, site.stretch, steps)
-  goals(Flow(longer))
+  goals(Flow.without_spreads(longer))
 }
 
 // Lengths are compared by the blends on the screen, and if those are as close, by the exact ones.
@@ -159,7 +159,7 @@ fn plans_to_change(design: Slide, area: Area, index: Size) -> List<Plan> {
   var straight = copy design
   straight.unfold(index)
   base = Traced(straight)
-  (shown_miss, _) = cost_of(goals(Flow(base.network)))
+  (shown_miss, _) = cost_of(goals(Flow.without_spreads(base.network)))
   removal = Plan { folds: none, shown_miss, total_links: base.design.links.size }
   (afresh, in_place) = sites_to_refold(base, area, design.zigzags[index].shape)
   refolded = afresh.map(site => best_plan(base, site))

@@ -37,7 +37,7 @@ test "a zigzag is tried at the width of its own stretch, and does what the trial
   for site in sites {
     for steps in [1, site.max_steps()] {
       tried = goals_with(network, site, steps)[0].blend else panic("it flows")
-      drawn = goals(Flow(Network(design.folded(site.shape(steps)))))[0].blend else panic("it flows")
+      drawn = goals(Flow.of(design.folded(site.shape(steps))))[0].blend else panic("it flows")
       expect (tried - drawn).abs() < 1000  // That's a thousandth of the last digit.
     }
   }
@@ -202,7 +202,7 @@ test "an outlet that's dry doesn't stop the others from being helped" {
   var design = tee(25)
   design.set_well(at(60, 0), outlet(70))
   improved = improve(design, sample_arm)
-  expect blends(improved) == [25, none] and not is_on_target(Flow(Network(improved)))
+  expect blends(improved) == [25, none] and not is_on_target(Flow.of(improved))
 }
 
 test "a new target shortens a zigzag, or takes it away" {
@@ -219,7 +219,7 @@ test "so it does after the gap has grown, where no new zigzag would fit" {
   tooth = Shape { start: at(10, 10), axis: :horizontal, pitch: 2, swings: [-8] }
   design = tee(Tenths.units(tenths)).folded(tooth).with_gap(3)
   improved = improve(design, Area { from: at(10, 2), to: at(12, 10) })
-  expect improved.links.size == tee().links.size + added and is_on_target(Flow(Network(improved)))
+  expect improved.links.size == tee().links.size + added and is_on_target(Flow.of(improved))
 }
 
 test "a tooth isn't let out onto a well that's inside it" {
@@ -294,7 +294,7 @@ fn settled(take design: Slide, area: Area) -> Slide {
 }
 
 fn has_backflow(design: Slide) -> Bool {
-  flow = Flow(Network(design))
+  flow = Flow.of(design)
   List.filled_by(flow.network.nodes.size, node => flow.has_backflow(node)).has(true)
 }
 
@@ -476,8 +476,6 @@ test "each press changes two zigzags at most, inside the area and apart from the
 
 const outlet_arm = Area { from: at(61, 0), to: at(89, 49) }
 
-fn flow_of(design: Slide) -> Flow { Flow(Network(design), design.sample) }
-
 // Presses f with the cursor on the channel that leaves a long tee's junction.
 fn with_outlet_mixed(design: Slide, area: Area) -> Slide {
   mix_channel(design, area, Network(design).channel_at(at(61, 25)) else panic("it has one"))
@@ -539,7 +537,7 @@ test "to mix, a flow that barely shows isn't stopped" {
   design.set_well(at(109, 45), outlet())
   mixed = with_outlet_mixed(design, outlet_arm)
   expect mixed.links.size < design.links.size + 20
-  expect flow_of(mixed).streams.all(stream => stream.rate.abs() >= 500)
+  expect Flow.of(mixed).streams.all(stream => stream.rate.abs() >= 500)
   expect with_outlet_mixed(mixed, outlet_arm) fails :no_gain
 }
 
@@ -562,12 +560,12 @@ fn directions(flow: Flow) -> Set<(Cell, Cell, Int)> {
 // This draws every change that there's room for. It returns the links that the best one adds, and
 // the spread that it leaves.
 fn best_drawn_to_mix(design: Slide, area: Area, channel: Size) -> (Int, Percent)? {
-  before = flow_of(design)
+  before = Flow.of(design)
   now = try before.spread_after(channel)
   if now <= design.sample.max_spread { return none }
   var options = List<(Int, Percent)>()
   for other in one_change_away(design, area) {
-    after = flow_of(other)
+    after = Flow.of(other)
     added = after.network.channels[channel].path.size - before.network.channels[channel].path.size
     spread = after.spread_after(channel) else continue
     if added > 0 and spread < now and directions(after).has_all(directions(before)) {
@@ -610,7 +608,7 @@ test "f adds what drawing every change finds best, and only inside the area" (se
       continue
     }
 
-    spread = flow_of(mixed).spread_after(channel) else panic("it flows")
+    spread = Flow.of(mixed).spread_after(channel) else panic("it flows")
     expect expected == (mixed.links.size - design.links.size, spread)
     added = mixed.zigzags.filter(zigzag => not design.zigzags.has(zigzag))
     removed = design.zigzags.filter(zigzag => not mixed.zigzags.has(zigzag))

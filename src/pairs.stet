@@ -115,7 +115,7 @@ fn outcome_of(changes: [Change], network: Network) -> (i128, Int) {
     lengthen(edit changed, change.lever.site.stretch, change.added_steps())
   }
 
-  (cost_of(goals(Flow(changed))).0, changes.sum(change => change.added_steps()))
+  (cost_of(goals(Flow.without_spreads(changed))).0, changes.sum(change => change.added_steps()))
 }
 
 // Returns the changes' indexes in the order to draw them. The best pairs' changes come first, but

@@ -4,7 +4,7 @@ import ./model { Model }
 import ./slide { Slide }
 
 fn lines_at(design: Slide, cell: Cell) -> List<Text> {
-  describe(Flow(Network(design)), node_names(Network(design)), cell)
+  describe(Flow.of(design), node_names(Network(design)), cell)
 }
 
 test "a channel, a junction and a dead end are described" {
@@ -31,7 +31,7 @@ test "a channel, a junction and a dead end are described" {
 test "a channel that runs backward is described that way, and its inlet is flagged" {
   var design = tee(25)
   design.set_well(at(0, 10), inlet(1, 100))
-  flow = Flow(Network(design))
+  flow = Flow.of(design)
   names = node_names(flow.network)
   expect lines_at(design, at(5, 10))[0] == "Channel J1 → in1"
   expect well_summary(flow, names, [false; 4], 0, 38) == "in1  100.0%  1.0 mbar  BACKFLOW"
@@ -39,7 +39,7 @@ test "a channel that runs backward is described that way, and its inlet is flagg
 
 test "an outlet is on target only if it shows just that blend" {
   (target, words) = each((499, "target 49.9%"), (500, "on target"), (501, "target 50.1%"))
-  flow = Flow(Network(tee(Tenths.units(target))))
+  flow = Flow.of(tee(Tenths.units(target)))
   expect well_summary(flow, node_names(flow.network), [false; 4], 3, 38)
     == "out1  50.0%  2.01 s  {words}"
 }
@@ -57,7 +57,7 @@ fn total_on(line: Str) -> Int {
 
 test "the printed figures add up, and no printed blend beats the inlets" (strokes: List<Stroke>) {
   design = scribble(strokes)
-  flow = Flow(Network(design))
+  flow = Flow.of(design)
   names = node_names(flow.network)
   for index, node in flow.network.nodes {
     [_, inflow, outflow, blend, _] = describe(flow, names, node.cell) else continue
@@ -86,7 +86,7 @@ const slip = 0.00001
 
 test "each node's row has the model's figures for its cell" (strokes: List<Stroke>, feed: Feed) {
   design = fed_scribble(strokes, feed)
-  (flow, model) = (Flow(Network(design)), Model(design))
+  (flow, model) = (Flow.of(design), Model(design))
   (names, mixtures) = (node_names(flow.network), model.mixtures())
   for index, node in flow.network.nodes {
     cell = node.cell
@@ -113,7 +113,7 @@ test "each channel's row runs downhill, and has the model's figures" (
   feed: Feed,
 ) {
   design = fed_scribble(strokes, feed)
-  (flow, model) = (Flow(Network(design)), Model(design))
+  (flow, model) = (Flow.of(design), Model(design))
   (names, mixtures) = (node_names(flow.network), model.mixtures())
   for index, channel in flow.network.channels {
     [from, to, length, width, rate, travel, blend] =

@@ -4,7 +4,6 @@
 // are rounded, so one step may move a blend too far where the next doesn't.
 import ./flow { Flow, work_to_solve }
 import ./mixing
-import ./network { Network }
 import ./slide { Millibars, Slide, Tenths }
 import ./unmixed
 
@@ -85,7 +84,7 @@ fn worst_unmixed(flow: Flow) -> Size? {
 // blends.
 pub fn slow_to_mix(design: Slide) -> Slide {
   claim if succeeds {
-    (before, after) = (Flow(Network(design), design.sample), Flow(Network(result), result.sample))
+    (before, after) = (Flow.of(design), Flow.of(result))
     keeps_blends(before, after) and every is_unmixed in unmixed.places(after) { not is_unmixed }
   }
 
@@ -97,7 +96,7 @@ pub fn slow_to_mix(design: Slide) -> Slide {
       and result.sample == design.sample
   }
 
-  before = Flow(Network(design), design.sample)
+  before = Flow.of(design)
   worst = worst_unmixed(before) else fail NoSlowing.all_mixed
   highest = design.highest_pressure() else panic("an inlet feeds what's unmixed")
 
@@ -109,9 +108,7 @@ pub fn slow_to_mix(design: Slide) -> Slide {
 
   var slowed = design
   slowed.slow(highest, Tenths.units(step))
-  if not is_mended(before, Flow(Network(slowed), slowed.sample)) {
-    panic("a slide flows as it did when it was tried")
-  }
+  if not is_mended(before, Flow.of(slowed)) { panic("a slide flows as it did when it was tried") }
 
   slowed
 }

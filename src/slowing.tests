@@ -3,15 +3,13 @@ import ./fixtures {
 }
 import ./slide { Percent, Sample }
 
-fn flow_of(design: Slide) -> Flow { Flow(Network(design), design.sample) }
-
 fn pressures(design: Slide) -> List<Millibars> {
   design.wells.filter_map((_, well) => if well is :inlet(source) { source.pressure } else { none })
 }
 
 // Returns each outlet's blend and spread.
 fn outlets(design: Slide) -> List<(Percent?, Percent?)> {
-  flow = flow_of(design)
+  flow = Flow.of(design)
   var found = List<(Percent?, Percent?)>()
   for index, node in flow.network.nodes {
     if node.well is not some(:outlet(_)) { continue }
@@ -35,7 +33,7 @@ test "it passes over the steps whose rounding moves a blend" {
 
 test "a gradient tree keeps its blends" {
   slowed = slow_to_mix(gradient_tree())
-  expect pressures(slowed) == [13.7, 13.7] and not has_unmixed(flow_of(slowed))
+  expect pressures(slowed) == [13.7, 13.7] and not has_unmixed(Flow.of(slowed))
   expect outlets(slowed).map(shown => shown.0) == [100, 66.5, 33.5, 0]
 }
 
@@ -48,7 +46,7 @@ test "a half rounds up, and an inlet with no pressure keeps none" {
 }
 
 test "no pressure mixes streams that part where they meet" {
-  flow = flow_of(crossing())
+  flow = Flow.of(crossing())
   expect slow_to_mix(crossing()) fails :stays_unmixed(2)
   expect flow.network.nodes[2].cell == at(30, 20)
 }
@@ -74,7 +72,7 @@ test "it doesn't stop every flow, even where there's no outlet to dry" {
 test "with few tries, it still finds the best step near where the streams mix" {
   var design = long_tee(water: 9000)
   design.set_well(at(2, 12), inlet(10_000, 100))
-  before = flow_of(design)
+  before = Flow.of(design)
   steps = steps_to_try(before, 10_000, 50)
   expect steps.size <= 101
   expect steps.first_where(step => is_mended(before, flow_at(before, 10_000, step))) == 30
@@ -98,7 +96,7 @@ fn best_of_every_step(design: Slide) -> Slide? {
       if not (now[index].0 is some(later) and (later - earlier).abs() <= 0.1) { is_kept = false }
     }
 
-    if is_kept and not has_unmixed(flow_of(slowed)) { return slowed }
+    if is_kept and not has_unmixed(Flow.of(slowed)) { return slowed }
   }
 
   none
@@ -119,7 +117,7 @@ test "on a small slide, it finds what drawing every step finds" (
     design.set_well(cell, inlet(Tenths.units(source.pressure.units % 150), source.concentration))
   }
 
-  if has_unmixed(flow_of(design)) {
+  if has_unmixed(Flow.of(design)) {
     expect (slow_to_mix(design) catch :stays_unmixed(_) { none }) == best_of_every_step(design)
   } else {
     expect slow_to_mix(design) fails :all_mixed

@@ -113,7 +113,7 @@ pub fn mix_channel(design: Slide, area: Area, channel: Size) -> Slide {
   }
 
   claim if succeeds {
-    (before, after) = (Flow(Network(design), design.sample), Flow(Network(result), design.sample))
+    (before, after) = (Flow.of(design), Flow.of(result))
     flows_go_on(before, after)
       and before.spread_after(channel) is some(was)
       and after.spread_after(channel) is some(now)
@@ -144,7 +144,7 @@ pub fn mix_channel(design: Slide, area: Area, channel: Size) -> Slide {
   // A trial may round a flow differently from the drawing, so the drawing has the last word.
   for (_, _, _, index) in helpful.sorted() {
     mixed = changes[index].drawn_on(copy design) else panic("a site has room for its zigzags")
-    if lowered_spread(before, Flow(Network(mixed), sample), channel) is none { continue }
+    if lowered_spread(before, Flow.of(mixed), channel) is none { continue }
     if not (keeps_outside(design, mixed, area) and keeps_outside(mixed, design, area)) {
       panic("a site is inside the area")
     }

@@ -4,7 +4,7 @@ import ./network { Network }
 import ./slide { Sample, Slide }
 
 fn cells_where(design: Slide, find: fn(Flow) -> List<Bool>) -> List<Cell> {
-  flow = Flow(Network(design), design.sample)
+  flow = Flow.of(design)
   var cells = List<Cell>()
   for node, is_found in find(flow) {
     if is_found { cells.push(flow.network.nodes[node].cell) }
