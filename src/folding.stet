@@ -2,11 +2,14 @@
 part pairs, to_mix
 
 import cores
+import ./changes {
+  Change, Lever, Unfolding, check_area, has_same_wells_and_gap, is_same_outside, levers_to_add,
+  tried_on, zigzags_inside,
+}
 import ./flow { Flow, is_visible, work_to_solve }
-import ./grid { Area, Cell, Link }
+import ./grid { Area, Cell }
 import ./mixing { Strength, strength_of }
-import ./network { Network, Traced, link_mixing_length, link_resistance }
-import ./room { Site, Stretch }
+import ./network { Network, Traced }
 import ./slide { Percent, Slide, Width }
 import ./zigzag { Shape }
 
@@ -58,18 +61,8 @@ fn miss(outlets: [Goal]) -> i128 {
 
 pub fn is_on_target(flow: Flow) -> Bool { miss(goals(flow).map(goal => goal.rounded())) == 0 }
 
-// Blends and spreads depend on a zigzag only through these sums, so it needn't be drawn to be
-// tried.
-fn lengthen(edit network: Network, stretch: Stretch, steps: Int) {
-  edit channel = network.channels[stretch.channel]
-  channel.resistance += F64(2 * steps) * link_resistance(stretch.width)
-  channel.mixing_length += F64(2 * steps) * link_mixing_length(stretch.width)
-}
-
-fn goals_with(network: Network, site: Site, steps: Int) -> List<Goal> {
-  var longer = network
-  lengthen(edit longer, site.stretch, steps)
-  goals(Flow.without_spreads(longer))
+fn goals_after(changes: [Change], network: Network) -> List<Goal> {
+  goals(Flow.without_spreads(tried_on(network, changes)))
 }
 
 // Lengths are compared by the blends on the screen, and if those are as close, by the exact ones.
@@ -104,39 +97,38 @@ fn minimize(low: Int, high: Int, cost: fn(Int) -> Cost) -> (Cost, Int) {
 // Sampling can overlook a narrow dip, so it's kept for networks where every length would take long.
 const max_channels_to_try_every_length = 200
 
-// Returns the least cost of a zigzag on this site, and its steps, which are 0 if none helps.
-fn best_length(network: Network, site: Site) -> (Cost, Int) {
-  if network.channels.size > max_channels_to_try_every_length {
-    return minimize(0, site.max_steps(), steps => cost_of(goals_with(network, site, steps)))
+// A change that's been tried, and what it would leave.
+data Trial { change: Change, shown_miss: i128, total_links: Int }
+
+// Of changes that differ only in length, from the shortest up, returns the one that costs least.
+fn best_of(changes: [Change], traced: Traced) -> Trial {
+  network = traced.network
+  ((shown_miss, _), best) = if network.channels.size > max_channels_to_try_every_length {
+    minimize(0, changes.size - 1, at => cost_of(goals_after([changes[at]], network)))
+  } else {
+    List.filled_by(changes.size, at => (cost_of(goals_after([changes[at]], network)), at)).min()
+      else panic("there's a change to try")
   }
 
-  List
-      .filled_by(site.max_steps() + 1, steps => (cost_of(goals_with(network, site, steps)), steps))
-      .min()
-    else panic("0 steps are always tried")
+  change = changes[best]
+  Trial { change, shown_miss, total_links: traced.design.links.size + 2 * change.added_steps() }
 }
 
-// A change to a slide: a zigzag is unfolded, or one is folded, or both.
-data Plan { unfolds: Size? = none, folds: Shape?, shown_miss: i128, total_links: Int }
-
-fn best_plan(traced: Traced, site: Site) -> Plan {
-  ((shown_miss, _), steps) = best_length(traced.network, site)
-  folds = if steps == 0 { none } else { site.shape(steps) }
-  Plan { folds, shown_miss, total_links: traced.design.links.size + 2 * steps }
+// Something may have been put inside a wide tooth, in the way of a shallower one. And a shape
+// that was written by hand, with two teeth in a row on one side, is shorter than it was tried as.
+fn Trial.can_be_drawn_on(self, design: Slide) -> Bool {
+  @change.steps == 0 or @change.drawn_on(design)?.links.size == @total_links
 }
 
-fn plans_to_add(traced: Traced, area: Area) -> List<Plan> {
-  cores.map(room.sites(traced, area), site => best_plan(traced, site))
-}
-
-// Returns the indexes of the zigzags that are wholly inside the area.
-fn zigzags_inside(design: Slide, area: Area) -> List<Size> {
-  var inside = List<Size>()
-  for index, zigzag in design.zigzags {
-    if area.has_all(zigzag.path) { inside.push(index) }
-  }
-
-  inside
+// Tries taking a zigzag away, folding it afresh, and letting it out where it stands.
+fn trials_to_change(design: Slide, area: Area, index: Size) -> List<Trial> {
+  unfolding = Unfolding(design, index)
+  straight = unfolding.straight
+  removal = best_of([unfolding.removal(straight)], straight)
+  refolded =
+    unfolding.levers_to_refold(area, straight).map(lever => best_of(lever.changes(), straight))
+  let_out = unfolding.levers_to_let_out(straight).map(lever => best_of(lever.changes(), straight))
+  [removal] + refolded + let_out.filter(trial => trial.can_be_drawn_on(design))
 }
 
 // Returns the indexes of the zigzags that may be changed to approach the targets.
@@ -144,49 +136,14 @@ fn changeable_zigzags(design: Slide, area: Area) -> List<Size> {
   zigzags_inside(design, area).filter(index => not design.zigzags[index].shape.is_for_mixing)
 }
 
-// For a zigzag that was unfolded from `base`, returns the sites to fold it afresh, and those to let
-// it out where it stood. Once the gap has changed, there may be no room to fold it afresh.
-fn sites_to_refold(base: Traced, area: Area, shape: Shape) -> (List<Site>, List<Site>) {
-  afresh = room.sites(base, area).filter(site => site.stretch.passes_through(shape.start))
-  in_place = room.stretches(base)
-    .filter(stretch => stretch.passes_through(shape.start))
-    .map(stretch => Site { stretch, largest: copy shape })
-  (afresh, in_place)
-}
-
-// Returns plans to take a zigzag away, to fold it afresh, and to let it out where it stands.
-fn plans_to_change(design: Slide, area: Area, index: Size) -> List<Plan> {
-  var straight = copy design
-  straight.unfold(index)
-  base = Traced(straight)
-  (shown_miss, _) = cost_of(goals(Flow.without_spreads(base.network)))
-  removal = Plan { folds: none, shown_miss, total_links: base.design.links.size }
-  (afresh, in_place) = sites_to_refold(base, area, design.zigzags[index].shape)
-  refolded = afresh.map(site => best_plan(base, site))
-  let_out =
-    in_place.map(site => best_plan(base, site)).filter(plan => plan.can_be_drawn_on(base.design))
-  ([removal] + refolded + let_out).map(plan => Plan { ..plan, unfolds: index })
-}
-
-// Something may have been put inside a wide tooth, in the way of a shallower one. And a shape
-// that was written by hand, with two teeth in a row on one side, is shorter than it was tried as.
-fn Plan.can_be_drawn_on(self, design: Slide) -> Bool {
-  shape = @folds else return true
-  drawn = design.folded(shape) catch _ { return false }
-  drawn.links.size == @total_links
-}
-
-fn Plan.applied_to(self, take design: Slide) -> Slide {
-  if @unfolds is some(index) { design.unfold(index) }
-  shape = @folds else return design
-  design.folded(shape) catch _ { panic("a site has room for its zigzags") }
-}
-
-// Whether each link that's partly or wholly outside the area is in the other slide, just as wide.
-fn keeps_outside(design: Slide, other: Slide, area: Area) -> Bool {
-  design.links.all((link, width) => {
-    (area.has(link.first) and area.has(link.second)) or other.links.get(link) == width
-  })
+// Returns the best length for each zigzag that could be changed, and then for each new one.
+fn trials_in(traced: Traced, area: Area) -> List<Trial> {
+  // A `parallel` loop would keep to one core, since this runs inside the screen's event.
+  design = traced.design
+  changed =
+    cores.map(changeable_zigzags(design, area), index => trials_to_change(design, area, index))
+  added = cores.map(levers_to_add(traced, area), lever => best_of(lever.changes(), traced))
+  changed.flat_map(trials => trials) + added
 }
 
 // Returns the slide with the one change that helps most: a new zigzag in the area, or a new length
@@ -194,19 +151,8 @@ fn keeps_outside(design: Slide, other: Slide, area: Area) -> Bool {
 // If no change helps alone, it looks for two that help together.
 pub fn improve(design: Slide, area: Area) -> Slide {
   claim if succeeds { miss(shown_goals(result)) < miss(shown_goals(design)) }
-  claim if succeeds {
-    every link: Link {
-      (area.has(link.first) and area.has(link.second))
-        or result.links.get(link) == design.links.get(link)
-    }
-  }
-
-  claim if succeeds {
-    identical(result.wells, design.wells)
-      and result.well_diameter == design.well_diameter
-      and result.gap == design.gap
-  }
-
+  claim if succeeds { is_same_outside(result, design, area) }
+  claim if succeeds { has_same_wells_and_gap(result, design) }
   claim if succeeds {
     every zigzag in design.zigzags { not zigzag.shape.is_for_mixing or result.zigzags.has(zigzag) }
   }
@@ -216,22 +162,16 @@ pub fn improve(design: Slide, area: Area) -> Slide {
   if before.all(goal => goal.blend is none) { fail NoFold.no_flow }
   if miss(before) == 0 { fail NoFold.on_target }
 
-  // A `parallel` loop would keep to one core, since this runs inside the screen's event.
-  changes =
-    cores.map(changeable_zigzags(design, area), index => plans_to_change(design, area, index))
   traced = Traced(design)
-  options = changes.flat_map(plans => plans) + plans_to_add(traced, area)
-  best = options.min_by(plan => (plan.shown_miss, plan.total_links)) else fail NoFold.no_room
-  var improved = best.applied_to(design)
+  best = trials_in(traced, area).min_by(trial => (trial.shown_miss, trial.total_links))
+    else fail NoFold.no_room
+  var improved = best.change.drawn_on(design) else panic("a site has room for its zigzags")
   if miss(shown_goals(improved)) >= miss(before) {
     improved = with_best_pair(traced, area) else fail NoFold.no_gain
   }
 
   if miss(shown_goals(improved)) >= miss(before) { fail NoFold.no_gain }
-  if not (keeps_outside(design, improved, area) and keeps_outside(improved, design, area)) {
-    panic("a site is inside the area")
-  }
-
+  check_area(improved, design, area)
   if design.zigzags.any(zigzag => zigzag.shape.is_for_mixing and not improved.zigzags.has(zigzag)) {
     panic("a zigzag that's for mixing is never unfolded")
   }

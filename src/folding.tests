@@ -2,6 +2,7 @@ import random
 import ./example
 import ./fixtures { Stroke, at, draw, inlet, long_tee, outlet, pushed_back, scribble, tee }
 import ./grid { links_along, path_through }
+import ./room
 import ./slide_file
 import ./slide { Sample, Tenths }
 import ./slowing
@@ -31,13 +32,15 @@ test "a zigzag is tried at the width of its own stretch, and does what the trial
   // The sample's arm changes its width halfway along.
   var design = tee(25)
   design.set_width(links_along(path_through([at(0, 10), at(15, 10)])), each(30, 300))
-  network = Network(design)
-  sites = room.sites(Traced(design), everywhere)
-  expect sites.count(site => site.stretch.start.y == 10 and site.stretch.axis is :horizontal) == 2
-  for site in sites {
-    for steps in [1, site.max_steps()] {
-      tried = goals_with(network, site, steps)[0].blend else panic("it flows")
-      drawn = goals(Flow.of(design.folded(site.shape(steps))))[0].blend else panic("it flows")
+  traced = Traced(design)
+  levers = levers_to_add(traced, everywhere)
+  expect levers.count(lever => lever.largest.start.y == 10 and lever.largest.axis is :horizontal)
+    == 2
+  for lever in levers {
+    for steps in [1, lever.largest.steps()] {
+      tried = goals_after([lever.changes()[steps]], traced.network)[0].blend else panic("it flows")
+      drawn =
+        goals(Flow.of(design.folded(lever.largest.cut_to(steps))))[0].blend else panic("it flows")
       expect (tried - drawn).abs() < 1000  // That's a thousandth of the last digit.
     }
   }
@@ -72,8 +75,8 @@ test "with two outlets, no other zigzag in the area would come closer" {
   area = Area { from: at(8, 0), to: at(30, 13) }
   var least = squared_errors(design, targets)
   for site in room.sites(Traced(design), area) {
-    for steps in 1..=site.max_steps() {
-      least = min(least, squared_errors(design.folded(site.shape(steps)), targets))
+    for steps in 1..=site.largest.steps() {
+      least = min(least, squared_errors(design.folded(site.largest.cut_to(steps)), targets))
     }
   }
 
@@ -84,8 +87,8 @@ test "with two outlets, no other zigzag in the area would come closer" {
 fn least_miss_with_one_more(design: Slide, area: Area) -> i128 {
   var least = miss(shown_goals(design))
   for site in room.sites(Traced(design), area) {
-    for steps in 1..=site.max_steps() {
-      least = min(least, miss(shown_goals(design.folded(site.shape(steps)))))
+    for steps in 1..=site.largest.steps() {
+      least = min(least, miss(shown_goals(design.folded(site.largest.cut_to(steps)))))
     }
   }
 
@@ -370,7 +373,7 @@ test "so does a ladder of six" {
 // Draws each new zigzag that there's room for.
 fn with_one_added(design: Slide, area: Area) -> List<Slide> {
   room.sites(Traced(design), area).flat_map(site => {
-    List.filled_by(site.max_steps(), steps => design.folded(site.shape(steps + 1)))
+    List.filled_by(site.largest.steps(), steps => design.folded(site.largest.cut_to(steps + 1)))
   })
 }
 
@@ -382,7 +385,9 @@ fn with_one_changed(design: Slide, area: Area, index: Size) -> List<Slide> {
   var slides: List<Slide> = [straight]
   for site in room.sites(Traced(straight), area) {
     if not site.stretch.passes_through(shape.start) { continue }
-    for steps in 1..=site.max_steps() { slides.push(straight.folded(site.shape(steps))) }
+    for steps in 1..=site.largest.steps() {
+      slides.push(straight.folded(site.largest.cut_to(steps)))
+    }
   }
 
   var next = shortened(shape)
@@ -635,7 +640,7 @@ fn with_bare_channels(take design: Slide, edit rng: random.Rng) -> Slide {
   for _ in 0..1 + rng.below(3) {
     sites = room.sites(Traced(design), spare_area)
     site = rng.choice(sites) else break
-    design = design.folded(site.shape(1 + rng.below(site.max_steps())))
+    design = design.folded(site.largest.cut_to(1 + rng.below(site.largest.steps())))
   }
 
   design
@@ -651,7 +656,9 @@ test "a change is tried on the channel that it would be drawn on, even a bare lo
   }
 
   for lever in levers {
-    expect network.channels[lever.site.stretch.channel].path.has(lever.site.stretch.start)
+    expect network.channels[lever.channel].path.has(
+      lever.unfolds.map(index => design.zigzags[index].shape.start) else lever.largest.start
+    )
   }
 }
 

@@ -29,93 +29,56 @@ fn Budget.new(traced: Traced, area: Area) -> Budget {
   Budget { zigzags, changes, drawings: min(searches / (zigzags + 1), changes / 2) }
 }
 
-// A site that can be given a zigzag of any length. If it has one now, that's unfolded first.
-data Lever { site: Site, unfolds: Size? = none, steps_now: Int = 0 }
-
 // Tells one zigzag from another. A zigzag that's there already may have two levers.
 type Place = folded(Size) | bare(Cell)
 
-fn Lever.place(self) -> Place {
-  if @unfolds is some(index) { :folded(index) } else { :bare(@site.largest.start) }
-}
-
-// Unfolding a zigzag can renumber the loops that have no node. So a site that was found with one
-// unfolded has to be given the channel's index in the network that it's tried on.
-fn on_channel(site: Site, channel: Size) -> Site {
-  Site { ..site, stretch: Stretch { ..site.stretch, channel } }
+fn place_of(change: Change) -> Place {
+  if change.lever.unfolds is some(index) {
+    :folded(index)
+  } else {
+    :bare(change.lever.largest.start)
+  }
 }
 
 fn levers_to_change(traced: Traced, area: Area, index: Size) -> List<Lever> {
-  design = traced.design
-  shape = design.zigzags[index].shape
-  var base = copy design
-  base.unfold(index)
-  steps_now = (design.links.size - base.links.size) / 2
-  (afresh, in_place) = sites_to_refold(Traced(base), area, shape)
+  unfolding = Unfolding(traced.design, index)
+  afresh = unfolding.levers_to_refold(area, traced)
 
   // Usually it would be folded afresh just where it stands, and then one lever is enough.
-  is_same =
-    afresh.any(site => 1 <= steps_now <= site.max_steps() and site.shape(steps_now) == shape)
-  sites = if is_same { afresh } else { afresh + in_place }
-  channel = traced.network.channel_at(shape.start) else panic("a zigzag is on one channel")
-  sites.map(site => Lever { site: on_channel(site, channel), unfolds: index, steps_now })
+  is_same = afresh.any(lever => {
+    1 <= lever.steps_now <= lever.largest.steps()
+      and lever.largest.cut_to(lever.steps_now) == traced.design.zigzags[index].shape
+  })
+
+  if is_same { afresh } else { afresh + unfolding.levers_to_let_out(traced) }
 }
 
 // If there are too many zigzags, the newest are taken.
 fn levers_in(traced: Traced, area: Area, budget: Budget) -> List<Lever> {
   inside = changeable_zigzags(traced.design, area)
   inside.last_items(budget.zigzags).flat_map(index => levers_to_change(traced, area, index))
-    + room.sites(traced, area).map(site => Lever { site })
+    + levers_to_add(traced, area)
 }
-
-data Change { lever: read Lever, steps: Int }
-
-fn Change.added_steps(self) -> Int { @steps - @lever.steps_now }
 
 // The extremes come first, since a blend may not move at all short of them. Then come changes of
 // 1, 2, 4… steps, then of 3, 6, 12…, and so on, so that the first few cover every scale.
-fn Change.rank(self) -> (Int, Int) {
-  size = @added_steps().abs()
-  is_extreme = @steps == 0 or @steps == @lever.site.max_steps()
+fn rank_of(change: Change) -> (Int, Int) {
+  size = change.added_steps().abs()
+  is_extreme = change.steps == 0 or change.steps == change.lever.largest.steps()
   (if is_extreme { 0 } else { size >> size.trailing_zeros() }, -size)
 }
 
-fn changes_to_try(levers: [Lever], budget: Budget) -> List<Change> {
-  var changes = List<Change>()
-  for lever in levers {
-    for steps in 0..=lever.site.max_steps() {
-      if steps != lever.steps_now { changes.push(Change { lever, steps }) }
-    }
-  }
-
-  changes.sort_by(change => change.rank())
+fn changes_to_try(traced: Traced, area: Area, budget: Budget) -> List<Change> {
+  var changes = levers_in(traced, area, budget).flat_map(lever => lever.changes())
+  changes.retain(change => change.added_steps() != 0)
+  changes.sort_by(rank_of)
   changes.truncate(budget.changes)
   changes
 }
 
-spec fn has_same_wells_and_gap(design: Slide, other: Slide) -> Bool {
-  identical(design.wells, other.wells)
-    and design.well_diameter == other.well_diameter
-    and design.gap == other.gap
-}
-
-// Returns none if something is in the way, such as a well inside a tooth that's let out.
-fn Change.drawn_on(self, take design: Slide) -> Slide? {
-  claim if result is some(changed) { has_same_wells_and_gap(changed, old design) }
-
-  if @lever.unfolds is some(index) { design.unfold(index) }
-  if @steps == 0 { return design }
-  design.folded(@lever.site.shape(@steps)) catch _ { none }
-}
-
 // Returns the miss on the screen after these changes, and the steps that they add.
 fn outcome_of(changes: [Change], network: Network) -> (i128, Int) {
-  var changed = network
-  for change in changes {
-    lengthen(edit changed, change.lever.site.stretch, change.added_steps())
-  }
-
-  (cost_of(goals(Flow.without_spreads(changed))).0, changes.sum(change => change.added_steps()))
+  (cost_of(goals_after(changes, network)).0, changes.sum(change => change.added_steps()))
 }
 
 // Returns the changes' indexes in the order to draw them. The best pairs' changes come first, but
@@ -125,7 +88,7 @@ fn most_promising_first(changes: [Change], network: Network) -> List<Size> {
   var helpful = List<((i128, Int), Size, Size)>()
   for later, second in changes {
     for earlier, first in changes[..later] {
-      if first.lever.place() == second.lever.place() { continue }
+      if place_of(first) == place_of(second) { continue }
       outcome = outcome_of([first, second], network)
       if outcome.0 < miss_now { helpful.push((outcome, earlier, later)) }
     }
@@ -133,7 +96,7 @@ fn most_promising_first(changes: [Change], network: Network) -> List<Size> {
 
   var best = Map<Place, Size>()
   for (_, earlier, later) in helpful.sorted() {
-    for index in [earlier, later] { _ = best.get_or_insert(changes[index].lever.place(), index) }
+    for index in [earlier, later] { _ = best.get_or_insert(place_of(changes[index]), index) }
   }
 
   var order = best.values()
@@ -145,8 +108,7 @@ fn with_best_change(traced: Traced, area: Area, budget: Budget) -> Slide? {
   claim if result is some(changed) { has_same_wells_and_gap(changed, traced.design) }
 
   network = traced.network
-  levers = levers_in(traced, area, budget)
-  changes = changes_to_try(levers, budget)
+  changes = changes_to_try(traced, area, budget)
   best = try changes.min_by(change => outcome_of([change], network))
   best.drawn_on(traced.design)
 }
@@ -158,8 +120,7 @@ fn with_best_pair(traced: Traced, area: Area) -> Slide? {
   network = traced.network
   if network.channels.size > max_channels_to_try_pairs { return none }
   budget = Budget(traced, area)
-  levers = levers_in(traced, area, budget)
-  changes = changes_to_try(levers, budget)
+  changes = changes_to_try(traced, area, budget)
   order = most_promising_first(changes, network)
   slides = order.first_items(budget.drawings).filter_map(index => {
     with_best_change(Traced(try changes[index].drawn_on(copy traced.design)), area, budget)

@@ -135,27 +135,3 @@ pub fn sites(traced: Traced, area: Area) -> List<Site> {
     Site { stretch, largest: try surroundings.largest_zigzag(stretch) }
   })
 }
-
-// Making one tooth one cell deeper is a step, which adds two links.
-pub fn Site.max_steps(self) -> Int { @largest.added_links() / 2 }
-
-// Returns a zigzag of this size. Its teeth are few and deep, to leave room for other zigzags.
-pub fn Site.shape(self, steps: Int) -> Shape {
-  require 1 <= steps <= @max_steps()
-
-  var swings = List<Swing>(), left = steps, skipped = 0
-  for swing in @largest.swings {
-    if left == 0 { break }
-    if swing == 0 and swings.is_empty() {
-      skipped += @largest.pitch
-      continue
-    }
-
-    depth = min(swing.abs(), left)
-    swings.push(swing.sign() * depth)
-    left -= depth
-  }
-
-  start = @largest.axis.offset(@largest.start, skipped, 0) else panic("a site is on the slide")
-  Shape { ..@largest, start, swings }
-}

@@ -10,7 +10,7 @@ test "teeth fill the marked area on both sides" {
   [site] = sites_in(tee(), at(10, 7), at(16, 12)) else panic("only one arm is in the area")
   expect site.largest
     == Shape { start: at(10, 10), axis: :horizontal, pitch: 2, swings: [-3, 2, -3] }
-  expect site.shape(4).swings == [-3, 1]
+  expect site.largest.cut_to(4).swings == [-3, 1]
 }
 
 test "teeth stop short of another channel, and a tooth with no depth isn't the first" {
@@ -18,9 +18,10 @@ test "teeth stop short of another channel, and a tooth with no depth isn't the f
   draw(edit design, [at(0, 0), at(0, 15)])
   draw(edit design, [at(8, 0), at(8, 15)])
   [site] = sites_in(design, at(0, 0), at(7, 15)) else panic("only one channel is in the area")
-  expect site.shape(10) == Shape { start: at(0, 3), axis: :vertical, pitch: 3, swings: [5, 0, 5] }
-  late = Site { ..site, largest: Shape { ..site.largest, swings: [0, 5] } }
-  expect late.shape(1) == Shape { ..site.largest, start: at(0, 6), swings: [1] }
+  expect site.largest.cut_to(10)
+    == Shape { start: at(0, 3), axis: :vertical, pitch: 3, swings: [5, 0, 5] }
+  late = Shape { ..site.largest, swings: [0, 5] }
+  expect late.cut_to(1) == Shape { ..site.largest, start: at(0, 6), swings: [1] }
 }
 
 test "teeth stop short of a large well, even on its own channel" {
@@ -60,8 +61,8 @@ test "every proposal is accepted, stays in its area and can be unfolded" (
     found = sites(Traced(design), area)
     if found.is_empty() { break }
     site = found[which % found.size]
-    steps = site.max_steps() - size % site.max_steps()
-    folded = design.folded(site.shape(steps))
+    steps = site.largest.steps() - size % site.largest.steps()
+    folded = design.folded(site.largest.cut_to(steps))
     expect folded.links.size == design.links.size + 2 * steps
     expect Network(folded).channels.size == Network(plain).channels.size
 

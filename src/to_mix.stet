@@ -56,31 +56,19 @@ fn lowered_spread(before: Flow, after: Flow, channel: Size) -> Percent? {
   }
 }
 
-// Each zigzag that's folded on the result is marked as being for mixing.
-fn for_mixing(site: Site) -> Site {
-  Site { ..site, largest: Shape { ..site.largest, is_for_mixing: true } }
+// Each zigzag that's folded by the result is marked as being for mixing.
+fn for_mixing(lever: Lever) -> Lever {
+  Lever { ..lever, largest: Shape { ..lever.largest, is_for_mixing: true } }
 }
 
-fn levers_to_refold(design: Slide, area: Area, channel: Size, index: Size) -> List<Lever> {
-  var base = copy design
-  base.unfold(index)
-  steps_now = (design.links.size - base.links.size) / 2
-  (afresh, _) = sites_to_refold(Traced(base), area, design.zigzags[index].shape)
-  afresh.map(site => Lever {
-    site: for_mixing(on_channel(site, channel)),
-    unfolds: index,
-    steps_now,
-  })
-}
-
-// Returns the sites for new zigzags on a channel, and then those of the zigzags that it has.
+// Returns the levers for new zigzags on a channel, and then those of the zigzags that it has.
 fn levers_on(traced: Traced, area: Area, channel: Size) -> List<Lever> {
   design = traced.design
   cells = Set.of(traced.network.channels[channel].path)
   own = zigzags_inside(design, area).filter(index => cells.has(design.zigzags[index].shape.start))
-  fresh = room.sites(traced, area).filter(site => site.stretch.channel == channel)
-  refolded = cores.map(own, index => levers_to_refold(design, area, channel, index))
-  fresh.map(site => Lever { site: for_mixing(site) }) + refolded.flat_map(levers => levers)
+  fresh = levers_to_add(traced, area).filter(lever => lever.channel == channel)
+  refolded = cores.map(own, index => Unfolding(design, index).levers_to_refold(area, traced))
+  (fresh + refolded.flat_map(levers => levers)).map(for_mixing)
 }
 
 // Only the width and the length that a change adds bear on the flow. So of the changes that are
@@ -88,9 +76,9 @@ fn levers_on(traced: Traced, area: Area, channel: Size) -> List<Lever> {
 fn lengthenings(levers: [Lever]) -> List<Change> {
   var changes = List<Change>(), seen = Set<(Width, Int)>()
   for lever in levers {
-    for steps in lever.steps_now + 1..=lever.site.max_steps() {
-      change = Change { lever, steps }
-      if seen.add((lever.site.stretch.width, change.added_steps())) { changes.push(change) }
+    for change in lever.changes() {
+      added = change.added_steps()
+      if added > 0 and seen.add((lever.width, added)) { changes.push(change) }
     }
   }
 
@@ -101,13 +89,7 @@ fn lengthenings(levers: [Lever]) -> List<Change> {
 // brings its spread within the limit, or else the least that shows the lowest spread.
 pub fn mix_channel(design: Slide, area: Area, channel: Size) -> Slide {
   require design.sample.diffusivity is not none
-  claim if succeeds {
-    every link: Link {
-      (area.has(link.first) and area.has(link.second))
-        or result.links.get(link) == design.links.get(link)
-    }
-  }
-
+  claim if succeeds { is_same_outside(result, design, area) }
   claim if succeeds {
     has_same_wells_and_gap(result, design) and result.sample == design.sample
   }
@@ -126,13 +108,10 @@ pub fn mix_channel(design: Slide, area: Area, channel: Size) -> Slide {
   spread_now = before.spread_after(channel) else fail NoMix.still
   if spread_now <= sample.max_spread { fail NoMix.within_limit }
 
-  levers = levers_on(traced, area, channel)
-  changes = lengthenings(levers)
+  changes = lengthenings(levers_on(traced, area, channel))
   if changes.is_empty() { fail NoMix.no_room }
   spreads = cores.map(changes, change => {
-    var longer = network
-    lengthen(edit longer, change.lever.site.stretch, change.added_steps())
-    lowered_spread(before, Flow(longer, sample), channel)
+    lowered_spread(before, Flow(tried_on(network, [change]), sample), channel)
   })
 
   var helpful = List<(Percent, Int, Percent, Size)>()
@@ -145,10 +124,7 @@ pub fn mix_channel(design: Slide, area: Area, channel: Size) -> Slide {
   for (_, _, _, index) in helpful.sorted() {
     mixed = changes[index].drawn_on(copy design) else panic("a site has room for its zigzags")
     if lowered_spread(before, Flow.of(mixed), channel) is none { continue }
-    if not (keeps_outside(design, mixed, area) and keeps_outside(mixed, design, area)) {
-      panic("a site is inside the area")
-    }
-
+    check_area(mixed, design, area)
     return mixed
   }
 

@@ -44,6 +44,31 @@ pub data Shape {
 
 pub fn Shape.added_links(self) -> Int { 2 * @swings.sum(swing => swing.abs()) }
 
+// Making one tooth one cell deeper is a step, which adds two links.
+pub fn Shape.steps(self) -> Int { @added_links() / 2 }
+
+// Returns a zigzag of this size that fits inside the shape, which has to be on the slide. Its teeth
+// are few and deep, to leave room for other zigzags.
+pub fn Shape.cut_to(self, steps: Int) -> Shape {
+  require 1 <= steps <= @steps()
+
+  var swings = List<Swing>(), left = steps, skipped = 0
+  for swing in @swings {
+    if left == 0 { break }
+    if swing == 0 and swings.is_empty() {
+      skipped += @pitch
+      continue
+    }
+
+    depth = min(swing.abs(), left)
+    swings.push(swing.sign() * depth)
+    left -= depth
+  }
+
+  start = @axis.offset(@start, skipped, 0) else panic("the shape is on the slide")
+  Shape { ..self, start, swings }
+}
+
 // How far a cell is from a shape's start along its axis, and how far off that axis.
 spec fn Shape.along(self, cell: Cell) -> Int {
   if @axis is :horizontal { cell.x - @start.x } else { cell.y - @start.y }
