@@ -4,6 +4,7 @@ import ./grid { Area, Cell, Direction, Link, links_along, path_through }
 import ./readout { millimeters, node_names, spread_text }
 import ./slide { Diameter, Refusal, Sample, Slide, Well, Width }
 import ./slowing
+import ./to_mix
 import ./version { Version, version_of }
 import ./zigzag { Gap }
 
@@ -222,7 +223,7 @@ pub fn App.fold_to_mix(edit self) {
   if not @need_diffusivity() { return }
   area = @need_area() else return
   channel = @need_channel() else return
-  mixed = folding.mix_channel(@current.design, area, channel) catch reason {
+  mixed = to_mix.mix_channel(@current.design, area, channel) catch reason {
     is_fine = reason is :within_limit
     @message = if is_fine { :notice(reason.message) } else { :warning(reason.message) }
     return

@@ -1,17 +1,16 @@
 // Chooses the zigzag that brings the outlets closest to their targets.
-part pairs, to_mix
+part pairs
 
 import cores
 import ./changes {
   Change, Lever, Unfolding, check_area, has_same_wells_and_gap, is_same_outside, levers_to_add,
   tried_on, zigzags_inside,
 }
-import ./flow { Flow, is_visible, work_to_solve }
+import ./flow { Flow, work_to_solve }
 import ./grid { Area, Cell }
 import ./mixing { Strength, strength_of }
 import ./network { Network, Traced }
-import ./slide { Percent, Slide, Width }
-import ./zigzag { Shape }
+import ./slide { Slide }
 
 pub table NoFold | message: Str {
   no_target      | "No outlet has a target blend."

@@ -1,11 +1,16 @@
 import random
 import ./example
 import ./fixtures { Stroke, at, draw, inlet, long_tee, outlet, pushed_back, scribble, tee }
+import ./fold_fixtures {
+  has_backflow, is_on_its_channel, outlet_arm, spare_area, with_bare_channels, with_outlet_mixed,
+}
+import ./fold_model { one_change_away, shortened, with_one_added }
 import ./grid { links_along, path_through }
-import ./room
 import ./slide_file
-import ./slide { Sample, Tenths }
+import ./slide { Percent, Tenths }
 import ./slowing
+import ./to_mix
+import ./zigzag { Shape }
 
 const sample_arm = Area { from: at(0, 0), to: at(29, 15) }
 const everywhere = Area { from: at(0, 0), to: at(149, 49) }
@@ -72,27 +77,13 @@ test "with two outlets, no other zigzag in the area would come closer" {
   var design = example.two_blends()
   design.set_well(at(3, 6), outlet(targets[0]))
   design.set_well(at(35, 6), outlet(targets[1]))
-  area = Area { from: at(8, 0), to: at(30, 13) }
-  var least = squared_errors(design, targets)
-  for site in room.sites(Traced(design), area) {
-    for steps in 1..=site.largest.steps() {
-      least = min(least, squared_errors(design.folded(site.largest.cut_to(steps)), targets))
-    }
-  }
-
-  expect squared_errors(improve(design, area), targets) == least
+  errors = ([design] + with_one_added(design, ring)).map(other => squared_errors(other, targets))
+  expect squared_errors(improve(design, ring), targets) == errors.min()
 }
 
-// This draws every zigzag that there's room for.
 fn least_miss_with_one_more(design: Slide, area: Area) -> i128 {
-  var least = miss(shown_goals(design))
-  for site in room.sites(Traced(design), area) {
-    for steps in 1..=site.largest.steps() {
-      least = min(least, miss(shown_goals(design.folded(site.largest.cut_to(steps)))))
-    }
-  }
-
-  least
+  ([design] + with_one_added(design, area)).map(other => miss(shown_goals(other))).min()
+    else panic("the slide itself is one of them")
 }
 
 // Returns the example with other widths, pressures and targets. Its inlets are moved off the ring,
@@ -130,14 +121,6 @@ test "whatever the targets, no other zigzag would come closer" (seed: u64) {
   } else {
     expect improved == design or (reached < least and improved.zigzags.size == 2)
   }
-}
-
-// Returns the shape with its last tooth a cell shallower, or none if that leaves no teeth.
-fn shortened(take shape: Shape) -> Shape? {
-  last = try shape.swings.pop()
-  shape.swings.push(last - last.sign())
-  while shape.swings.last() == 0 { _ = shape.swings.pop() }
-  if shape.swings.is_empty() { none } else { shape }
 }
 
 test "whatever the gap has become, letting a zigzag out wouldn't come closer" (seed: u64) {
@@ -296,11 +279,6 @@ fn settled(take design: Slide, area: Area) -> Slide {
   }
 }
 
-fn has_backflow(design: Slide) -> Bool {
-  flow = Flow.of(design)
-  List.filled_by(flow.network.nodes.size, node => flow.has_backflow(node)).has(true)
-}
-
 const both_stretches = Area { from: at(2, 7), to: at(60, 15) }
 
 test "it folds two zigzags at once where it takes both to end a backflow" {
@@ -368,44 +346,6 @@ test "a ladder of five twofold dilutions gets sample to its last outlet" {
 test "so does a ladder of six" {
   set_time_limit(120s)
   settles_near_targets(23, [64, 32, 16, 8, 4, 2])
-}
-
-// Draws each new zigzag that there's room for.
-fn with_one_added(design: Slide, area: Area) -> List<Slide> {
-  room.sites(Traced(design), area).flat_map(site => {
-    List.filled_by(site.largest.steps(), steps => design.folded(site.largest.cut_to(steps + 1)))
-  })
-}
-
-// Draws the slide without one of its zigzags, and with each other length of it.
-fn with_one_changed(design: Slide, area: Area, index: Size) -> List<Slide> {
-  shape = design.zigzags[index].shape
-  var straight = copy design
-  straight.unfold(index)
-  var slides: List<Slide> = [straight]
-  for site in room.sites(Traced(straight), area) {
-    if not site.stretch.passes_through(shape.start) { continue }
-    for steps in 1..=site.largest.steps() {
-      slides.push(straight.folded(site.largest.cut_to(steps)))
-    }
-  }
-
-  var next = shortened(shape)
-  while next is some(shorter) {
-    slides.push(straight.folded(shorter))
-    next = shortened(shorter)
-  }
-
-  slides.filter(other => other.links.size != design.links.size)
-}
-
-fn one_change_away(design: Slide, area: Area) -> List<Slide> {
-  var slides = with_one_added(design, area)
-  for index, zigzag in design.zigzags {
-    if area.has_all(zigzag.path) { slides += with_one_changed(design, area, index) }
-  }
-
-  slides
 }
 
 // Two rungs join a rail of sample to a rail of water, so closely that their zigzags compete for
@@ -479,22 +419,6 @@ test "each press changes two zigzags at most, inside the area and apart from the
   }
 }
 
-const outlet_arm = Area { from: at(61, 0), to: at(89, 49) }
-
-// Presses f with the cursor on the channel that leaves a long tee's junction.
-fn with_outlet_mixed(design: Slide, area: Area) -> Slide {
-  mix_channel(design, area, Network(design).channel_at(at(61, 25)) else panic("it has one"))
-}
-
-test "to mix, a zigzag is made longer if there's no room for another, but only if it's inside" {
-  tooth = Shape { start: at(70, 25), axis: :horizontal, pitch: 2, swings: [-5] }
-  design = long_tee().folded(tooth)
-  mixed = with_outlet_mixed(design, Area { from: at(70, 0), to: at(74, 49) })
-  expect mixed.zigzags.size == 1 and mixed.links.size == long_tee().links.size + 60
-  expect with_outlet_mixed(design, Area { from: at(70, 21), to: at(74, 49) }) fails :no_room
-  expect with_outlet_mixed(design, outlet_arm).zigzags.has(design.zigzags[0])
-}
-
 test "z leaves alone a zigzag that f made longer, even after the gap has changed" {
   tooth = Shape { start: at(70, 25), axis: :horizontal, pitch: 2, swings: [-5] }
   design = long_tee(water: 18, target: 54.9).folded(tooth)
@@ -514,152 +438,11 @@ test "nor does z take one away as half of a pair" {
   expect last.zigzags[0].shape == shape and blends(last) != [45]
 }
 
-test "to mix, the narrower stretch is folded, since it takes less length" {
-  var design = long_tee()
-  design.set_width(links_along(path_through([at(75, 25), at(90, 25)])), 50)
-  mixed = with_outlet_mixed(design, outlet_arm)
-  expect mixed.zigzags[0].bends.all(link => mixed.links[link] == 50)
-}
-
-test "to mix, an inlet that's partway along a channel isn't pushed back" {
-  // That would leave no spread, and turn no channel around. It takes 12 more links.
-  var design = Slide()
-  design.sample.diffusivity = 1
-  draw(edit design, [at(49, 25), at(90, 25)])
-  design.set_well(at(49, 25), inlet(247, 100))
-  design.set_well(at(59, 25), inlet(200, 0))
-  design.set_well(at(90, 25), outlet())
-  mixed = with_outlet_mixed(design, outlet_arm)
-  expect mixed.links.size == design.links.size + 10 and not has_backflow(mixed)
-}
-
-test "to mix, a flow that barely shows isn't stopped" {
-  // Just over 0.0005 nL/s leaves by a narrow branch. With no branch, it would add 60 links.
-  var design = long_tee(water: 2)
-  design.sample.diffusivity = 40
-  design.set_well(at(2, 12), inlet(2, 100))
-  draw(edit design, [at(89, 25), at(89, 45), at(109, 45)], 10)
-  design.set_well(at(109, 45), outlet())
-  mixed = with_outlet_mixed(design, outlet_arm)
-  expect mixed.links.size < design.links.size + 20
-  expect Flow.of(mixed).streams.all(stream => stream.rate.abs() >= 500)
-  expect with_outlet_mixed(mixed, outlet_arm) fails :no_gain
-}
-
-// The direction of each flow that shows, by the cells at its start. A well's has one cell twice.
-fn directions(flow: Flow) -> Set<(Cell, Cell, Int)> {
-  var found = Set<(Cell, Cell, Int)>()
-  for index, channel in flow.network.channels {
-    rate = flow.streams[index].rate
-    if rate.abs() >= 500 { found.add((channel.path[0], channel.path[1], rate.sign())) }
-  }
-
-  for index, node in flow.network.nodes {
-    rate = flow.drained_at(index)
-    if rate.abs() >= 500 { found.add((node.cell, node.cell, rate.sign())) }
-  }
-
-  found
-}
-
-// This draws every change that there's room for. It returns the links that the best one adds, and
-// the spread that it leaves.
-fn best_drawn_to_mix(design: Slide, area: Area, channel: Size) -> (Int, Percent)? {
-  before = Flow.of(design)
-  now = try before.spread_after(channel)
-  if now <= design.sample.max_spread { return none }
-  var options = List<(Int, Percent)>()
-  for other in one_change_away(design, area) {
-    after = Flow.of(other)
-    added = after.network.channels[channel].path.size - before.network.channels[channel].path.size
-    spread = after.spread_after(channel) else continue
-    if added > 0 and spread < now and directions(after).has_all(directions(before)) {
-      options.push((added, spread))
-    }
-  }
-
-  options.filter(option => option.1 <= design.sample.max_spread).min()
-    else options.sorted_by(option => (option.1, option.0)).first()
-}
-
-test "f adds what drawing every change finds best, and only inside the area" (seed: u64) {
-  set_time_limit(120s)
+test "z tries a change on the channel that it would be drawn on, even a bare loop" (seed: u64) {
   var rng = random.new(seed)
-  var design = long_tee(Tenths.units(120 + rng.below(160))).with_gap(rng.below(3))
-  design.sample = Sample {
-    diffusivity: 20 + rng.below(600),
-    max_spread: Tenths.units(1 + rng.below(200)),
-  }
-
-  for x in [60, 70, 80] {
-    draw(edit design, [at(x, 25), at(x + 10, 25)], 40 + 30 * rng.below(4))
-  }
-
-  // A bypass, or a second outlet, takes more of the flow as the channel grows.
-  draw(edit design, [at(60, 20), at(90, 20 + 5 * rng.below(2))], 10 + rng.below(90))
-  draw(edit design, [at(60, 25), at(55, 25)], 10 + rng.below(30))
-  design.set_well(at(55, 25), inlet(Tenths.units(rng.below(150)), 30))
-  design.set_well(at(90, 20), outlet())
-  channel = Network(design).channel_at(at(61, 25)) else panic("it has one")
-
-  // The area mostly grows, so that there's a zigzag inside to make longer.
-  left = 58 + rng.below(22)
-  for round in 0..3 {
-    from = at(left + rng.below(2), 25 - rng.below(3 + 2 * round))
-    area = Area { from, to: at(left + 2 + rng.below(12), 25 + 3 * round + rng.below(4)) }
-    expected = best_drawn_to_mix(design, area, channel)
-    mixed = mix_channel(design, area, channel) catch _ {
-      expect expected is none
-      continue
-    }
-
-    spread = Flow.of(mixed).spread_after(channel) else panic("it flows")
-    expect expected == (mixed.links.size - design.links.size, spread)
-    added = mixed.zigzags.filter(zigzag => not design.zigzags.has(zigzag))
-    removed = design.zigzags.filter(zigzag => not mixed.zigzags.has(zigzag))
-    expect added.size == 1 and added[0].shape.is_for_mixing and removed.size <= 1
-    expect (added + removed).all(zigzag => area.has_all(zigzag.path))
-    expect mixed.unfolded() == design.unfolded()
-    design = mixed
-  }
-}
-
-// This is clear of a long tee.
-const spare_area = Area { from: at(94, 0), to: at(110, 30) }
-
-// Adds loops and lines that have no well, one below the other, and folds zigzags in some of them.
-fn with_bare_channels(take design: Slide, edit rng: random.Rng) -> Slide {
-  var y = 1
-  for _ in 0..2 + rng.below(2) {
-    from = at(98 + rng.below(3), y)
-    to = at(from.x + 1 + rng.below(7), y + rng.below(8))
-    draw(edit design, [from, to, from], [100, 100, 10, 400][rng.below(4)])
-    y = to.y + 2
-  }
-
-  for _ in 0..1 + rng.below(3) {
-    sites = room.sites(Traced(design), spare_area)
-    site = rng.choice(sites) else break
-    design = design.folded(site.largest.cut_to(1 + rng.below(site.largest.steps())))
-  }
-
-  design
-}
-
-test "a change is tried on the channel that it would be drawn on, even a bare loop" (seed: u64) {
-  var rng = random.new(seed)
-  design = with_bare_channels(long_tee(), edit rng)
-  network = Network(design)
-  var levers = levers_in(Traced(design), spare_area, Budget(Traced(design), spare_area))
-  for channel in 0..network.channels.size {
-    levers += levers_on(Traced(design), spare_area, channel)
-  }
-
-  for lever in levers {
-    expect network.channels[lever.channel].path.has(
-      lever.unfolds.map(index => design.zigzags[index].shape.start) else lever.largest.start
-    )
-  }
+  traced = Traced(with_bare_channels(long_tee(), edit rng))
+  levers = levers_in(traced, spare_area, Budget(traced, spare_area))
+  expect levers.all(lever => is_on_its_channel(lever, traced))
 }
 
 test "channels that have no well never stop z, f or s, or change what they do" (seed: u64) {
@@ -675,7 +458,7 @@ test "channels that have no well never stop z, f or s, or change what they do" (
   expect added == with_outlet_mixed(plain, area).links.size - plain.links.size
   for index, channel in Network(design).channels {
     if spare_area.has(channel.path[0]) {
-      expect mix_channel(design, spare_area, index) fails :still
+      expect to_mix.mix_channel(design, spare_area, index) fails :still
     }
   }
 

@@ -2,7 +2,16 @@
 //
 // A longer channel moves every other flow too, so its spread needn't fall steadily as it grows.
 // That's why every length is tried.
-part of folding
+import cores
+import ./changes {
+  Change, Lever, Unfolding, check_area, has_same_wells_and_gap, is_same_outside, levers_to_add,
+  tried_on, zigzags_inside,
+}
+import ./flow { Flow, is_visible }
+import ./grid { Area }
+import ./network { Traced }
+import ./slide { Percent, Slide, Width }
+import ./zigzag { Shape }
 
 pub table NoMix | message: Str {
   still         | "Nothing flows in this channel."
