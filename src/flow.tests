@@ -5,7 +5,7 @@ import ./grid { links_along, path_through }
 import ./model { Model }
 import ./slide { Diffusivity, Slide, Tenths }
 
-fn blends(design: Slide) -> List<Percent?> {
+fn node_blends(design: Slide) -> List<Percent?> {
   flow = Flow.of(design)
   List.filled_by(
     flow.traffic.size,
@@ -13,19 +13,19 @@ fn blends(design: Slide) -> List<Percent?> {
   )
 }
 
-test "equal flows of sample and water mix to 50%" { expect blends(tee()) == [100, 0, 50, 50] }
+test "equal flows of sample and water mix to 50%" { expect node_blends(tee()) == [100, 0, 50, 50] }
 
 test "a higher pressure gives a larger share" {
   // The junction has 10 mbar, so the arms are driven by 26 and 10.
   var design = tee()
   design.set_well(at(0, 10), inlet(36, 100))
-  expect blends(design) == [100, 0, 72.2, 72.2]
+  expect node_blends(design) == [100, 0, 72.2, 72.2]
 }
 
 test "a weak inlet is pushed back, and adds nothing to the blend" {
   var design = tee()
   design.set_well(at(0, 10), inlet(1, 100))
-  expect blends(design) == [0, 0, 0, 0]
+  expect node_blends(design) == [0, 0, 0, 0]
   flow = Flow.of(design)
   expect flow.has_backflow(0) and not flow.has_backflow(each(1, 2, 3))
 }
@@ -49,15 +49,15 @@ test "an inlet partway along a channel mixes with what passes" {
   design.set_well(at(0, 0), inlet(25, 80))
   design.set_well(at(10, 0), inlet(20, 0))
   design.set_well(at(20, 0), outlet())
-  expect blends(design) == [80, 20, 20]
+  expect node_blends(design) == [80, 20, 20]
 }
 
 test "with no outlet, equal pressures move nothing" {
   var design = tee()
   design.remove_well(at(40, 16))
-  expect blends(design) == [none, none, none, none]
+  expect node_blends(design) == [none, none, none, none]
   expect Flow.of(design).travel_seconds(each(0..3)) is none
-  expect blends(Slide()).is_empty()
+  expect node_blends(Slide()).is_empty()
 }
 
 test "travel time is volume over flow, and adds up along the way" {
@@ -166,24 +166,24 @@ test "a channel has a blend exactly when it shows a flow" (strokes: List<Stroke>
   }
 }
 
-fn spreads(design: Slide) -> List<Percent?> {
+fn node_spreads(design: Slide) -> List<Percent?> {
   flow = Flow.of(design)
   List.filled_by(flow.traffic.size, node => flow.spread_at(node))
 }
 
 test "streams that meet even out with time, and sooner if they diffuse faster" {
   var design = long_tee()
-  expect spreads(design) == [0, 0, 50, 25.4]
+  expect node_spreads(design) == [0, 0, 50, 25.4]
   design.sample.diffusivity = 2000
-  expect spreads(design) == [0, 0, 50, 1.7]
+  expect node_spreads(design) == [0, 0, 50, 1.7]
   design.sample.diffusivity = none
-  expect spreads(design) == [none, none, none, none]
+  expect node_spreads(design) == [none, none, none, none]
 }
 
 test "each length of a channel evens out by its own width" {
   var design = long_tee()
   design.set_width(links_along(path_through([at(75, 25), at(90, 25)])), 50)
-  expect spreads(design)[3] == 10.7
+  expect node_spreads(design)[3] == 10.7
 }
 
 test "an inlet partway along a channel adds a stream, unless it's pushed back" {
@@ -195,7 +195,7 @@ test "an inlet partway along a channel adds a stream, unless it's pushed back" {
   design.set_well(at(0, 0), inlet(Tenths.units(10 * pressure), 80))
   design.set_well(at(10, 0), inlet(20, 0))
   design.set_well(at(20, 0), outlet())
-  expect spreads(design)[1] == Tenths.units(expected)
+  expect node_spreads(design)[1] == Tenths.units(expected)
 }
 
 // Whether a shown spread fits the model's, where `passing` nL/s flow. Rates are rounded, so up to
