@@ -5,12 +5,14 @@ import sockets { FakeSignals }
 import system { FakeDisk, FakeEnv, FakeLog, FakeStdin, FakeStdout }
 import tasks
 import unix { FakeTerminal }
+import ./export
 import ./fixtures {
   Stroke, at, draw, inlet, keys_for_two_loops, long_tee, outlet, plain_tee, pushed_back, scribble,
   tee,
 }
 import ./grid { Cell, Link }
 import ./slide { Diameter, Tenths }
+import ./slide_file
 import ./version { version_of }
 import ./zigzag { Shape }
 
@@ -49,7 +51,9 @@ test "it says so if there's no terminal" {
   expect main() == 1 and Log.lines.any(line => line.contains("can't use the terminal"))
 }
 
-fn saved_links() -> Int { parse(Fs.files["chip.json"]).links.size }
+fn saved_slide() -> Slide { slide_file.decode(Fs.files["chip.json"]) }
+
+fn saved_links() -> Int { saved_slide().links.size }
 
 test "work is saved at a signal, and carried on in the next run" {
   run_as_written()
@@ -65,14 +69,14 @@ test "two zigzags from one press of z are both in the file" {
   run_as_written()
   Fs.files["chip.json"] = slide_file.encode(pushed_back(15)).into_bytes()
   Stdin.after(1s, "Jm" + "L".repeat(11) + "lllJjjjzurq")
-  expect main() == 0 and parse(Fs.files["chip.json"]).zigzags.size == 2
+  expect main() == 0 and saved_slide().zigzags.size == 2
 }
 
 test "the diffusivity and the limit are there in the next run" {
   run_as_written()
   Fs.files["chip.json"] = slide_file.encode(plain_tee()).into_bytes()
   Stdin.after(1s, "d400\r2\rq")
-  expect main() == 0 and parse(Fs.files["chip.json"]).sample.max_spread == 2
+  expect main() == 0 and saved_slide().sample.max_spread == 2
   expect not Stdout.out.contains("±25.4")
   Stdin.after(1s, "nnn")
   Stdin.after(2s, "q")
@@ -101,7 +105,7 @@ test "the wells' size outlasts other edits, and is there in the next run" {
   Fs.files["chip.json"] = slide_file.encode(long_tee()).into_bytes()
   Stdin.after(1s, "p1.6\rg2\rd400\r\rsq")
   expect main() == 0
-  saved = parse(Fs.files["chip.json"])
+  saved = saved_slide()
   expect saved.gap == 2 and saved.highest_pressure() == 3.5
 
   // An empty answer takes the size that p offers.
@@ -294,7 +298,7 @@ test "z says that nothing would help, on a slide with two loops that have no wel
   Stdin.after(3s, "q")
   expect main() == 0 and Log.lines.is_empty()
   expect Stdout.out.contains("No zigzag in the marked area would bring the blends closer.")
-  expect parse(Fs.files["chip.json"]).zigzags.size == 1
+  expect saved_slide().zigzags.size == 1
 }
 
 test "saving carries on after z between two quick edits, on a slide with two bare loops" {
@@ -305,7 +309,7 @@ test "saving carries on after z between two quick edits, on a slide with two bar
   Stdin.after(4s, "LLLLLL ll ")
   Stdin.after(6s, "q")
   expect main() == 0 and not Stdout.out.contains("Not saved")
-  saved = parse(Fs.files["chip.json"])
+  saved = saved_slide()
   expect saved.well_diameter == 0.4
   expect [40, 41].all(x => saved.links.has(Link(at(x, 16), at(x + 1, 16))))
 }
@@ -351,7 +355,7 @@ test "saving carries on, whichever changes a bug stops" (steps: Steps, is_new: B
     })
   }
 
-  expect parse(Fs.files["chip.json"]) == screen.app.current.design
+  expect saved_slide() == screen.app.current.design
   expect not Stdout.out.contains("Not saved")
 }
 
@@ -374,7 +378,7 @@ test "the example only goes in a new file" {
   run_as_written()
   Env.arguments = ["chip.json", "--example"]
   Stdin.after(1s, "q")
-  expect main() == 0 and parse(Fs.files["chip.json"]) == example.two_blends()
+  expect main() == 0 and saved_slide() == example.two_blends()
   expect main() == 1
 }
 
