@@ -67,31 +67,35 @@ fn export_paths(options: Options, edit screen: Screen) {
 
 fn show(options: Options, edit screen: Screen) {
   path = options.file.path()
-
-  // The timer can't save while Ctrl-Z has suspended the program, or while z, f or s is searching.
-  ui.intercept_keys(event => {
-    if event is :key(:char('z' | 'f' | 's'), _) { save_changes(path, edit screen) }
-    false
+  view.show(edit screen, (edit shown, request) => match request {
+    :save => save_changes(path, edit shown)
+    :export => export_paths(options, edit shown)
   })
 
-  view.show(edit screen)
-  if ui.is_pressed(:char('e')) { export_paths(options, edit screen) }
   if ui.every("save", save_interval) { save_changes(path, edit screen) }
 }
 
-fn edit_slide(options: Options, take screen: Screen) -> ui.Ending {
+// Calls `each_pass` to draw the screen and to handle each event, until the user or a signal ends
+// it.
+fn run_on_terminal(
+  edit screen: Screen,
+  each_pass: concurrent fn(edit Screen, edit ui.ViewProvider),
+) -> ui.Ending {
   (ending, received) = terminal.full_screen(time_to_stop, full => with ScreenIo = full.io() {
-    ui.run(
-      edit screen,
-      screen_options,
-      (edit draft, edit provider) => with ui.View = edit provider { show(options, edit draft) },
-    )
+    ui.run(edit screen, screen_options, each_pass)
   }) catch e {
     fail Failure { message: "can't use the terminal: {e}" }
   }
 
   // If a signal stopped the program, it exits by that signal once main has returned.
   if received is some(signal) { Signals.exit_with_signal(signal) }
+  ending
+}
+
+fn edit_slide(options: Options, take screen: Screen) -> ui.Ending {
+  ending = run_on_terminal(edit screen, (edit draft, edit provider) => {
+    with ui.View = edit provider { show(options, edit draft) }
+  })
 
   rescue.save_or_rescue(options.file.path(), screen.app.current.design)
   ending

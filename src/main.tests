@@ -327,8 +327,8 @@ table Step | keys: Str {
 
 type Steps = List<Step> where it.size <= 8
 
-// This shows the editor as `edit_slide` does, but with a bug in every key that has something to
-// say.
+// There's a bug in every key that has something to say. The save on exit is left out, since it
+// would hide a timer that had stopped saving.
 test "saving carries on, whichever changes a bug stops" (steps: Steps, is_new: Bool) {
   run_as_written()
   sim.allow_panics(steps.size)
@@ -347,11 +347,9 @@ test "saving carries on, whichever changes a bug stops" (steps: Steps, is_new: B
   (first, record) = load(options)
   var screen = first
   with Saves = take record {
-    _ = terminal.full_screen(time_to_stop, full => with ScreenIo = full.io() {
-      ui.run(edit screen, (edit draft, edit provider) => with ui.View = edit provider {
-        show(options, edit draft)
-        if draft.app.message is not none { panic("a planted bug") }
-      })
+    _ = run_on_terminal(edit screen, (edit draft, edit provider) => {
+      with ui.View = edit provider { show(options, edit draft) }
+      if draft.app.message is not none { panic("a planted bug") }
     })
   }
 

@@ -1,6 +1,6 @@
 // What the screen shows, and what each key does.
 import extra/term_ui as ui
-import extra/tui { Key, Style }
+import extra/tui { Event, Key, Style }
 import ./app { App }
 import ./drawing { Scroll, alarm, draw_slide, faint, shade_wells }
 import ./grid { Direction }
@@ -57,6 +57,9 @@ pub type Screen {
 
 pub fn Screen.new(take app: App) -> Screen { Screen { app } }
 
+// The view never touches a file. It asks its caller to, who puts the outcome on the screen.
+pub type FileRequest = save | export
+
 // An arrow, a letter that does the same, and a letter that leaps.
 table movement_keys(direction: Direction) -> (Key, Char, Char) {
   :left  => (:left, 'h', 'H')
@@ -66,10 +69,10 @@ table movement_keys(direction: Direction) -> (Key, Char, Char) {
 }
 
 // This runs again after every key or timer, so it changes the app only inside a handler.
-pub fn show(edit screen: Screen) {
-  // A message lasts until the next key.
-  ui.intercept_keys(_ => {
-    screen.app.message = none
+pub fn show(edit screen: Screen, request: fn(edit Screen, FileRequest)) {
+  ui.intercept_keys(event => {
+    screen.app.message = none  // A message lasts until the next key.
+    if holds_up_saving(event) { request(edit screen, :save) }
     false
   })
 
@@ -78,6 +81,7 @@ pub fn show(edit screen: Screen) {
   if screen.save_problem is some(problem) { ui.text("Not saved: {problem}", style: alarm) }
   status_line(screen.app)
   drawing_keys(edit screen.app)
+  if ui.is_pressed(:char('e')) { request(edit screen, :export) }
   if ui.is_pressed(:char('q')) { ui.quit() }
   if ui.is_pressed(:char('v')) { screen.figure = screen.figure.next(screen.app.current.flow) }
   if ui.is_pressed(:char('t')) { screen.tables = Tables {} }
@@ -127,6 +131,29 @@ fn ask(edit app: App, take prompt: Prompt) -> Prompt? {
   Prompt { question: try next }
 }
 
+// The keys that can keep the program busy for seconds.
+table Search  | key: Char {
+  fold        | 'z'
+  fold_to_mix | 'f'
+  slow_to_mix | 's'
+}
+
+fn Search.run(self, edit app: App) {
+  match self {
+    :fold => app.fold()
+    :fold_to_mix => app.fold_to_mix()
+    :slow_to_mix => app.slow_to_mix()
+  }
+}
+
+// No timer can save the slide during a search, or while Ctrl-Z has suspended the program. An extra
+// save does no harm, so a search's key counts with any modifier, and even in a dialog.
+fn holds_up_saving(event: Event) -> Bool {
+  :key(:char(letter), mods) = event else return false
+  suspends = letter == 'z' and mods is :ctrl
+  suspends or Search.all.any(search => search.key == letter)
+}
+
 fn drawing_keys(edit app: App) {
   for direction in Direction.all {
     (arrow, letter, capital) = movement_keys(direction)
@@ -142,9 +169,10 @@ fn drawing_keys(edit app: App) {
   if ui.is_pressed(:char('X')) { app.erase_channel() }
   if ui.is_pressed(:char('W')) { app.apply_pen_width() }
   if ui.is_pressed(:char('m')) { app.mark_corner() }
-  if ui.is_pressed(:char('z')) { app.fold() }
-  if ui.is_pressed(:char('f')) { app.fold_to_mix() }
-  if ui.is_pressed(:char('s')) { app.slow_to_mix() }
+  for search in Search.all {
+    if ui.is_pressed(:char(search.key)) { search.run(edit app) }
+  }
+
   if ui.is_pressed(:escape) { app.cancel() }
   if ui.is_pressed(:char('u')) { app.undo() }
   if ui.is_pressed(:char('r')) { app.redo() }

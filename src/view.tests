@@ -19,7 +19,9 @@ fn open(design: Slide, size: (Int, Int) = (80, 24)) -> Terminal {
 }
 
 fn Terminal.render(edit self) -> tui.Frame {
-  @session.render((edit provider) => with ui.View = edit provider { show(edit @screen) })
+  @session.render((edit provider) => with ui.View = edit provider {
+    show(edit @screen, (edit _, _) => {})
+  })
 }
 
 // Returns the text on the screen after these keys.
