@@ -3,9 +3,7 @@ import server/scenarios {
   HostProcess, main_host, read_file, remove_file, set_disk_fault, start_command, wait, write_file,
 }
 import ./fixtures { at, draw, long_tee, tee }
-import ./main as mixer
-import ./slide { Slide }
-import ./slide_file
+import ./main as mixer { fill_disk, printed, saved_slide, type_after }
 
 table Ending   | saved_code: Int | rescued_code: Int {
   quit         | 0               | 1
@@ -33,6 +31,47 @@ fn end(program: HostProcess, ending: Ending) -> Int? {
 
 type Step = draw | undo | rest | replace_file | delete_file | rewrite_file
 type Steps = List<Step> where it.size <= 6
+
+test "a slide is rescued if its file is replaced and the terminal closes" with scenarios {
+  scenarios.run(mixer.main, autostart: false, () => {
+    write_file("chip.json", slide_file.encode(long_tee()))
+    program = start_command("chip.json", has_terminal: true)
+    wait(100ms)
+    write_file("chip.json", slide_file.encode(tee()))
+    program.type_text(" lll")
+    wait(100ms)
+    program.signal(:hup)
+    expect program.wait_for_exit(5s) == 129
+
+    var edited = long_tee()
+    draw(edit edited, [at(2, 2), at(5, 2)])
+    expect saved_slide() == tee() and saved_slide("rescued-1.json") == edited
+  })
+}
+
+test "so it is if its file is deleted, even with no edit, and the copy can be carried on"
+    with scenarios {
+  scenarios.run(mixer.main, autostart: false, () => {
+    write_file("rescued-1.json", "an earlier copy")
+    write_file("chip.json", slide_file.encode(long_tee()))
+    first = start_command("chip.json", has_terminal: true)
+    wait(100ms)
+    remove_file("chip.json")
+    first.type_text("q")
+    expect first.wait_for_exit(5s) == 1 and first.stderr().contains("rescued-2.json")
+    expect read_file("rescued-1.json") == "an earlier copy" and read_file("chip.json") is none
+    expect saved_slide("rescued-2.json") == long_tee()
+
+    for (name, keys) in [("rescued-2.json", " lq"), ("new.json", "q")] {
+      program = start_command(name, has_terminal: true)
+      program.type_text(keys)
+      expect program.wait_for_exit(5s) == 0
+    }
+
+    expect saved_slide("rescued-2.json").links.size == long_tee().links.size + 1
+    expect read_file("rescued-3.json") is none and read_file("new.json") is none
+  })
+}
 
 test "the slide ends up in its file if it can, and otherwise in the first free copy" (
   steps: Steps,
@@ -110,7 +149,7 @@ test "every ending rescues a slide whose own file can't be written" with scenari
     wait(100ms)
     ending = each(Ending.all)
     expect end(program, ending) == ending.rescued_code
-    expect read_file("rescued-1.json") is some(text) and slide_file.decode(text).links.size == 1
+    expect saved_slide("rescued-1.json").links.size == 1
   })
 }
 
@@ -121,7 +160,7 @@ test "a signal that comes during a save makes no copy" with scenarios {
     program.type_text(" l")
     wait(950ms + 100ms * each(0..6))
     expect end(program, :terminate) == 143 and read_file("rescued-1.json") is none
-    expect read_file("chip.json") is some(text) and slide_file.decode(text).links.size == 1
+    expect saved_slide().links.size == 1
   })
 }
 
@@ -155,4 +194,14 @@ test "programs that end together each get a copy of their own" with scenarios {
       expect slide_file.decode(text).links.size == index + 1
     }
   })
+}
+
+test "a slide that can't be saved is flagged, and printed at the end if a copy fails too"
+    with mixer {
+  run_as_written()
+  fill_disk()
+  type_after(1s, " l")
+  type_after(3s, "q")
+  expect mixer.main() == 1
+  expect printed().contains("Not saved") and printed().contains(`"width":100`)
 }
