@@ -1,6 +1,7 @@
-import ./fixtures { Feed, Stroke, at, draw, fed_scribble, inlet, outlet, scribble, tee }
+import ./fixtures { Feed, Stroke, at, draw, fed_scribble, head_on, inlet, outlet, scribble, tee }
 import ./model { Model }
 import ./readout
+import ./screens { open }
 
 // The glyph and the style in each column of each row.
 type Picture { lines: List<List<(Char, Style)>> }
@@ -85,4 +86,33 @@ test "water is blue, the strongest inlet is orange and half of that is green" {
   expect picture.at(at(5, 22)).1.color == :rgb(60, 130, 255)
   expect picture.at(at(5, 10)).1.color == :rgb(255, 130, 20)
   expect picture.at(each(at(30, 16), at(35, 16))).1.color == :rgb(40, 185, 120)
+}
+
+test "arrows point downstream" {
+  var terminal = open(tee(), (100, 40))
+  text = terminal.press("")
+  expect text.contains("●───▸──") and text.contains("├───▸──")
+  expect text.find_bytes("▾") is some(down) and text.find_bytes("▴") is some(up) and down < up
+}
+
+test "the screen says that a loop at a dead end has no flow, until it's given an outlet" {
+  var terminal = open(tee(), (100, 40))
+  still = terminal.press("lJjjj kkkLKHJ ll")
+  expect still.contains("Channel J1 – J1") and still.contains("No flow")
+  expect not still.lines()[..10]
+    .any(line => line.contains("▸") or line.contains("▴") or line.contains("%"))
+  flowing = terminal.press("o\r")
+  expect flowing.lines()[..10].any(line => line.contains("▴")) and not flowing.contains("No flow")
+}
+
+test "unmixed places stand out on the slide" {
+  var terminal = open(head_on(), (120, 50))
+  _ = terminal.press(each("", "p3\r"))
+  expect terminal.text_at(at(30, 20)).contains("±50.0  UNMIXED")
+  for y in [10, 30] {
+    expect terminal.text_at(at(30, y)).contains("±45.1  UNMIXED")
+  }
+
+  runs = terminal.render().runs().flat_map(row => row)
+  expect runs.filter(run => run.style.reverse).map(run => run.text) == ["◎", "┼", "◎"]
 }

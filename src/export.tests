@@ -5,59 +5,22 @@ import ./version { version_of }
 
 fn exported(design: Slide) -> Text { svg(version_of(design)) }
 
-test "a channel is one line through its corners, at true size" {
-  drawing = exported(tee())
-  expect drawing.contains("width='75mm' height='25mm'")
-  expect drawing.contains("stroke-width='100' points='250,5250 15250,5250 15250,8250'")
-  expect drawing.contains("id='out1' cx='20250' cy='8250'")
-}
+// These are in µm.
+data Polyline { width: F64, points: List<(F64, F64)> }
 
 fn microns(text: Str?) -> F64 {
   (text else panic("it's missing")).to_float() else panic("not a number")
 }
 
-fn cell_of(text: Str?) -> Int {
-  (microns(text) / 500.0).floor().to_int() else panic("not finite")
-}
-
-test "the drawing has each link once, at its width" (strokes: List<Stroke>) {
-  design = scribble(strokes)
-  var drawn = Set<Link>()
-  for line in exported(design).lines() {
-    if not line.starts_with("<polyline") { continue }
+fn polylines_in(drawing: Str) -> List<Polyline> {
+  drawing.lines().filter(line => line.starts_with("<polyline")).map(line => {
     parts = line.split('\'').list()
-    corners = parts[3].words().map(point => {
-      (x, y) = point.cut(',')
-      at(cell_of(x), cell_of(y))
-    })
-
-    for link in links_along(path_through(corners)) {
-      expect not drawn.has(link) and F64(design.links[link]) == microns(parts[1][..])
-      drawn.add(link)
-    }
-  }
-
-  expect drawn.size == design.links.size
+    points = parts[3].words().map(point => (microns(point.cut(',').0), microns(point.cut(',').1)))
+    Polyline { width: microns(parts[1][..]), points }
+  })
 }
 
-test "the drawing has each well once, in the middle of its cell" (strokes: List<Stroke>) {
-  design = scribble(strokes)
-  drawing = exported(design)
-  expect drawing.count("<circle") == design.wells.size
-  for cell, _ in design.wells {
-    expect drawing.contains("cx='{cell.x * 500 + 250}' cy='{cell.y * 500 + 250}' r='200'")
-  }
-}
-
-test "the wells' diameter changes each circle's radius, and nothing else" (
-  strokes: List<Stroke>,
-  diameter: Diameter,
-) {
-  var design = scribble(strokes)
-  small = exported(design)
-  design.set_well_diameter(diameter)
-  expect exported(design) == small.replace("r='200'", "r='{100 * diameter.units / 2}'")
-}
+fn cell_of(place: F64) -> Int { (place / 500.0).floor().to_int() else panic("not finite") }
 
 // A black rectangle, from its least to its greatest x and y, in µm.
 data Patch { x: (F64, F64), y: (F64, F64) }
@@ -68,13 +31,10 @@ fn black_of(design: Slide) -> List<Patch> {
   drawing = exported(design)
   expect drawing.contains("<g id='channels' fill='none' stroke='black' stroke-linecap='square'>")
   var patches = List<Patch>()
-  for line in drawing.lines() {
-    if not line.starts_with("<polyline") { continue }
-    parts = line.split('\'').list()
-    half = microns(parts[1][..]) / 2.0
-    points = parts[3].words().map(point => (microns(point.cut(',').0), microns(point.cut(',').1)))
-    for index, (x, y) in points[1..] {
-      (last_x, last_y) = points[index]
+  for line in polylines_in(drawing) {
+    half = line.width / 2.0
+    for index, (x, y) in line.points[1..] {
+      (last_x, last_y) = line.points[index]
       expect (x == last_x) != (y == last_y)
       patches.push(Patch {
         x: (min(x, last_x) - half, max(x, last_x) + half),
@@ -107,6 +67,71 @@ fn expect_same_shape(actual: [Patch], expected: [Patch]) {
       expect cut_at(actual, x) == cut_at(expected, x)
     }
   }
+}
+
+// How far a link's black passes the middle of one of its cells.
+fn past_middle(design: Slide, link: Link, cell: Cell) -> F64 {
+  here = design.links.filter_map((other, width) => {
+    if other.touches(cell) { (other.first.x == other.second.x, F64(width)) } else { none }
+  })
+
+  if here.size == 1 { return F64(design.links[link]) / 2.0 }
+  is_upright = link.first.x == link.second.x
+  here.filter(other => other.0 != is_upright).map(other => other.1 / 2.0).max() else 0.0
+}
+
+// A plain model of the black, with a rectangle for each link.
+fn modeled_black(design: Slide) -> List<Patch> {
+  design.links.map((link, width) => {
+    (x, y) = (F64(500 * link.first.x + 250), F64(500 * link.first.y + 250))
+    (back, on) = (past_middle(design, link, link.first), past_middle(design, link, link.second))
+    half = F64(width) / 2.0
+    if link.first.y == link.second.y {
+      Patch { x: (x - back, x + 500.0 + on), y: (y - half, y + half) }
+    } else {
+      Patch { x: (x - half, x + half), y: (y - back, y + 500.0 + on) }
+    }
+  })
+}
+
+test "a channel is one line through its corners, at true size" {
+  drawing = exported(tee())
+  expect drawing.contains("width='75mm' height='25mm'")
+  expect drawing.contains("stroke-width='100' points='250,5250 15250,5250 15250,8250'")
+  expect drawing.contains("id='out1' cx='20250' cy='8250'")
+}
+
+test "the drawing has each link once, at its width" (strokes: List<Stroke>) {
+  design = scribble(strokes)
+  var drawn = Set<Link>()
+  for line in polylines_in(exported(design)) {
+    corners = line.points.map(((x, y)) => at(cell_of(x), cell_of(y)))
+    for link in links_along(path_through(corners)) {
+      expect not drawn.has(link) and F64(design.links[link]) == line.width
+      drawn.add(link)
+    }
+  }
+
+  expect drawn.size == design.links.size
+}
+
+test "the drawing has each well once, in the middle of its cell" (strokes: List<Stroke>) {
+  design = scribble(strokes)
+  drawing = exported(design)
+  expect drawing.count("<circle") == design.wells.size
+  for cell, _ in design.wells {
+    expect drawing.contains("cx='{cell.x * 500 + 250}' cy='{cell.y * 500 + 250}' r='200'")
+  }
+}
+
+test "the wells' diameter changes each circle's radius, and nothing else" (
+  strokes: List<Stroke>,
+  diameter: Diameter,
+) {
+  var design = scribble(strokes)
+  small = exported(design)
+  design.set_well_diameter(diameter)
+  expect exported(design) == small.replace("r='200'", "r='{100 * diameter.units / 2}'")
 }
 
 test "a neck is as long as it was drawn" {
@@ -149,31 +174,6 @@ test "a slide of one width has square corners and tips" {
     Patch { x: (30_200.0, 30_300.0), y: (6200.0, 19_300.0) },
     Patch { x: (30_200.0, 45_300.0), y: (12_700.0, 12_800.0) },
   ])
-}
-
-// How far a link's black passes the middle of one of its cells.
-fn past_middle(design: Slide, link: Link, cell: Cell) -> F64 {
-  here = design.links.filter_map((other, width) => {
-    if other.touches(cell) { (other.first.x == other.second.x, F64(width)) } else { none }
-  })
-
-  if here.size == 1 { return F64(design.links[link]) / 2.0 }
-  is_upright = link.first.x == link.second.x
-  here.filter(other => other.0 != is_upright).map(other => other.1 / 2.0).max() else 0.0
-}
-
-// A plain model of the black, with a rectangle for each link.
-fn modeled_black(design: Slide) -> List<Patch> {
-  design.links.map((link, width) => {
-    (x, y) = (F64(500 * link.first.x + 250), F64(500 * link.first.y + 250))
-    (back, on) = (past_middle(design, link, link.first), past_middle(design, link, link.second))
-    half = F64(width) / 2.0
-    if link.first.y == link.second.y {
-      Patch { x: (x - back, x + 500.0 + on), y: (y - half, y + half) }
-    } else {
-      Patch { x: (x - half, x + half), y: (y - back, y + 500.0 + on) }
-    }
-  })
 }
 
 test "the black is each link's own rectangle, and nothing else" (strokes: List<Stroke>) {

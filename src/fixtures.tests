@@ -39,6 +39,15 @@ pub fn tee(target: Percent? = none) -> Slide {
   design
 }
 
+// The junction has 36 mbar, and a quarter of its flow is sample. Two channels run leftward.
+pub fn uneven_tee() -> Slide {
+  var design = tee()
+  design.set_well(at(0, 10), inlet(45, 100))
+  design.set_well(at(0, 22), outlet())
+  design.set_well(at(40, 16), inlet(43.5, 0))
+  design
+}
+
 const usual_sample = Sample { diffusivity: 400, max_spread: 1 }
 
 // Sample and water meet at (60, 25), and leave 30 links further on.
@@ -79,7 +88,7 @@ pub fn gradient_tree() -> Slide {
 }
 
 // Sample and water meet head-on at (30, 20), and part at once.
-pub fn crossing() -> Slide {
+pub fn head_on() -> Slide {
   var design = Slide()
   design.sample = usual_sample
   draw(edit design, [at(10, 20), at(50, 20)])

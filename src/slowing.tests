@@ -1,5 +1,5 @@
 import ./fixtures {
-  Feed, Stroke, at, crossing, draw, fed_scribble, gradient_tree, inlet, long_tee, outlet,
+  Feed, Stroke, at, head_on, draw, fed_scribble, gradient_tree, inlet, long_tee, outlet,
 }
 import ./slide { Percent, Sample }
 
@@ -46,8 +46,8 @@ test "a half rounds up, and an inlet with no pressure keeps none" {
 }
 
 test "no pressure mixes streams that part where they meet" {
-  flow = Flow.of(crossing())
-  expect slow_to_mix(crossing()) fails :stays_unmixed(2)
+  flow = Flow.of(head_on())
+  expect slow_to_mix(head_on()) fails :stays_unmixed(2)
   expect flow.network.nodes[2].cell == at(30, 20)
 }
 
@@ -64,7 +64,7 @@ test "it won't dry an outlet, but one that's dry already doesn't stop it" {
 }
 
 test "it doesn't stop every flow, even where there's no outlet to dry" {
-  var design = crossing()
+  var design = head_on()
   for y in [10, 30] { design.set_well(at(30, y), inlet(0, 0)) }
   expect slow_to_mix(design) fails :stays_unmixed(_)
 }

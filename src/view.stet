@@ -48,7 +48,7 @@ type Prompt { question: Question, typed: Text = "", was_refused: Bool = false }
 pub type Screen {
   pub app: App,
   pub save_problem: Text? = none,
-  scroll: Scroll = Scroll {},
+  pub readonly scroll: Scroll = Scroll {},
   figure: Figure = :blend,
   shows_help: Bool = false,
   prompt: Prompt? = none,
