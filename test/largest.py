@@ -1,22 +1,18 @@
 #!/usr/bin/env python3
 """Opens, folds, slows, edits, exports and saves slides that are covered in channels or wells."""
-import json
 import os
 import time
 
-from mixer import MARK_ALL, barely_diffusing, inlet, line, outlet, run, slide_of, start, wait_for
+from mixer import MARK_ALL, barely_diffusing, inlet, line, outlet, read_slide, run, slide_of, start
+from mixer import wait_for, write_slide
 
 
 def mesh(spacing):
     """Returns a mesh of the widest and narrowest channels, at the highest pressure."""
     across = [line((0, y), (149, y), 400 if y % 3 else 10) for y in range(0, 50, spacing)]
     down = [line((x, 0), (x, 49), 400 if x % 7 else 10) for x in range(0, 150, spacing)]
-    wells = [
-        {"cell": {"x": 0, "y": 0}, "well": {"inlet": {"pressure": 10000, "concentration": 100}}},
-        {"cell": {"x": 0, "y": 49}, "well": {"inlet": {"pressure": 10000, "concentration": 0}}},
-        {"cell": {"x": 149, "y": 0}, "well": {"outlet": {"target": 30}}},
-    ]
-    return {"gap": 1, "lines": across + down, "wells": wells, "zigzags": []}
+    wells = [inlet(0, 0, 100, 10000), inlet(0, 49, 0, 10000), outlet(149, 0, 30)]
+    return slide_of(across + down, wells)
 
 
 def faint_mesh():
@@ -24,22 +20,23 @@ def faint_mesh():
     slide = mesh(1)
     for each in slide["lines"]:
         each["width"] = 10
-    slide["wells"][0]["well"]["inlet"]["pressure"] = 0.1
-    slide["wells"][1]["well"] = {"outlet": {"target": 30}}
-    slide["wells"][2]["cell"] = {"x": 0, "y": 2}
+    slide["wells"] = [inlet(0, 0, 100, 0.1), outlet(0, 49, 30), outlet(0, 2, 30)]
     return slide
 
 
+def count_in_export(text):
+    with open("channels.svg") as drawing:
+        return drawing.read().count(text)
+
+
 for name, slide, zigzags in [("full", mesh(1), 0), ("open", mesh(8), 1), ("faint", faint_mesh(), 0)]:
-    with open("chip.json", "w") as file:
-        json.dump(slide, file)
+    write_slide(slide)
     started = time.monotonic()
-    run(b"HKm" + b"L" * 30 + b"J" * 10 + b"z\x1bo\rtteq")
+    run(MARK_ALL + b"z\x1bo\rtteq")
     print(f"the {name} mesh took {time.monotonic() - started:.1f} s")
-    with open("chip.json") as file, open("channels.svg") as drawing:
-        saved = json.load(file)
-        assert len(saved["zigzags"]) == zigzags
-        assert len(saved["wells"]) == drawing.read().count("<circle") == 4
+    saved = read_slide()
+    assert len(saved["zigzags"]) == zigzags
+    assert len(saved["wells"]) == count_in_export("<circle") == 4
 
 
 def draining_mesh(last_column):
@@ -54,33 +51,28 @@ def draining_mesh(last_column):
 # The cursor is on that last channel. Half a slide of room is the most work for f, and three cells
 # are too little to show in the spread.
 for last_column, zigzags in [(75, 1), (145, 0)]:
-    with open("chip.json", "w") as file:
-        json.dump(draining_mesh(last_column), file)
+    write_slide(draining_mesh(last_column))
     started = time.monotonic()
     run(MARK_ALL + b"mhKKKKkkkkfsvvvvttq")
     print(f"mixing {last_column} columns of mesh took {time.monotonic() - started:.1f} s")
-    with open("chip.json") as file:
-        assert len(json.load(file)["zigzags"]) == zigzags
+    assert len(read_slide()["zigzags"]) == zigzags
 
 # Every cell has a well of the largest size.
 slide = mesh(1)
 slide["wells"] = [inlet(0, y, 2 * y) for y in range(50)]
 slide["wells"] += [outlet(x, y, 30) for x in range(1, 150) for y in range(50)]
-with open("chip.json", "w") as file:
-    json.dump(slide, file)
+write_slide(slide)
 started = time.monotonic()
 run(b"p3\r" + MARK_ALL + b"zeq")
 print(f"a slide full of large wells took {time.monotonic() - started:.1f} s")
-with open("chip.json") as file, open("channels.svg") as drawing:
-    assert json.load(file)["well_diameter"] == 3
-    assert drawing.read().count("r='1500'") == 150 * 50
+assert read_slide()["well_diameter"] == 3
+assert count_in_export("r='1500'") == 150 * 50
 
 # No well reaches anything, so e has to look at every one.
 for diameter, spacing in [(0.5, 1), (3, 6)]:
     slide = {**mesh(1), "well_diameter": diameter}
     slide["wells"] = [outlet(x, y, 30) for x in range(0, 150, spacing) for y in range(0, 50, spacing)]
-    with open("chip.json", "w") as file:
-        json.dump(slide, file)
+    write_slide(slide)
     started = time.monotonic()
     child, terminal = start()
     wait_for(terminal, b"pen up")

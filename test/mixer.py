@@ -23,6 +23,16 @@ def slide_of(lines, wells, gap=1, zigzags=()):
     return {"gap": gap, "lines": lines, "wells": wells, "zigzags": list(zigzags)}
 
 
+def write_slide(slide):
+    with open("chip.json", "w") as file:
+        json.dump(slide, file)
+
+
+def read_slide(name="chip.json"):
+    with open(name) as file:
+        return json.load(file)
+
+
 def start():
     child, terminal = pty.fork()
     if child == 0:
@@ -75,14 +85,12 @@ def steps_to(x, y):
 
 def press(slide, name, keys):
     """Returns the slide after these keys. The time counts opening and saving."""
-    with open("chip.json", "w") as file:
-        json.dump(slide, file)
+    write_slide(slide)
     started = time.monotonic()
     run(keys + b"q")
     seconds = time.monotonic() - started
     assert seconds < 5, f"{keys[-1:].decode()} on {name} took {seconds:.1f} s"
-    with open("chip.json") as file:
-        return json.load(file)
+    return read_slide()
 
 
 def serpentine(gap, spacing, tooth_spacing):
