@@ -33,8 +33,8 @@ pub type Flow {
 pub fn Flow.new(take network: Network, sample: Sample) -> Flow {
   pressures = pressure.solve(network)
   streams = rates.from_pressures(network, pressures)
-  liquids = mixing.mix(network, pressures, streams)
   traffic = rates.traffic_of(network.nodes.size, streams)
+  liquids = mixing.mix(network, pressures, streams, traffic)
   spreads: List<Strength> = match sample.diffusivity {
     some(diffusivity) => spread.at_nodes(network, pressures, streams, traffic, liquids, diffusivity)
     none => []

@@ -1,6 +1,6 @@
 // Follows the liquid downstream. A blend is the mean of the streams that have met, however uneven.
 import ./network { Network, Node }
-import ./rates { Stream, femtoliters_per_nanoliter }
+import ./rates { Stream, Traffic, femtoliters_per_nanoliter }
 import ./slide { Percent, Tenths }
 
 // A share of sample, in millionths of the 0.1% that the screen shows.
@@ -71,12 +71,17 @@ pub fn downhill(pressures: [F64], streams: [Stream]) -> List<Size> {
 }
 
 // Returns what leaves each node, or none if nothing flows there.
-pub fn mix(network: Network, pressures: [F64], streams: [Stream]) -> List<Liquid?> {
+pub fn mix(
+  network: Network,
+  pressures: [F64],
+  streams: [Stream],
+  traffic: [Traffic],
+) -> List<Liquid?> {
   claim every mixed in result {
     if mixed is some(liquid) { is_within_inlets(network.nodes, liquid.strength) }
   }
 
-  var arrived = supplies(network.nodes, streams)
+  var arrived = supplies(network.nodes, traffic)
   for index in downhill(pressures, streams) {
     invariant are_within_inlets(network.nodes, arrived)
 
@@ -97,16 +102,16 @@ spec fn are_within_inlets(nodes: [Node], inflows: [Inflow?]) -> Bool {
   }
 }
 
-// Returns what each inlet feeds in. One that liquid is pushed back into feeds in nothing.
-fn supplies(nodes: [Node], streams: [Stream]) -> List<Inflow?> {
+// Returns what each inlet feeds in.
+fn supplies(nodes: [Node], traffic: [Traffic]) -> List<Inflow?> {
   claim are_within_inlets(nodes, result)
 
-  surpluses = rates.surpluses(nodes.size, streams)
   var fed = List<Inflow?>()
   for index, node in nodes {
-    if node.well is some(:inlet(inlet)) and surpluses[index] < 0 {
+    rate = traffic[index].fed_in()
+    if node.well is some(:inlet(inlet)) and rate > 0 {
       fresh = Liquid { strength: strength_of(inlet.concentration), age: 0.0 }
-      fed.push(Inflow { liquid: fresh, rate: -surpluses[index] })
+      fed.push(Inflow { liquid: fresh, rate })
     } else {
       fed.push(none)
     }

@@ -30,7 +30,7 @@ pub spec fn is_balanced(nodes: [Node], streams: [Stream]) -> Bool {
 }
 
 // Returns what flows into each node, less what flows out.
-pub fn surpluses(node_count: Size, streams: [Stream]) -> List<Int> {
+fn surpluses(node_count: Size, streams: [Stream]) -> List<Int> {
   claim result.size == node_count
   claim every node in 0..node_count { result[node] == surplus(streams, node) }
 
@@ -45,6 +45,9 @@ pub fn surpluses(node_count: Size, streams: [Stream]) -> List<Int> {
 
 // What a node's channels bring to it and take from it, in fL/s.
 pub data Traffic { inflow: Int = 0, outflow: Int = 0 }
+
+// What enters the slide at the node. That's nothing at an inlet that liquid is pushed back into.
+pub fn Traffic.fed_in(self) -> Int { max(@outflow - @inflow, 0) }
 
 spec fn brought(stream: Stream, node: Int) -> Int {
   (if stream.to == node { max(stream.rate, 0) } else { 0 })

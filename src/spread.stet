@@ -47,7 +47,7 @@ pub fn at_nodes(
   var meetings = List.filled(network.nodes.size, Meeting {})
   for index, node in network.nodes {
     if node.well is some(:inlet(inlet)) and liquids[index] is some(merged) {
-      fed = max(traffic[index].outflow - traffic[index].inflow, 0)
+      fed = traffic[index].fed_in()
       meetings[index].add(fed, 0, strength_of(inlet.concentration) - merged.strength)
     }
   }
