@@ -38,15 +38,20 @@ fn App.commit(edit self, take design: Slide) {
   if @pen is :in_stroke { @pen = :down }
 }
 
-// Applies an edit, or says why it was refused.
-fn App.change(edit self, apply: fn(edit Slide) fails Refusal) {
+// Returns the current slide with an edit applied, or says why that was refused.
+fn App.edited(edit self, apply: fn(edit Slide) fails Refusal) -> Slide? {
   var design = @current.design
   apply(edit design) catch refusal {
     @message = :warning(refusal.message)
-    return
+    return none
   }
 
-  @commit(design)
+  design
+}
+
+// Applies an edit as a step that can be undone, unless it's refused.
+fn App.change(edit self, apply: fn(edit Slide) fails Refusal) {
+  if @edited(apply) is some(design) { @commit(design) }
 }
 
 pub fn App.undo(edit self) {
@@ -86,12 +91,8 @@ pub fn App.move(edit self, direction: Direction, cells: Size) {
   for _ in 0..cells { end = end.step(direction) else break }
   if @pen is :up { return @jump_to(end) }
 
-  var design = @current.design
-  design.etch(links_along(path_through([@cursor, end])), @pen_width) catch refusal {
-    @message = :warning(refusal.message)
-    return
-  }
-
+  (links, width) = (links_along(path_through([@cursor, end])), @pen_width)
+  design = @edited((edit draft) => draft.etch(links, width)) else return
   @cursor = end
   if design == @current.design { return }
   if @pen is :in_stroke { @current = version_of(design) } else { @commit(design) }
