@@ -35,35 +35,37 @@ pub fn summary(design: Slide, flow: Flow, cursor: Cell) {
   })
 }
 
-// Returns the indexes of the wells, with what matters most first, since the panel may not have room
-// for them all: inlets that are pushed back, and then outlets. The well at the cursor always fits.
-// Tainted outlets get their rows before the others do, but aren't moved above them.
-fn listed_wells(flow: Flow, tainted: [Bool], cursor: Cell) -> List<Size> {
-  nodes = flow.network.nodes
-  var listed = List<Size>
-    .filled_by(nodes.size, index => index)
-    .filter(index => nodes[index].well is not none)
-    .sorted_by(index => (group_of(flow, index), not tainted[index]))
-  if listed.find_where(index => nodes[index].cell == cursor) is some(row) and row >= panel_rows {
-    index = listed.remove(row)
-    listed.insert(panel_rows - 1, index)
-  }
+// The panel of wells lists them in this order, with what matters most first.
+type Group = pushed_back | outlet | inlet
 
-  listed[..min(listed.size, panel_rows)].sort_by(index => (group_of(flow, index), index))
-  listed
+fn group_of(flow: Flow, well: Size) -> Group {
+  if flow.has_backflow(well) { return :pushed_back }
+  if flow.network.nodes[well].well is some(:outlet(_)) { :outlet } else { :inlet }
 }
 
-fn group_of(flow: Flow, well: Size) -> (Bool, Bool) {
-  (not flow.has_backflow(well), flow.network.nodes[well].well is some(:inlet(_)))
+// Returns the indexes of the wells that get a row, in the order to show them, and then the rest.
+fn listed_wells(flow: Flow, says_unmixed: [Bool], cursor: Cell) -> List<Size> {
+  // The rows go to the well at the cursor, and then by group, with those that say UNMIXED first.
+  nodes = flow.network.nodes
+  by_need = List<Size>
+    .filled_by(nodes.size, index => index)
+    .filter(index => nodes[index].well is not none)
+    .sorted_by(index => {
+      (nodes[index].cell != cursor, Int(group_of(flow, index)), not says_unmixed[index])
+    })
+
+  // Neither the cursor nor UNMIXED moves a well up among those that are shown.
+  shown = by_need.first_items(panel_rows).sorted_by(index => (Int(group_of(flow, index)), index))
+  shown + by_need[shown.size..]
 }
 
 fn wells(flow: Flow, names: [Text], cursor: Cell, columns: Size) {
-  tainted = unmixed.tainted_outlets(flow)
+  says_unmixed = unmixed.says_unmixed(flow)
   strongest = strongest_inlet(flow.network)
-  for index in listed_wells(flow, tainted, cursor) {
-    line =
-      readout.well_summary(flow, names, tainted, index, columns) else panic("only wells are listed")
-    style = if flow.has_backflow(index) or tainted[index] {
+  for index in listed_wells(flow, says_unmixed, cursor) {
+    line = readout.well_summary(flow, names, says_unmixed, index, columns)
+      else panic("only wells are listed")
+    style = if flow.has_backflow(index) or says_unmixed[index] {
       alarm
     } else {
       liquid_style(flow.liquid_at(index), strongest)

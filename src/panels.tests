@@ -76,7 +76,7 @@ test "however many wells there are, backflow is flagged and each well's line can
   names = readout.node_names(flow.network)
   has_backflow = List.filled_by(names.size, index => flow.has_backflow(index)).has(true)
   for index in 0..names.size {
-    line = readout.well_summary(flow, names, unmixed.tainted_outlets(flow), index, 38) else continue
+    line = readout.well_summary(flow, names, unmixed.says_unmixed(flow), index, 38) else continue
     terminal.screen.app.jump_to(flow.network.nodes[index].cell)
     text = terminal.press("")
     expect text.contains(line) and text.contains("BACKFLOW") == has_backflow

@@ -156,12 +156,12 @@ pub fn describe(flow: Flow, names: [Text], cell: Cell) -> List<Text> {
   describe_channel(flow, names, flow.network.channel_at(cell) else return [])
 }
 
-// Returns a line about a node, if it's a well. `tainted` has an item for each node. An outlet that
-// says UNMIXED leaves out its arrival time, if that's needed to fit in `columns`.
+// Returns a line about a node, if it's a well. `says_unmixed` has an item for each node. An outlet
+// that says UNMIXED leaves out its arrival time, if that's needed to fit in `columns`.
 pub fn well_summary(
   flow: Flow,
   names: [Text],
-  tainted: [Bool],
+  says_unmixed: [Bool],
   index: Size,
   columns: Size,
 ) -> Text? {
@@ -180,12 +180,12 @@ pub fn well_summary(
         goal = if is_met { "  on target" } else { "  target {target}%" }
       }
 
-      warning = if tainted[index] { unmixed_flag } else { "" }
+      warning = if says_unmixed[index] { unmixed_flag } else { "" }
       start = "{name} {blend_text(liquid).pad_start(6)}{warning}"
       whole = "{start}  {time_text(liquid?.age)}{goal}"
 
       // The last column is kept for the ellipsis that a full panel ends in.
-      if tainted[index] and whole.char_count() >= columns { "{start}{goal}" } else { whole }
+      if says_unmixed[index] and whole.char_count() >= columns { "{start}{goal}" } else { whole }
     }
   }
 }

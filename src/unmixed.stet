@@ -77,7 +77,7 @@ fn leads_further(stream: Stream, reached: [Bool]) -> Bool {
 }
 
 // Returns whether each node is an outlet that has to say UNMIXED.
-pub fn tainted_outlets(flow: Flow) -> List<Bool> {
+pub fn says_unmixed(flow: Flow) -> List<Bool> {
   claim every node, is_reached in downstream(flow) {
     result[node] == (is_reached and flow.network.nodes[node].well is some(:outlet(_)))
   }
@@ -117,7 +117,7 @@ pub proof fn no_outlet_is_missed(flow: Flow, route: [Size], place: Size, outlet:
   require place < flow.network.nodes.size and is_unmixed(flow, place)
   require flow.network.nodes.get(outlet)?.well is some(:outlet(_))
   require is_route(flow.streams, route, place, outlet)
-  claim if tainted_outlets(flow) returns tainted { tainted[outlet] }
+  claim if says_unmixed(flow) returns flags { flags[outlet] }
 
   if downstream(flow) returns reached {
     routes_are_followed(flow.streams, reached, route, place, outlet)

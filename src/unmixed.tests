@@ -24,12 +24,12 @@ test "an outlet is unmixed if it shows more than the limit, and a mere meeting n
   expect cells_where(design, downstream).is_empty()
 }
 
-test "an unmixed split taints the outlets that it feeds, and no others" {
+test "an unmixed split makes the outlets that it feeds say UNMIXED, and no others" {
   var design = gradient_tree()
   expect cells_where(design, places) == [at(70, 25), at(140, 17), at(140, 33)]
   design.sample.max_spread = 30
   expect cells_where(design, places) == [at(70, 25)]
-  expect cells_where(design, tainted_outlets) == [at(140, 17), at(140, 33)]
+  expect cells_where(design, says_unmixed) == [at(140, 17), at(140, 33)]
 }
 
 test "a branch makes a split only if its flow shows" {
