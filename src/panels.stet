@@ -82,14 +82,6 @@ fn wells(flow: Flow, names: [Text], cursor: Cell, columns: Size) {
 
 pub data Tables { tab: Size = 0, row: Size = 0 }
 
-// The most that a column can hold, with its heading. At 80 columns, there's just room for them all.
-table most_characters(heading: Str) -> u16 {
-  "Flow nL/s" or "In nL/s" or "Out nL/s" => 12
-  "Length mm" or "Width µm" or "Travel" or "Arrival" => 9
-  "Cell" or "Blend" or "Spread"          => 6
-  else                                   => 7
-}
-
 // Lists the channels or the nodes. If the user picks a row, it returns a cell of that.
 pub fn tables(flow: Flow, edit state: Tables) -> Cell? {
   names = node_names(flow.network)
@@ -97,8 +89,12 @@ pub fn tables(flow: Flow, edit state: Tables) -> Cell? {
   is_channels = state.tab == 0
   headings = if is_channels { readout.channel_headings(flow) } else { readout.node_headings(flow) }
   count = if is_channels { flow.network.channels.size } else { flow.network.nodes.size }
-  columns = headings.map(title => {
-    ui.TableColumn { title, width: :weighted(most_characters(title)), align: :right }
+  columns = headings.map(heading => {
+    ui.TableColumn {
+      title: heading.title,
+      width: :weighted(heading.most_characters),
+      align: :right,
+    }
   })
 
   state.row = ui.table_list("rows", columns, count, state.row, (row, column) => {

@@ -157,10 +157,10 @@ test "every word of the cursor's panel and the tables is whole at 80 columns" (
     == readout.describe(flow, names, at(2, 2)).join(" ").words().list()
 
   expect table_lines(terminal.press("t"))
-    == [readout.channel_headings(flow).join(" ")]
+    == [readout.channel_headings(flow).map(heading => heading.title).join(" ")]
       + List.filled_by(4, index => readout.channel_row(flow, names, index).join(" "))
   expect table_lines(terminal.press("\x1b[C"))
-    == [readout.node_headings(flow).join(" ")]
+    == [readout.node_headings(flow).map(heading => heading.title).join(" ")]
       + List.filled_by(5, index => readout.node_row(flow, names, index).join(" "))
 }
 

@@ -61,14 +61,33 @@ pub fn width_text(channel: Channel) -> Text {
   if least == most { "{least}" } else { "{least}–{most}" }
 }
 
-// The tables have a last column for spreads, if the sample has a diffusivity.
-fn spread_column(flow: Flow, text: Str) -> List<Text> {
-  if flow.sample.diffusivity is none { [] } else { [text] }
+// `most_characters` is the most that the column can hold, with its title. At 80 columns, there's
+// just room for them all.
+pub table Heading | title: Str  | most_characters: u16 {
+  from            | "From"      | 7
+  to              | "To"        | 7
+  length          | "Length mm" | 9
+  width           | "Width µm"  | 9
+  flow            | "Flow nL/s" | 12
+  travel          | "Travel"    | 9
+  node            | "Name"      | 7
+  cell            | "Cell"      | 6
+  pressure        | "mbar"      | 7
+  inflow          | "In nL/s"   | 12
+  outflow         | "Out nL/s"  | 12
+  arrival         | "Arrival"   | 9
+  blend           | "Blend"     | 6
+  spread          | "Spread"    | 6
 }
 
-pub fn channel_headings(flow: Flow) -> List<Text> {
-  titles: List<Text> = ["From", "To", "Length mm", "Width µm", "Flow nL/s", "Travel", "Blend"]
-  titles + spread_column(flow, "Spread")
+// The tables have a last column for spreads, if the sample has a diffusivity.
+fn spread_column<T>(flow: Flow, take item: T) -> List<T> {
+  if flow.sample.diffusivity is none { [] } else { [item] }
+}
+
+pub fn channel_headings(flow: Flow) -> List<Heading> {
+  headings: List<Heading> = [:from, :to, :length, :width, :flow, :travel, :blend]
+  headings + spread_column(flow, Heading.spread)
 }
 
 pub fn channel_row(flow: Flow, names: [Text], index: Size) -> List<Text> {
@@ -86,9 +105,9 @@ pub fn channel_row(flow: Flow, names: [Text], index: Size) -> List<Text> {
   texts + spread_column(flow, spread_text(flow.spread_after(index)))
 }
 
-pub fn node_headings(flow: Flow) -> List<Text> {
-  titles: List<Text> = ["Name", "Cell", "mbar", "In nL/s", "Out nL/s", "Arrival", "Blend"]
-  titles + spread_column(flow, "Spread")
+pub fn node_headings(flow: Flow) -> List<Heading> {
+  headings: List<Heading> = [:node, :cell, :pressure, :inflow, :outflow, :arrival, :blend]
+  headings + spread_column(flow, Heading.spread)
 }
 
 pub fn node_row(flow: Flow, names: [Text], index: Size) -> List<Text> {
