@@ -104,12 +104,12 @@ fn most_promising_first(changes: [Change], network: Network) -> List<Size> {
   order
 }
 
-fn with_best_change(traced: Traced, area: Area, budget: Budget) -> Slide? {
-  claim if result is some(changed) { has_same_wells_and_gap(changed, traced.design) }
+fn with_best_change(take design: Slide, area: Area, budget: Budget) -> Slide? {
+  claim if result is some(changed) { has_same_wells_and_gap(changed, old design) }
 
-  network = traced.network
+  traced = Traced(design)
   changes = changes_to_try(traced, area, budget)
-  best = try changes.min_by(change => outcome_of([change], network))
+  best = try changes.min_by(change => outcome_of([change], traced.network))
   best.drawn_on(traced.design)
 }
 
@@ -123,7 +123,7 @@ fn with_best_pair(traced: Traced, area: Area) -> Slide? {
   changes = changes_to_try(traced, area, budget)
   order = most_promising_first(changes, network)
   slides = order.first_items(budget.drawings).filter_map(index => {
-    with_best_change(Traced(try changes[index].drawn_on(copy traced.design)), area, budget)
+    with_best_change(try changes[index].drawn_on(copy traced.design), area, budget)
   })
 
   try slides.min_by(slide => (miss(shown_goals(slide)), slide.links.size))
