@@ -79,10 +79,7 @@ pub type Slide {
   claim every zigzag in @zigzags {
     every link, _ in @links { is_own_or_clear(zigzag, link, @gap) }
   }
-  claim every zigzag in @zigzags {
-    every cell, _ in @wells { keeps_gap(zigzag, cell, @gap) }
-  }
-  // So does every other cell that a well takes up.
+  // Every cell that a well takes up keeps the gap too.
   claim every zigzag in @zigzags {
     every center, _ in @wells {
       leaves_room_for_hole(zigzag, Hole { center, radius: radius_of(@well_diameter) }, @gap)
