@@ -102,11 +102,11 @@ pub fn Unfolding.levers_to_refold(self, area: Area, to_try_on: Traced) -> List<L
     .map(site => @lever(site.largest, to_try_on))
 }
 
-// These shorten it where it stood.
+// This shortens it where it stood. There's no such lever if the channel's width changes just where
+// the zigzag starts, as it can in a file that was written by hand.
 pub fn Unfolding.levers_to_let_out(self, to_try_on: Traced) -> List<Lever> {
-  room.stretches(@straight)
-    .filter(stretch => stretch.passes_through(@shape.start))
-    .map(_ => @lever(@shape, to_try_on))
+  is_on_a_stretch = room.stretches(@straight).any(stretch => stretch.passes_through(@shape.start))
+  if is_on_a_stretch { [@lever(@shape, to_try_on)] } else { [] }
 }
 
 pub spec fn is_same_outside(design: Slide, other: Slide, area: Area) -> Bool {
