@@ -101,7 +101,7 @@ These are about the slide itself:
 ## What's checked as it runs
 No result gets past these checks, but that the code passes them is only tested.
 
-The program stops the change with an internal error, and leaves the slide as it was, unless these hold:
+The program stops with an internal error unless these hold, and a fold that's stopped leaves the slide as it was:
 
 - When flows are nudged so that the junctions balance exactly, none moves by more than 0.000003 nL/s times the number of junctions, tips, inlets and outlets.
 - A spread never grows along a channel.
